@@ -1,0 +1,15 @@
+# Notes
+
+## Open questions about the spec
+- **What is the tolerance measured in?** Here it's absolute, in each condition's own units, and the caller states it.
+- **Does the tolerance widen the region?** Here it doesn't. It only bounds the rounding in the samples. Conditions that contradict each other by more than rounding are refused as empty, however large the tolerance is, and a large tolerance doesn't flatten a thin region.
+- **How many samples does a single point give?** The spec asks both for the requested number and for the point "as such". Here the result says that it's a single point, and also holds the requested number of copies.
+- **In what form are the random numbers supplied?** Here the caller passes a seeded generator, since nobody can know in advance how many numbers a walk will need.
+
+## Rules that must always hold
+1. Every blend that I get meets all of my conditions, within my tolerance.
+2. I get exactly as many blends as I asked for.
+3. I'm told that my conditions are empty only if no blend meets them, and unbounded only if an ingredient can go on without end. Neither kind is ever sampled.
+4. If only one blend is possible I'm told so, and if there are more I'm not.
+5. The blends cover the whole region evenly, even if it's thin or my units differ wildly.
+6. If the walks haven't covered the same ground, the measure of agreement shows it.
