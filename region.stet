@@ -1,0 +1,94 @@
+// The conditions that a caller states, and the test of whether a point meets them.
+
+import math
+
+// Says that the weighted sum of a point's amounts is from `low` to `high`. A side with no limit is
+// infinite, and an equality has the same number on both sides.
+pub data Condition { weights: List<F64>, low: F64, high: F64 }
+
+pub type InvalidCondition = wrong_weight_count | no_such_ingredient | not_finite
+
+InvalidCondition is Shown {
+  fn text(self) -> Text {
+    match self {
+      :wrong_weight_count => "a condition needs one weight for each ingredient"
+      :no_such_ingredient => "the region has no ingredient with that number"
+      :not_finite => "a condition has a NaN, or an infinity that doesn't mean \"no limit\""
+    }
+  }
+}
+
+// The points that meet a list of conditions. Each call adds one condition, and they're numbered
+// from 0 in that order.
+pub type Region { pub readonly ingredient_count: Size, pub readonly conditions: List<Condition> }
+  claim every condition in @conditions { condition.weights.size == @ingredient_count }
+
+// Returns a region with no conditions, so amounts can even be negative until they're limited.
+pub fn Region.new(ingredient_count: Size) -> Region {
+  claim result.ingredient_count == ingredient_count and result.conditions.is_empty()
+
+  Region { ingredient_count, conditions: [] }
+}
+
+// Keeps a weighted sum from `low` to `high`. An infinity leaves its side open.
+pub fn Region.between(edit self, weights: [F64], low: F64, high: F64) fails InvalidCondition {
+  claim @ingredient_count == old @ingredient_count
+  claim if fails { identical(@conditions, old @conditions) }
+  claim if succeeds {
+    identical(@conditions, old @conditions + [Condition { weights, low, high }])
+  }
+
+  if weights.size != @ingredient_count { fail :wrong_weight_count }
+  if not weights.all(weight => weight.is_finite()) { fail :not_finite }
+  if not (low < F64.infinity() and high > -F64.infinity()) { fail :not_finite }
+  @conditions.push(Condition { weights, low, high })
+}
+
+// Fixes a weighted sum, such as the total of all the ingredients.
+pub fn Region.exactly(edit self, weights: [F64], value: F64) fails InvalidCondition {
+  @between(weights, value, value)
+}
+
+// Puts a ceiling on a weighted sum, such as the cost.
+pub fn Region.at_most(edit self, weights: [F64], high: F64) fails InvalidCondition {
+  @between(weights, -F64.infinity(), high)
+}
+
+// Puts a floor under a weighted sum, such as the protein.
+pub fn Region.at_least(edit self, weights: [F64], low: F64) fails InvalidCondition {
+  @between(weights, low, F64.infinity())
+}
+
+// Keeps one ingredient from `low` to `high`. Ingredients are numbered from 0.
+pub fn Region.limit(edit self, ingredient: Int, low: F64, high: F64) fails InvalidCondition {
+  if not (0 <= ingredient < @ingredient_count) { fail :no_such_ingredient }
+
+  var weights = List.filled(@ingredient_count, 0.0)
+  weights[ingredient] = 1.0
+  @between(weights, low, high)
+}
+
+// Says whether the point has a finite amount of each ingredient, and misses no condition by more
+// than the tolerance.
+pub fn Region.contains(self, point: [F64], tolerance: F64) -> Bool {
+  point.size == @ingredient_count
+    and point.all(amount => amount.is_finite())
+    and @conditions.all(condition => condition.miss(point) <= tolerance)
+}
+
+// Returns how far the point's weighted sum is outside the limits, or 0 if it's inside them. The sum
+// is exact, so large terms that cancel can't hide a miss.
+pub fn Condition.miss(self, point: [F64]) -> F64 {
+  require point.size == @weights.size
+
+  below = if @low.is_finite() { -@excess_over(@low, point) } else { 0.0 }
+  above = if @high.is_finite() { @excess_over(@high, point) } else { 0.0 }
+  max(0.0, max(below, above))
+}
+
+fn Condition.excess_over(self, limit: F64, point: [F64]) -> F64 {
+  var total = math.ExactSum.new()
+  total.add_dot(@weights, point)
+  total.add(-limit)
+  total.value()
+}

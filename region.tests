@@ -1,0 +1,49 @@
+test "each kind of condition accepts what's inside it and nothing else" {
+  var region = Region.new(3)
+  region.exactly([1.0, 1.0, 1.0], 8.0)
+  region.at_most([2.0, 1.0, 0.0], 9.0)
+  region.at_least([0.0, 1.0, 0.0], 1.0)
+  region.limit(2, 2.0, 5.0)
+
+  expect region.contains([4.0, 1.0, 3.0], 0.0)
+  expect region.contains([-9.0, 12.0, 5.0], 0.0)
+  for outside in [
+    [3.0, 1.0, 3.0],
+    [4.0, 1.0, 4.0],
+    [4.0, 2.0, 2.0],
+    [4.0, 0.0, 4.0],
+    [0.0, 7.0, 1.0],
+    [0.0, 2.0, 6.0],
+  ] {
+    expect not region.contains(outside, 0.99)
+    expect region.contains(outside, 1.0)
+  }
+}
+
+test "large terms that cancel don't hide a miss" {
+  var region = Region.new(3)
+  region.at_most([1.0, 1.0, 1.0], 0.0)
+  expect not region.contains([1e30, 1.0, -1e30], 0.5)
+}
+
+test "terms that overflow don't hide a miss" {
+  var region = Region.new(2)
+  region.at_most([1e300, 1e300], 0.0)
+  expect not region.contains([2e300, -1e300], 0.5)
+}
+
+test "a point of the wrong size, or that isn't finite, is in no region" {
+  expect not Region.new(2).contains([1.0], 1.0)
+  expect not Region.new(1).contains([each(F64.nan(), F64.infinity())], 1.0)
+}
+
+test "a condition that makes no sense is refused" {
+  var region = Region.new(2)
+  expect region.exactly([1.0], 1.0) fails :wrong_weight_count
+  expect region.limit(each(-1, 2), 0.0, 1.0) fails :no_such_ingredient
+  expect region.at_most([1.0, F64.infinity()], 1.0) fails :not_finite
+  expect region.at_most([1.0, 1.0], F64.nan()) fails :not_finite
+  expect region.at_least([1.0, 1.0], F64.nan()) fails :not_finite
+  expect region.exactly([1.0, 1.0], each(F64.infinity(), -F64.infinity())) fails :not_finite
+  expect region.conditions.is_empty()
+}
