@@ -1,0 +1,16 @@
+// The reasons why a region isn't sampled.
+
+pub type Refusal =
+  // No point meets all of these conditions, which are given by their numbers.
+  | empty(List<Size>)
+  // The numbers are so extreme that floats can't settle the region's shape.
+  | beyond_precision
+
+Refusal is Shown {
+  fn text(self) -> Text {
+    match self {
+      :empty(conflict) => "the region is empty: no point meets all of the conditions {conflict}"
+      :beyond_precision => "the conditions' numbers are too extreme to work with as floats"
+    }
+  }
+}

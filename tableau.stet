@@ -1,0 +1,204 @@
+// A simplex tableau, kept as one corner of the region and the edges that leave it.
+//
+// Every vector here has a row for each ingredient's amount, and then a row for each slack, which is
+// how far a point is inside one side of a condition. An equality is a slack that has to stay at 0.
+
+import ./refusal { Refusal }
+import ./region { Region }
+import ./wide { Wide }
+
+// The caller's numbers are taken to be uncertain by this fraction, which is some tens of roundings.
+// That's why 0.1 + 0.2 counts as 0.3 here.
+const resolution = 1e-14
+
+// A slack is `constant` plus the sum of its terms, each of which is an ingredient and its weight.
+data Slack { condition: Size, is_equality: Bool, constant: F64, terms: List<(Size, F64)> }
+
+// A direction that raises the row `owner` by 1, and leaves the other edges' owners alone. The edge
+// is free if its owner is an amount, open if that's a wall, and otherwise locked.
+pub data Edge { owner: Size, rates: List<Wide> }
+
+pub type Tableau {
+  pub readonly ingredient_count: Size,
+  // Each edge's owner is 0 at this point.
+  pub readonly corner: List<Wide>,
+  pub readonly edges: List<Edge>,
+  // A wall is a row that can't be negative, and isn't known to be 0 all through the region.
+  pub readonly is_wall: List<Bool>,
+  slacks: List<Slack>,
+}
+
+// Starts at the origin, with a free edge for each ingredient.
+pub fn Tableau.new(region: Region) -> Tableau {
+  count = region.ingredient_count
+  slacks = slacks_of(region)
+  corner = List.filled(count, wide.zero) + slacks.map(slack => Wide { high: slack.constant })
+  is_wall = List.filled(count, false) + slacks.map(slack => not slack.is_equality)
+
+  var edges =
+    List.filled_by(count, owner => { Edge { owner, rates: List.filled(corner.size, wide.zero) } })
+
+  for edit edge in edges { edge.rates[edge.owner] = wide.one }
+  for at, slack in slacks {
+    for (ingredient, weight) in slack.terms {
+      edges[ingredient].rates[count + at] = Wide { high: weight }
+    }
+  }
+
+  Tableau { ingredient_count: count, corner, edges, is_wall, slacks }
+}
+
+fn slacks_of(region: Region) -> List<Slack> {
+  var slacks = List<Slack>()
+  for number, condition in region.conditions {
+    is_equality = condition.low == condition.high
+    if condition.low.is_finite() {
+      terms = terms_of(condition.weights, 1.0)
+      slacks.push(Slack { condition: number, is_equality, constant: -condition.low, terms })
+    }
+
+    if condition.high.is_finite() and not is_equality {
+      terms = terms_of(condition.weights, -1.0)
+      slacks.push(Slack { condition: number, is_equality, constant: condition.high, terms })
+    }
+  }
+
+  slacks
+}
+
+fn terms_of(weights: [F64], sign: F64) -> List<(Size, F64)> {
+  var terms = List<(Size, F64)>()
+  for ingredient, weight in weights {
+    if weight != 0.0 { terms.push((ingredient, sign * weight)) }
+  }
+
+  terms
+}
+
+pub fn Tableau.row_count(self) -> Size { @corner.size }
+
+pub fn Tableau.is_equality(self, row: Size) -> Bool {
+  row >= @ingredient_count and @slack(row).is_equality
+}
+
+pub fn Tableau.free_edges(self) -> List<Size> { @edges_where(owner => owner < @ingredient_count) }
+
+pub fn Tableau.open_edges(self) -> List<Size> { @edges_where(owner => @is_wall[owner]) }
+
+fn Tableau.edges_where(self, is_wanted: fn(Size) -> Bool) -> List<Size> {
+  var found = List<Size>()
+  for at, edge in @edges {
+    if is_wanted(edge.owner) { found.push(at) }
+  }
+
+  found
+}
+
+fn Tableau.slack(self, row: Size) -> read Slack { @slacks[row - @ingredient_count] }
+
+// Moves along an edge to where `row` is 0, and makes that row the edge's owner.
+pub fn Tableau.pivot(edit self, edge: Size, row: Size) fails Refusal {
+  rate = @edges[edge].rates[row]
+  var rates = @edges[edge].rates.map(each_rate => each_rate.over(rate))
+  rates[row] = wide.one
+
+  // An overflow or an underflow would give the region another shape, so neither may pass.
+  var smallest = 1.0
+  for at, before in @edges[edge].rates {
+    if before.high != 0.0 { smallest = min(smallest, rates[at].high.abs()) }
+  }
+
+  distance = @corner[row]
+  wide.subtract_multiple(edit @corner, distance, rates)
+  for edit other in @edges {
+    factor = other.rates[row]
+    if factor.high == 0.0 { continue }
+    if not (factor.high.abs() * smallest >= F64.smallest_normal()) { fail :beyond_precision }
+    wide.subtract_multiple(edit other.rates, factor, rates)
+    if not is_finite(other.rates) { fail :beyond_precision }
+  }
+
+  if not is_finite(@corner) { fail :beyond_precision }
+  @edges[edge] = Edge { owner: row, rates }
+}
+
+fn is_finite(vector: [Wide]) -> Bool { vector.all(value => value.high.is_finite()) }
+
+// Returns the corner, with 0 for each value that rounding in the caller's numbers could explain.
+pub fn Tableau.firm_corner(self) -> List<F64> fails Refusal { @firm(@corner, is_point: true) }
+
+// Returns an edge's rates, with 0 for each that rounding in the caller's numbers could explain.
+pub fn Tableau.firm_rates(self, edge: Size) -> List<F64> fails Refusal {
+  @firm(@edges[edge].rates, is_point: false)
+}
+
+// A row is in doubt by the rounding in its own terms, and by that in the conditions which fix the
+// vector, as it's passed on along their edges. No choice of units changes the verdict.
+fn Tableau.firm(self, vector: [Wide], is_point: Bool) -> List<F64> fails Refusal {
+  var own_doubts = List.filled(@ingredient_count, 0.0)
+  for slack in @slacks {
+    var doubt = if is_point { resolution * slack.constant.abs() } else { 0.0 }
+    for (ingredient, weight) in slack.terms {
+      doubt += resolution * (weight * vector[ingredient].high).abs()
+    }
+
+    own_doubts.push(doubt)
+  }
+
+  var doubts = copy own_doubts
+  for edge in @edges {
+    inherited = own_doubts[edge.owner]
+    if inherited == 0.0 { continue }
+    for row, rate in edge.rates { doubts[row] += inherited * rate.high.abs() }
+  }
+
+  if not doubts.all(doubt => doubt.is_finite()) { fail :beyond_precision }
+  List.filled_by(vector.size, row => {
+    if vector[row].high.abs() > doubts[row] { vector[row].high } else { 0.0 }
+  })
+}
+
+// Returns the edges among these on which the row changes by more than rounding.
+pub fn Tableau.edges_that_move(self, row: Size, among: [Size]) -> List<Size> fails Refusal {
+  among.filter(edge => @moves(edge, row))
+}
+
+pub fn Tableau.moves(self, edge: Size, row: Size) -> Bool fails Refusal {
+  @edges[edge].rates[row].high != 0.0 and @firm_rates(edge)[row] != 0.0
+}
+
+// Returns the numbers of the row's own condition and of those that hold the row where it is.
+pub fn Tableau.conflict(self, row: Size) -> List<Size> fails Refusal {
+  holding = @edges_that_move(row, @edges_where(owner => owner >= @ingredient_count))
+  var conditions = holding.map(edge => @slack(@edges[edge].owner).condition)
+  conditions.push(@slack(row).condition)
+  conditions.sort()
+  conditions.dedup()
+  conditions
+}
+
+// Returns the edge among these that moves the row and has the highest score, if any moves it.
+pub fn Tableau.best_edge(self, row: Size, among: [Size], score: fn(Edge) -> F64) -> Size?
+    fails Refusal {
+  for edge in among.sorted_by(each_edge => -score(@edges[each_edge])) {
+    if @moves(edge, row) { return edge }
+  }
+
+  none
+}
+
+// Locks one edge for each equality, except for those that the earlier ones already decide.
+pub fn Tableau.remove_equalities(edit self) fails Refusal {
+  for row in 0..@row_count() {
+    if not @is_equality(row) { continue }
+    steepest = @best_edge(row, @free_edges(), edge => edge.rates[row].high.abs())
+    if steepest is some(edge) { @pivot(edge, row) }
+  }
+}
+
+// Refuses the region if an equality that the others decide isn't met.
+pub fn Tableau.check_equalities(self) fails Refusal {
+  for row, value in @firm_corner() {
+    if @is_equality(row) and value != 0.0 { fail :empty(@conflict(row)) }
+  }
+}
