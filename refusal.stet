@@ -3,6 +3,8 @@
 pub type Refusal =
   // No point meets all of these conditions, which are given by their numbers.
   | empty(List<Size>)
+  // The region has points, but this ingredient's amount can rise or fall without end.
+  | unbounded(Size)
   // The numbers are so extreme that floats can't settle the region's shape.
   | beyond_precision
 
@@ -10,6 +12,7 @@ Refusal is Shown {
   fn text(self) -> Text {
     match self {
       :empty(conflict) => "the region is empty: no point meets all of the conditions {conflict}"
+      :unbounded(ingredient) => "the region is unbounded: nothing limits ingredient {ingredient}"
       :beyond_precision => "the conditions' numbers are too extreme to work with as floats"
     }
   }

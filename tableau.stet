@@ -26,6 +26,8 @@ pub type Tableau {
   // A wall is a row that can't be negative, and isn't known to be 0 all through the region.
   pub readonly is_wall: List<Bool>,
   slacks: List<Slack>,
+  // For each flattened wall, the conditions that together leave it no room.
+  squeezed_by: Map<Size, List<Size>> = Map(),
 }
 
 // Starts at the origin, with a free edge for each ingredient.
@@ -159,19 +161,24 @@ fn Tableau.firm(self, vector: [Wide], is_point: Bool) -> List<F64> fails Refusal
 }
 
 // Returns the edges among these on which the row changes by more than rounding.
-pub fn Tableau.edges_that_move(self, row: Size, among: [Size]) -> List<Size> fails Refusal {
+fn Tableau.edges_that_move(self, row: Size, among: [Size]) -> List<Size> fails Refusal {
   among.filter(edge => @moves(edge, row))
 }
 
-pub fn Tableau.moves(self, edge: Size, row: Size) -> Bool fails Refusal {
+fn Tableau.moves(self, edge: Size, row: Size) -> Bool fails Refusal {
   @edges[edge].rates[row].high != 0.0 and @firm_rates(edge)[row] != 0.0
 }
 
 // Returns the numbers of the row's own condition and of those that hold the row where it is.
 pub fn Tableau.conflict(self, row: Size) -> List<Size> fails Refusal {
   holding = @edges_that_move(row, @edges_where(owner => owner >= @ingredient_count))
-  var conditions = holding.map(edge => @slack(@edges[edge].owner).condition)
-  conditions.push(@slack(row).condition)
+  var conditions: List<Size> = [@slack(row).condition]
+  for edge in holding {
+    owner = @edges[edge].owner
+    conditions.push(@slack(owner).condition)
+    if @squeezed_by.get(owner) is some(others) { conditions.extend(others) }
+  }
+
   conditions.sort()
   conditions.dedup()
   conditions
@@ -201,4 +208,17 @@ pub fn Tableau.check_equalities(self) fails Refusal {
   for row, value in @firm_corner() {
     if @is_equality(row) and value != 0.0 { fail :empty(@conflict(row)) }
   }
+}
+
+// Records that a wall's slack is at its peak here, and that the peak is 0. Every edge that would
+// lower it is then of no use, and is locked.
+pub fn Tableau.flatten(edit self, row: Size) fails Refusal {
+  conditions = @conflict(row)
+  for edge in @edges_that_move(row, @open_edges()) {
+    owner = @edges[edge].owner
+    @is_wall[owner] = false
+    @squeezed_by[owner] = conditions
+  }
+
+  @is_wall[row] = false
 }

@@ -1,0 +1,106 @@
+// The simplex method, which finds a corner of the region and how high each slack can go.
+
+import ./refusal { Refusal }
+import ./tableau { Tableau }
+import ./region { Region }
+import ./wide { Wide }
+
+// Real climbs take a few pivots for each row. This many means that rounding has made one cycle.
+const max_pivots_per_row = 1000
+
+// How far a climb goes.
+type Goal =
+  // It stops once the row is 0, and heeds only the walls before it, which have been met already.
+  | meet
+  // It goes as high as all of the walls allow.
+  | peak
+
+// Returns a tableau that's at a corner of the region, and has no free edges.
+pub fn first_corner(region: Region) -> Tableau fails Refusal {
+  var tableau = Tableau.new(region)
+  tableau.remove_equalities()
+  for edge in tableau.free_edges() { move_to_nearest_wall(edit tableau, edge) }
+  for row in 0..tableau.row_count() {
+    if tableau.is_wall[row] { meet_wall(edit tableau, row) }
+  }
+
+  tableau.check_equalities()
+
+  // This comes last, because a region with no points is empty even if nothing limits an edge.
+  if tableau.free_edges().first() is some(edge) { fail :unbounded(tableau.edges[edge].owner) }
+  tableau
+}
+
+// Moves to a corner where the row is as high as it can be.
+pub fn maximize(edit tableau: Tableau, row: Size) fails Refusal { climb(edit tableau, row, :peak) }
+
+// The nearest wall is chosen so that a huge, idle limit never swamps the other numbers.
+fn move_to_nearest_wall(edit tableau: Tableau, edge: Size) fails Refusal {
+  rates = tableau.firm_rates(edge)
+  var crossed = List<Size>()
+  for row, rate in rates {
+    if tableau.is_wall[row] and rate != 0.0 { crossed.push(row) }
+  }
+
+  nearest = crossed.min_by(row => (tableau.corner[row].high / rates[row]).abs()) else return
+  tableau.pivot(edge, nearest)
+}
+
+fn meet_wall(edit tableau: Tableau, row: Size) fails Refusal {
+  climb(edit tableau, row, :meet)
+  if tableau.corner[row].high >= 0.0 { return }
+  if tableau.firm_corner()[row] < 0.0 { fail :empty(tableau.conflict(row)) }
+
+  // It's missed only by rounding, so the region touches this wall.
+  tableau.flatten(row)
+}
+
+fn climb(edit tableau: Tableau, row: Size, goal: Goal) fails Refusal {
+  for pivots in 0..max_pivots_per_row * tableau.row_count() {
+    if goal is :meet and tableau.corner[row].high >= 0.0 { return }
+
+    // The steepest edge is usually quickest, but only Bland's rule of the lowest row can't cycle.
+    is_slow = pivots > tableau.row_count()
+    rising = tableau.open_edges().filter(edge => tableau.edges[edge].rates[row].high > 0.0)
+    edge = tableau.best_edge(row, rising, each_edge => {
+      if is_slow { -F64(each_edge.owner) } else { each_edge.rates[row].high }
+    }) else return
+
+    stop = first_stop(tableau, edge, row, goal) else fail unbounded_along(tableau, edge)
+    tableau.pivot(edge, stop)
+  }
+
+  fail :beyond_precision
+}
+
+// Returns the row that first reaches 0 along an edge. The lowest row wins a tie.
+fn first_stop(tableau: Tableau, edge: Size, climbing: Size, goal: Goal) -> Size? fails Refusal {
+  var nearest: Size? = none, shortest = wide.zero
+  for row, firm_rate in tableau.firm_rates(edge) {
+    can_stop = match goal {
+      :meet => row == climbing or (row < climbing and firm_rate < 0.0)
+      :peak => firm_rate < 0.0
+    }
+
+    if not (can_stop and tableau.is_wall[row]) { continue }
+
+    distance = distance_to_zero(tableau.corner[row], tableau.edges[edge].rates[row])
+    if nearest is none or distance.is_below(shortest) { (nearest, shortest) = (row, distance) }
+  }
+
+  nearest
+}
+
+// A wall that rounding has put just behind the corner stops the edge at once.
+fn distance_to_zero(value: Wide, rate: Wide) -> Wide {
+  estimate = -value.high / rate.high
+  if estimate <= 0.0 { return wide.zero }
+  if estimate.is_finite() { value.over(rate).negated() } else { Wide { high: estimate } }
+}
+
+fn unbounded_along(tableau: Tableau, edge: Size) -> Refusal fails Refusal {
+  amounts = tableau.firm_rates(edge)
+  ingredient = amounts[..tableau.ingredient_count].find_where(rate => rate != 0.0)
+    else return :beyond_precision
+  :unbounded(ingredient)
+}
