@@ -6,7 +6,7 @@ import ./region { Region }
 import ./wide { Wide }
 
 // Real climbs take a few pivots for each row. This many means that rounding has made one cycle.
-const max_pivots_per_row = 1000
+pub const max_pivots_per_row = 1000
 
 // How far a climb goes.
 type Goal =

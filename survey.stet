@@ -1,0 +1,100 @@
+// Finds a region's true dimension and a point well inside it, by maximizing each slack in turn.
+
+import ./frame { Frame, Vector }
+import ./refusal { Refusal }
+import ./region { Region }
+import ./simplex
+import ./tableau { Tableau }
+import ./wide { Wide }
+
+// `center` is the mean of the corners where the slacks peak, so it's at least a fixed share of each
+// peak away from that wall. `peaks` is 0 for a row that isn't a wall.
+data Extent { center: List<Wide>, peaks: List<F64> }
+
+// Returns a frame for the region, which has no axes if the region is a single point.
+pub fn survey(region: Region) -> Frame fails Refusal {
+  var tableau = simplex.first_corner(region)
+
+  // Inequalities can hide an equality. Finding one changes the edges, so the measuring starts over.
+  loop {
+    decreases tableau.open_edges().size
+
+    dimension = tableau.open_edges().size
+    extent = measure(edit tableau)
+    if tableau.open_edges().size >= dimension {
+      choose_narrow_edges(edit tableau, extent.peaks)
+      return frame_of(tableau, extent)
+    }
+  }
+}
+
+fn measure(edit tableau: Tableau) -> Extent fails Refusal {
+  var center = copy tableau.corner, peaks = List.filled(tableau.row_count(), 0.0), corners = 0.0
+  for row in 0..tableau.row_count() {
+    if not tableau.is_wall[row] { continue }
+
+    simplex.maximize(edit tableau, row)
+    peak = tableau.firm_corner()[row]
+    if peak <= 0.0 {
+      tableau.flatten(row)
+      continue
+    }
+
+    peaks[row] = peak
+    corners += 1.0
+    for at, edit mean in center {
+      mean = mean.plus(tableau.corner[at].minus(mean).over(Wide { high: corners }))
+    }
+  }
+
+  Extent { center, peaks }
+}
+
+// Pivots until no edge crosses another wall's whole range more than twice while it crosses its
+// owner's. The edges then lie along the region, however thin or slanted that is, and so lose
+// nothing when they're rounded to floats. Each pivot halves the volume that they span.
+fn choose_narrow_edges(edit tableau: Tableau, peaks: [F64]) fails Refusal {
+  for _ in 0..simplex.max_pivots_per_row * tableau.row_count() + 1 {
+    (edge, row) = overshoot(tableau, peaks) else return
+    tableau.pivot(edge, row)
+  }
+
+  fail :beyond_precision
+}
+
+fn overshoot(tableau: Tableau, peaks: [F64]) -> (Size, Size)? {
+  var found: (Size, Size)? = none, worst = 2.0
+  for edge in tableau.open_edges() {
+    length = peaks[tableau.edges[edge].owner]
+    for row, rate in tableau.edges[edge].rates {
+      if not tableau.is_wall[row] { continue }
+      crossings = rate.high.abs() * length / peaks[row]
+      if crossings > worst { (found, worst) = ((edge, row), crossings) }
+    }
+  }
+
+  found
+}
+
+fn frame_of(tableau: Tableau, extent: Extent) -> Frame fails Refusal {
+  origin = vector_of(tableau, extent.peaks, extent.center, 1.0)
+  axes = tableau.open_edges().map(at => {
+    edge = tableau.edges[at]
+    vector_of(tableau, extent.peaks, edge.rates, extent.peaks[edge.owner])
+  })
+
+  if not origin.slacks.all(slack => slack > 0.0) { fail :beyond_precision }
+  Frame { origin, axes }
+}
+
+// Slacks are given as shares of their peaks, so that the walks never see the caller's units.
+fn vector_of(tableau: Tableau, peaks: [F64], rows: [Wide], scale: F64) -> Vector fails Refusal {
+  amounts = rows[..tableau.ingredient_count].map(amount => amount.high * scale)
+  var slacks = List<F64>()
+  for row, slack in rows {
+    if tableau.is_wall[row] { slacks.push(slack.high * scale / peaks[row]) }
+  }
+
+  if not (amounts + slacks).all(value => value.is_finite()) { fail :beyond_precision }
+  Vector { slacks, amounts }
+}

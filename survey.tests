@@ -1,0 +1,60 @@
+import ./shapes { blends, box }
+
+test "the origin is well inside, and the total removes one direction" {
+  frame = survey(blends(4))
+  expect frame.dimension() == 3
+  expect blends(4).contains(frame.origin.amounts, 1e-15)
+  expect frame.origin.amounts.all(amount => amount.is_near(0.25, 1e-15))
+}
+
+test "two inequalities that face each other act as an equality" {
+  var region = blends(3)
+  region.at_most([0.1, 0.3, 0.0], 0.1)
+  region.at_least([0.3, 0.9, 0.0], 0.3)
+  expect survey(region).dimension() == 1
+}
+
+test "floors that add up to the total leave a single point, however they round" {
+  floors = each([0.1, 0.2, 0.7], [0.1, 0.3, 0.6], [0.999999, 0.000001, 0.0], [1.0 / 3.0; 3])
+  var region = blends(3)
+  for ingredient, floor in floors { region.limit(ingredient, floor, 1.0) }
+
+  frame = survey(region)
+  expect frame.dimension() == 0
+  for ingredient, floor in floors {
+    expect frame.origin.amounts[ingredient].is_near(floor, 1e-15)
+  }
+}
+
+test "a thin region isn't mistaken for a flat one" {
+  var slab = blends(3)
+  slab.between([1.0, 2.0, 3.0], 2.0, 2.0 + 1e-12)
+  expect survey(slab).dimension() == 2
+
+  var trace = blends(3)
+  trace.limit(2, 0.0, 1e-20)
+  expect survey(trace).dimension() == 2
+  expect survey(box([(1e9, 1e9 + 0.001), (0.0, 1e-40)])).dimension() == 2
+}
+
+test "a huge limit that's never reached changes nothing" {
+  var region = Region.new(3)
+  huge = each(1e30, F64.max_value())
+  for ingredient in 0..3 { region.limit(ingredient, 0.0, huge) }
+  region.exactly([1.0, 1.0, 1.0], 1.0)
+
+  frame = survey(region)
+  expect frame.dimension() == 2 and region.contains(frame.origin.amounts, 1e-15)
+}
+
+test "a strip whose sides are parallel up to rounding is unbounded" {
+  var region = box([(0.0, F64.infinity()), (0.0, F64.infinity())])
+  region.at_most([0.1, -0.3], 1.0)
+  region.at_least(each([0.3, -0.9], [0.7, -2.1], [1.1, -3.3]), 0.0)
+  expect survey(region) fails Refusal.unbounded(_)
+}
+
+test "no ingredients make a single point, and no conditions an unbounded region" {
+  expect survey(Region.new(0)).dimension() == 0
+  expect survey(Region.new(1)) fails Refusal.unbounded(0)
+}
