@@ -138,13 +138,8 @@ pub fn Tableau.firm_rates(self, edge: Size) -> List<F64> fails Refusal {
 // vector, as it's passed on along their edges. No choice of units changes the verdict.
 fn Tableau.firm(self, vector: [Wide], is_point: Bool) -> List<F64> fails Refusal {
   var own_doubts = List.filled(@ingredient_count, 0.0)
-  for slack in @slacks {
-    var doubt = if is_point { resolution * slack.constant.abs() } else { 0.0 }
-    for (ingredient, weight) in slack.terms {
-      doubt += resolution * (weight * vector[ingredient].high).abs()
-    }
-
-    own_doubts.push(doubt)
+  for at, slack in @slacks {
+    own_doubts.push(slack.doubt(vector, @ingredient_count + at, is_point))
   }
 
   var doubts = copy own_doubts
@@ -158,6 +153,20 @@ fn Tableau.firm(self, vector: [Wide], is_point: Bool) -> List<F64> fails Refusal
   List.filled_by(vector.size, row => {
     if vector[row].high.abs() > doubts[row] { vector[row].high } else { 0.0 }
   })
+}
+
+// The slack is also worked out afresh from the amounts, which shows how far the pivots have let it
+// drift. Without that, a speck of drift would be trusted in a row whose true terms are all 0.
+fn Slack.doubt(self, vector: [Wide], row: Size, is_point: Bool) -> F64 {
+  var afresh = if is_point { @constant } else { 0.0 }
+  var doubt = resolution * afresh.abs()
+  for (ingredient, weight) in @terms {
+    term = weight * vector[ingredient].high
+    afresh += term
+    doubt += resolution * term.abs()
+  }
+
+  doubt + 2.0 * (afresh - vector[row].high).abs()
 }
 
 // Returns the edges among these on which the row changes by more than rounding.
