@@ -7,3 +7,36 @@ pub data Vector { slacks: List<F64>, amounts: List<F64> }
 pub data Frame { origin: Vector, axes: List<Vector> }
 
 pub fn Frame.dimension(self) -> Size { @axes.size }
+
+// Returns the point that has these coordinates.
+pub fn Frame.point(self, coordinates: [F64]) -> Vector {
+  // The origin is added last, so that a region far from 0 is rounded only once at that size.
+  var point = @direction(coordinates)
+  point.add_multiple(1.0, @origin)
+  point
+}
+
+// Returns the sum of the axes, each times its coordinate.
+pub fn Frame.direction(self, coordinates: [F64]) -> Vector {
+  require coordinates.size == @axes.size
+
+  var sum = Vector {
+    slacks: List.filled(@origin.slacks.size, 0.0),
+    amounts: List.filled(@origin.amounts.size, 0.0),
+  }
+
+  for at, axis in @axes { sum.add_multiple(coordinates[at], axis) }
+  sum
+}
+
+fn Vector.add_multiple(edit self, factor: F64, other: Vector) {
+  add_multiple(edit @slacks, factor, other.slacks)
+  add_multiple(edit @amounts, factor, other.amounts)
+}
+
+// Adds `factor` times `other` to `values`.
+pub simd fn add_multiple(edit values: [F64], factor: F64, other: [F64]) {
+  require values.size == other.size
+
+  for i in 0..values.size { values[i] += factor * other[i] }
+}
