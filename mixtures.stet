@@ -1,9 +1,114 @@
 // Draws points evenly from a region that's given by linear equalities and inequalities.
+//
+//     var region = mixtures.Region.new(3)
+//     region.exactly([1.0, 1.0, 1.0], 1.0)
+//     for ingredient in 0..3 { region.limit(ingredient, 0.1, 0.7) }
+//
+//     var rng = random.new(2027)
+//     blends = mixtures.sample(region, 1000, edit rng).points
 
 pub module
 
+import random
+import ./frame { Frame }
+import ./refusal
 import ./region as regions
+import ./survey { survey }
+import ./walk { Walk, sweeps_to_forget }
 
 pub type Region = regions.Region
 pub type Condition = regions.Condition
 pub type InvalidCondition = regions.InvalidCondition
+pub type Refusal = refusal.Refusal
+pub type Miss = refusal.Miss
+
+pub type Tolerance = F64 where it >= 0.0 and it.is_finite()
+pub type WalkCount = Size where it >= 2
+pub type Effort = Size where it >= 1
+
+pub data Options {
+  // How far a sample may miss a condition, in that condition's own units.
+  tolerance: Tolerance = 1e-9,
+  // How many separate walks share the samples.
+  walks: WalkCount = 4,
+  // Multiplies the number of jumps from one sample to the next.
+  effort: Effort = 1,
+}
+
+pub type Shape =
+  // The conditions allow only this point, and every sample is a copy of it.
+  | single_point(List<F64>)
+  | spread(Spread)
+
+pub data Spread {
+  // The number of independent directions in which a point can move.
+  dimension: Size,
+}
+
+// Each point has an amount for each ingredient. The walks take turns to give them.
+pub data Samples { points: List<List<F64>>, shape: Shape }
+
+// Returns `count` points that are spread evenly over the region.
+pub fn sample(
+  region: Region,
+  count: Size,
+  edit rng: random.Rng,
+  options: Options = Options {},
+) -> Samples fails Refusal {
+  claim if succeeds { result.points.size == count }
+  claim if succeeds {
+    every point in result.points { region.contains(point, options.tolerance) }
+  }
+
+  claim if succeeds and result.shape is :single_point(only) {
+    region.contains(only, options.tolerance)
+      and every point in result.points { identical(point, only) }
+  }
+
+  frame = survey(region)
+  if frame.dimension() == 0 {
+    only = frame.origin.amounts
+    check(region, only, options.tolerance)
+    return Samples { points: List.filled(count, only), shape: :single_point(only) }
+  }
+
+  start = List.filled(frame.dimension(), 0.0)
+  var walks = List.filled(options.walks, Walk.new(frame, start))
+  points = draw(frame, edit walks, count, options.effort, edit rng)
+  for point in points { check(region, point, options.tolerance) }
+  Samples { points, shape: :spread(Spread { dimension: frame.dimension() }) }
+}
+
+fn draw(
+  frame: Frame,
+  edit walks: [Walk],
+  count: Size,
+  effort: Effort,
+  edit rng: random.Rng,
+) -> List<List<F64>> {
+  claim result.size == count
+
+  var points = List<List<F64>>()
+  for turn in 0..count {
+    edit walk = walks[turn % walks.size]
+    walk.advance(frame, effort * sweeps_to_forget(frame.dimension()), edit rng)
+    points.push(frame.point(walk.coordinates).amounts)
+  }
+
+  points
+}
+
+// Tests a point against the caller's own conditions, so that nothing rests on the geometry.
+fn check(region: Region, point: [F64], tolerance: F64) fails Refusal {
+  claim if succeeds { region.contains(point, tolerance) }
+
+  if region.contains(point, tolerance) { return }
+  for number, condition in region.conditions {
+    amount = condition.miss(point)
+    if amount > tolerance {
+      fail :tolerance_too_tight(Miss { condition: number, amount })
+    }
+  }
+
+  fail :beyond_precision
+}

@@ -5,14 +5,21 @@ pub type Refusal =
   | empty(List<Size>)
   // The region has points, but this ingredient's amount can rise or fall without end.
   | unbounded(Size)
+  // Rounding a sample to floats made it miss a condition by more than the tolerance.
+  | tolerance_too_tight(Miss)
   // The numbers are so extreme that floats can't settle the region's shape.
   | beyond_precision
+
+pub data Miss { condition: Size, amount: F64 }
 
 Refusal is Shown {
   fn text(self) -> Text {
     match self {
       :empty(conflict) => "the region is empty: no point meets all of the conditions {conflict}"
       :unbounded(ingredient) => "the region is unbounded: nothing limits ingredient {ingredient}"
+      :tolerance_too_tight(miss) => {
+        "rounding misses condition {miss.condition} by {miss.amount}, so raise the tolerance"
+      }
       :beyond_precision => "the conditions' numbers are too extreme to work with as floats"
     }
   }

@@ -1,0 +1,72 @@
+import ./shapes { blends, box }
+
+fn feed() -> Region {
+  var region = box([(0.1, 0.6), (0.0, 0.5), (0.05, 0.3), (0.0, 0.02)])
+  region.exactly([1.0, 1.0, 1.0, 1.0], 1.0)
+  region.at_most([2.0, 3.5, 6.0, 40.0], 3.6)
+  region
+}
+
+test "exactly as many blends are drawn as were asked for, and each meets the conditions" {
+  count = each(0, 1, 3, 4, 101)
+  var rng = random.new(1)
+  samples = sample(feed(), count, edit rng, Options { tolerance: 1e-14, walks: each(2, 7) })
+  expect samples.shape is :spread(spread) and spread.dimension == 3
+  expect samples.points.size == count
+  expect Set.of(samples.points.map(point => point[0].bits())).size == count
+
+  for point in samples.points {
+    [a, b, c, d] = point else panic("a blend has four amounts")
+    expect (a + b + c + d).is_near(1.0, 1e-14) and 2.0 * a + 3.5 * b + 6.0 * c + 40.0 * d <= 3.6
+    expect 0.1 <= a <= 0.6 and 0.0 <= b <= 0.5 and 0.05 <= c <= 0.3 and 0.0 <= d <= 0.02
+  }
+}
+
+test "the samples depend on the random numbers and nothing else" {
+  var first = random.new(1), again = random.new(1)
+  points = sample(feed(), 5, edit first).points
+  expect sample(feed(), 5, edit again).points == points
+  expect sample(feed(), 5, edit again).points != points
+}
+
+test "a budget that only the cheapest blend meets gives that single point" {
+  var region = blends(3), rng = random.new(1)
+  region.at_most([5.0, 2.0, 3.0], 2.0)
+
+  count = each(0, 3)
+  samples = sample(region, count, edit rng)
+  expect samples.shape == :single_point([0.0, 1.0, 0.0])
+  expect samples.points == List.filled(count, [0.0, 1.0, 0.0])
+}
+
+test "empty and unbounded regions are refused with different reasons" {
+  var cheap = blends(2), rng = random.new(1)
+  cheap.at_most([2.0, 3.0], 1.5)
+  count = each(0, 5)
+  expect sample(cheap, count, edit rng) fails Refusal.empty([0, 2, 3])
+
+  endless = box([(0.0, 1.0), (0.0, F64.infinity())])
+  expect sample(endless, count, edit rng) fails Refusal.unbounded(1)
+}
+
+test "a loose tolerance neither fills an empty region nor flattens a thin one" {
+  var rng = random.new(1)
+  loose = Options { tolerance: 0.1 }
+  expect sample(box([(1.0, 0.999)]), 1, edit rng, loose) fails Refusal.empty([0])
+  expect sample(box([(0.999, 1.0)]), 1, edit rng, loose).shape is :spread(_)
+}
+
+test "a tolerance that floats can't meet is refused, and a looser one works" {
+  var region = box([(0.0, 1e12), (0.0, 1e12)]), rng = random.new(1)
+  region.exactly([0.3, 0.7], 1e11)
+  expect sample(region, 20, edit rng) fails Refusal.tolerance_too_tight(Miss { condition: 2, .. })
+  expect sample(region, 20, edit rng, Options { tolerance: 1e-3 }).points.size == 20
+}
+
+test "a single point has to meet the tolerance too" {
+  var region = Region.new(1), rng = random.new(1)
+  region.exactly([3.0], 1.0)
+  expect sample(region, 1, edit rng, Options { tolerance: 0.0 }) fails Refusal.tolerance_too_tight(
+    _
+  )
+}
