@@ -15,6 +15,7 @@ import ./refusal
 import ./region as regions
 import ./survey { survey }
 import ./walk { Walk, sweeps_to_forget }
+import ./warm_up { warm_up }
 
 pub type Region = regions.Region
 pub type Condition = regions.Condition
@@ -65,15 +66,14 @@ pub fn sample(
       and every point in result.points { identical(point, only) }
   }
 
-  frame = survey(region)
+  var frame = survey(region)
   if frame.dimension() == 0 {
     only = frame.origin.amounts
     check(region, only, options.tolerance)
     return Samples { points: List.filled(count, only), shape: :single_point(only) }
   }
 
-  start = List.filled(frame.dimension(), 0.0)
-  var walks = List.filled(options.walks, Walk.new(frame, start))
+  var walks = warm_up(edit frame, options.walks, edit rng)
   points = draw(frame, edit walks, count, options.effort, edit rng)
   for point in points { check(region, point, options.tolerance) }
   Samples { points, shape: :spread(Spread { dimension: frame.dimension() }) }
