@@ -10,6 +10,7 @@
 pub module
 
 import random
+import ./agreement
 import ./frame { Frame }
 import ./refusal
 import ./region as regions
@@ -44,6 +45,9 @@ pub type Shape =
 pub data Spread {
   // The number of independent directions in which a point can move.
   dimension: Size,
+  // How well the walks agree, as the worst split R-hat. It's near 1 if they cover the same ground.
+  // Above 1.05, draw again with more effort.
+  r_hat: F64,
 }
 
 // Each point has an amount for each ingredient. The walks take turns to give them.
@@ -74,28 +78,33 @@ pub fn sample(
   }
 
   var walks = warm_up(edit frame, options.walks, edit rng)
-  points = draw(frame, edit walks, count, options.effort, edit rng)
+
+  // The walks go on past a small count, so that there's enough to compare them by.
+  turns = max(count, options.walks * agreement.min_points_per_walk)
+  visits = take_turns(frame, edit walks, turns, options.effort, edit rng)
+  r_hat = agreement.worst_r_hat(frame, visits, options.walks)
+
+  points = visits[..count].map(coordinates => frame.point(coordinates).amounts)
   for point in points { check(region, point, options.tolerance) }
-  Samples { points, shape: :spread(Spread { dimension: frame.dimension() }) }
+  Samples { points, shape: :spread(Spread { dimension: frame.dimension(), r_hat }) }
 }
 
-fn draw(
+// Advances each walk in turn, and returns the coordinates at which they stop.
+fn take_turns(
   frame: Frame,
   edit walks: [Walk],
-  count: Size,
+  turns: Size,
   effort: Effort,
   edit rng: random.Rng,
 ) -> List<List<F64>> {
-  claim result.size == count
-
-  var points = List<List<F64>>()
-  for turn in 0..count {
+  var visits = List<List<F64>>()
+  for turn in 0..turns {
     edit walk = walks[turn % walks.size]
     walk.advance(frame, effort * sweeps_to_forget(frame.dimension()), edit rng)
-    points.push(frame.point(walk.coordinates).amounts)
+    visits.push(walk.coordinates)
   }
 
-  points
+  visits
 }
 
 // Tests a point against the caller's own conditions, so that nothing rests on the geometry.

@@ -11,7 +11,7 @@ test "exactly as many blends are drawn as were asked for, and each meets the con
   count = each(0, 1, 3, 4, 101)
   var rng = random.new(1)
   samples = sample(feed(), count, edit rng, Options { tolerance: 1e-14, walks: each(2, 7) })
-  expect samples.shape is :spread(spread) and spread.dimension == 3
+  expect samples.shape is :spread(spread) and spread.dimension == 3 and 0.98 < spread.r_hat < 1.05
   expect samples.points.size == count
   expect Set.of(samples.points.map(point => point[0].bits())).size == count
 
@@ -69,4 +69,14 @@ test "a single point has to meet the tolerance too" {
   expect sample(region, 1, edit rng, Options { tolerance: 0.0 }) fails Refusal.tolerance_too_tight(
     _
   )
+}
+
+test "walks that are stuck in different places are seen to disagree" {
+  var frame = survey(box([(0.0, 1.0), (0.0, 1.0)])), rng = random.new(1)
+
+  // The axes are now nearly parallel, so the walks can hardly move sideways.
+  frame.axes = [frame.direction([1.0, 0.001]), frame.direction([1.0, -0.001])]
+  var walks = [-100.0, 100.0].map(offset => Walk.new(frame, [offset, -offset]))
+  visits = take_turns(frame, edit walks, 200, 1, edit rng)
+  expect agreement.worst_r_hat(frame, visits, 2) > 2.0
 }
