@@ -13,7 +13,7 @@ pub fn Walk.new(frame: Frame, take coordinates: List<F64>) -> Walk {
 }
 
 // Returns how many sweeps it takes for a walk in a round region to all but forget where it was.
-pub fn sweeps_to_forget(dimension: Size) -> Size { 2 * dimension }
+pub fn sweeps_to_forget(dimension: Size) -> Size { dimension + 2 }
 
 pub fn Walk.advance(edit self, frame: Frame, sweeps: Size, edit rng: random.Rng) {
   for _ in 0..sweeps { @sweep(frame, edit rng) }

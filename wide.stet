@@ -16,7 +16,10 @@ pub inline fn Wide.negated(self) -> Wide { Wide { high: -@high, low: -@low } }
 pub inline fn Wide.plus(self, other: Wide) -> Wide {
   highs = exact_sum(@high, other.high)
   sum = exact_sum(highs.high, highs.low + (@low + other.low))
-  if sum.high.abs() < cancellation * @high.abs() { zero } else { sum }
+
+  // Choosing each half by itself lets a loop over this be vectorized.
+  is_speck = sum.high.abs() < cancellation * @high.abs()
+  Wide { high: if is_speck { 0.0 } else { sum.high }, low: if is_speck { 0.0 } else { sum.low } }
 }
 
 pub inline fn Wide.minus(self, other: Wide) -> Wide { @plus(other.negated()) }
