@@ -70,7 +70,7 @@ pub fn sample(
       and every point in result.points { identical(point, only) }
   }
 
-  var frame = survey(region)
+  var frame = survey(region, options.tolerance)
   if frame.dimension() == 0 {
     only = frame.origin.amounts
     check(region, only, options.tolerance)

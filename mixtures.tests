@@ -72,7 +72,7 @@ test "a single point has to meet the tolerance too" {
 }
 
 test "walks that are stuck in different places are seen to disagree" {
-  var frame = survey(box([(0.0, 1.0), (0.0, 1.0)])), rng = random.new(1)
+  var frame = survey(box([(0.0, 1.0), (0.0, 1.0)]), 1e-9), rng = random.new(1)
 
   // The axes are now nearly parallel, so the walks can hardly move sideways.
   frame.axes = [frame.direction([1.0, 0.001]), frame.direction([1.0, -0.001])]

@@ -16,23 +16,30 @@ type Goal =
   | peak
 
 // Returns a tableau that's at a corner of the region, and has no free edges.
-pub fn first_corner(region: Region) -> Tableau fails Refusal {
+pub fn first_corner(region: Region, tolerance: F64) -> Tableau fails Refusal {
   var tableau = Tableau.new(region)
   tableau.remove_equalities()
   for edge in tableau.free_edges() { move_to_nearest_wall(edit tableau, edge) }
   for row in 0..tableau.row_count() {
-    if tableau.is_wall[row] { meet_wall(edit tableau, row) }
+    if tableau.is_wall[row] { meet_wall(edit tableau, row, tolerance) }
   }
 
-  tableau.check_equalities()
+  tableau.check_equalities(tolerance)
 
   // This comes last, because a region with no points is empty even if nothing limits an edge.
-  if tableau.free_edges().first() is some(edge) { fail :unbounded(tableau.edges[edge].owner) }
+  if tableau.free_edges().first() is some(edge) {
+    tableau.check_near_misses()
+    fail :unbounded(tableau.edges[edge].owner)
+  }
+
   tableau
 }
 
 // Moves to a corner where the row is as high as it can be.
-pub fn maximize(edit tableau: Tableau, row: Size) fails Refusal { climb(edit tableau, row, :peak) }
+pub fn maximize(edit tableau: Tableau, row: Size) fails Refusal {
+  climb(edit tableau, row, :peak)
+  tableau.excuse_near_misses()
+}
 
 // The nearest wall is chosen so that a huge, idle limit never swamps the other numbers.
 fn move_to_nearest_wall(edit tableau: Tableau, edge: Size) fails Refusal {
@@ -46,12 +53,12 @@ fn move_to_nearest_wall(edit tableau: Tableau, edge: Size) fails Refusal {
   tableau.pivot(edge, nearest)
 }
 
-fn meet_wall(edit tableau: Tableau, row: Size) fails Refusal {
+fn meet_wall(edit tableau: Tableau, row: Size, tolerance: F64) fails Refusal {
   climb(edit tableau, row, :meet)
   if tableau.corner[row].high >= 0.0 { return }
-  if tableau.firm_corner()[row] < 0.0 { fail :empty(tableau.conflict(row)) }
+  if tableau.firm_corner()[row] < 0.0 { tableau.note_miss(row, tolerance) }
 
-  // It's missed only by rounding, so the region touches this wall.
+  // If the region has any points, they touch this wall.
   tableau.flatten(row)
 }
 
@@ -99,6 +106,7 @@ fn distance_to_zero(value: Wide, rate: Wide) -> Wide {
 }
 
 fn unbounded_along(tableau: Tableau, edge: Size) -> Refusal fails Refusal {
+  tableau.check_near_misses()
   amounts = tableau.firm_rates(edge)
   ingredient = amounts[..tableau.ingredient_count].find_where(rate => rate != 0.0)
     else return :beyond_precision

@@ -12,8 +12,8 @@ import ./wide { Wide }
 data Extent { center: List<Wide>, peaks: List<F64> }
 
 // Returns a frame for the region, which has no axes if the region is a single point.
-pub fn survey(region: Region) -> Frame fails Refusal {
-  var tableau = simplex.first_corner(region)
+pub fn survey(region: Region, tolerance: F64) -> Frame fails Refusal {
+  var tableau = simplex.first_corner(region, tolerance)
 
   // Inequalities can hide an equality. Finding one changes the edges, so the measuring starts over.
   loop {
@@ -22,6 +22,7 @@ pub fn survey(region: Region) -> Frame fails Refusal {
     dimension = tableau.open_edges().size
     extent = measure(edit tableau)
     if tableau.open_edges().size >= dimension {
+      tableau.check_near_misses()
       choose_narrow_edges(edit tableau, extent.peaks)
       return frame_of(tableau, extent)
     }

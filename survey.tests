@@ -1,7 +1,7 @@
 import ./shapes { blends, box }
 
 test "the origin is well inside, and the total removes one direction" {
-  frame = survey(blends(4))
+  frame = survey(blends(4), 1e-9)
   expect frame.dimension() == 3
   expect blends(4).contains(frame.origin.amounts, 1e-15)
   expect frame.origin.amounts.all(amount => amount.is_near(0.25, 1e-15))
@@ -11,7 +11,7 @@ test "two inequalities that face each other act as an equality" {
   var region = blends(3)
   region.at_most([0.1, 0.3, 0.0], 0.1)
   region.at_least([0.3, 0.9, 0.0], 0.3)
-  expect survey(region).dimension() == 1
+  expect survey(region, 1e-9).dimension() == 1
 }
 
 test "floors that add up to the total leave a single point, however they round" {
@@ -19,7 +19,7 @@ test "floors that add up to the total leave a single point, however they round" 
   var region = blends(3)
   for ingredient, floor in floors { region.limit(ingredient, floor, 1.0) }
 
-  frame = survey(region)
+  frame = survey(region, 1e-9)
   expect frame.dimension() == 0
   for ingredient, floor in floors {
     expect frame.origin.amounts[ingredient].is_near(floor, 1e-15)
@@ -29,12 +29,12 @@ test "floors that add up to the total leave a single point, however they round" 
 test "a thin region isn't mistaken for a flat one" {
   var slab = blends(3)
   slab.between([1.0, 2.0, 3.0], 2.0, 2.0 + 1e-12)
-  expect survey(slab).dimension() == 2
+  expect survey(slab, 1e-9).dimension() == 2
 
   var trace = blends(3)
   trace.limit(2, 0.0, 1e-20)
-  expect survey(trace).dimension() == 2
-  expect survey(box([(1e9, 1e9 + 0.001), (0.0, 1e-40)])).dimension() == 2
+  expect survey(trace, 1e-9).dimension() == 2
+  expect survey(box([(1e9, 1e9 + 0.001), (0.0, 1e-40)]), 1e-9).dimension() == 2
 }
 
 test "a huge limit that's never reached changes nothing" {
@@ -43,7 +43,7 @@ test "a huge limit that's never reached changes nothing" {
   for ingredient in 0..3 { region.limit(ingredient, 0.0, huge) }
   region.exactly([1.0, 1.0, 1.0], 1.0)
 
-  frame = survey(region)
+  frame = survey(region, 1e-9)
   expect frame.dimension() == 2 and region.contains(frame.origin.amounts, 1e-15)
 }
 
@@ -51,10 +51,26 @@ test "a strip whose sides are parallel up to rounding is unbounded" {
   var region = box([(0.0, F64.infinity()), (0.0, F64.infinity())])
   region.at_most([0.1, -0.3], 1.0)
   region.at_least(each([0.3, -0.9], [0.7, -2.1], [1.1, -3.3]), 0.0)
-  expect survey(region) fails Refusal.unbounded(_)
+  expect survey(region, 1e-9) fails Refusal.unbounded(_)
 }
 
 test "no ingredients make a single point, and no conditions an unbounded region" {
-  expect survey(Region.new(0)).dimension() == 0
-  expect survey(Region.new(1)) fails Refusal.unbounded(0)
+  expect survey(Region.new(0), 1e-9).dimension() == 0
+  expect survey(Region.new(1), 1e-9) fails Refusal.unbounded(0)
+}
+
+// The second condition misses the first by `miss`, all the way from the origin to `size`.
+fn near_miss(size: F64, miss: F64, is_equality: Bool) -> Region {
+  var region = box([(0.0, size), (0.0, size)])
+  region.exactly([1.0, -1.0], 0.0)
+  region.between([2.0, -2.0], miss, if is_equality { miss } else { F64.infinity() })
+  region
+}
+
+test "a miss is excused if it's rounding at the region's size, and is within the tolerance" {
+  is_equality = each(false, true)
+  expect survey(near_miss(1.0, 1e-16, is_equality), 1e-9).dimension() == 1
+  expect survey(near_miss(1.0, 1e-12, is_equality), 1e-9) fails Refusal.empty([2, 3])
+  expect survey(near_miss(1e30, 1.0, is_equality), 1e-9) fails Refusal.empty([2, 3])
+  expect survey(near_miss(F64.infinity(), 1e-12, is_equality), 1e-9) fails Refusal.empty([2, 3])
 }

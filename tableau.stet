@@ -18,6 +18,9 @@ data Slack { condition: Size, is_equality: Bool, constant: F64, terms: List<(Siz
 // is free if its owner is an amount, open if that's a wall, and otherwise locked.
 pub data Edge { owner: Size, rates: List<Wide> }
 
+// A row that can't be met at the corner where it was tried, and the conditions that are to blame.
+data NearMiss { row: Size, conflict: List<Size> }
+
 pub type Tableau {
   pub readonly ingredient_count: Size,
   // Each edge's owner is 0 at this point.
@@ -28,6 +31,7 @@ pub type Tableau {
   slacks: List<Slack>,
   // For each flattened wall, the conditions that together leave it no room.
   squeezed_by: Map<Size, List<Size>> = Map(),
+  near_misses: List<NearMiss> = [],
 }
 
 // Starts at the origin, with a free edge for each ingredient.
@@ -179,7 +183,7 @@ fn Tableau.moves(self, edge: Size, row: Size) -> Bool fails Refusal {
 }
 
 // Returns the numbers of the row's own condition and of those that hold the row where it is.
-pub fn Tableau.conflict(self, row: Size) -> List<Size> fails Refusal {
+fn Tableau.conflict(self, row: Size) -> List<Size> fails Refusal {
   holding = @edges_that_move(row, @edges_where(owner => owner >= @ingredient_count))
   var conditions: List<Size> = [@slack(row).condition]
   for edge in holding {
@@ -212,11 +216,32 @@ pub fn Tableau.remove_equalities(edit self) fails Refusal {
   }
 }
 
-// Refuses the region if an equality that the others decide isn't met.
-pub fn Tableau.check_equalities(self) fails Refusal {
+// Tests the equalities that the others decide.
+pub fn Tableau.check_equalities(edit self, tolerance: F64) fails Refusal {
   for row, value in @firm_corner() {
-    if @is_equality(row) and value != 0.0 { fail :empty(@conflict(row)) }
+    if @is_equality(row) and value != 0.0 { @note_miss(row, tolerance) }
   }
+}
+
+// Refuses the region because the row can't be brought to 0, unless it's within the tolerance. Such
+// a miss may yet turn out to be rounding, at a corner where the row's terms are larger than here.
+pub fn Tableau.note_miss(edit self, row: Size, tolerance: F64) fails Refusal {
+  conflict = @conflict(row)
+  if @corner[row].high.abs() > tolerance { fail :empty(conflict) }
+  @near_misses.push(NearMiss { row, conflict })
+}
+
+// Forgets the near misses that are no more than rounding at this corner.
+pub fn Tableau.excuse_near_misses(edit self) fails Refusal {
+  if @near_misses.is_empty() { return }
+  values = @firm_corner()
+  @near_misses.retain(miss => values[miss.row] != 0.0)
+}
+
+// Refuses the region if no corner has excused a near miss. This has to come before any other
+// verdict.
+pub fn Tableau.check_near_misses(self) fails Refusal {
+  if @near_misses.first() is some(miss) { fail :empty(miss.conflict) }
 }
 
 // Records that a wall's slack is at its peak here, and that the peak is 0. Every edge that would

@@ -4,7 +4,7 @@ fn reduced(equalities: [(List<F64>, F64)]) -> Tableau {
 
   var tableau = Tableau.new(region)
   tableau.remove_equalities()
-  tableau.check_equalities()
+  tableau.check_equalities(0.0)
   tableau
 }
 

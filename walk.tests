@@ -14,7 +14,7 @@ test "a point on a wall, or just past it, jumps inward" {
 }
 
 test "a walk stays in a triangle, and spends a quarter of its time in each corner" {
-  frame = survey(blends(3))
+  frame = survey(blends(3), 1e-9)
   var rng = random.new(1), walk = Walk.new(frame, [0.0, 0.0]), visits = [0; 3]
   for _ in 0..4000 {
     walk.advance(frame, sweeps_to_forget(2), edit rng)

@@ -108,7 +108,7 @@ fn check_one(seed: Int) -> Text {
   rules = random_rules(edit rng, size)
   rows = rows_of(rules)
 
-  frame = survey(disguised(edit rng, rules, size)) catch e {
+  frame = survey(disguised(edit rng, rules, size), 1e-9) catch e {
     match e {
       :empty(conflict) => {
         expect not has_point(rows_of(conflict.map(number => rules[number])), size)
