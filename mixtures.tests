@@ -80,3 +80,30 @@ test "walks that are stuck in different places are seen to disagree" {
   visits = take_turns(frame, edit walks, 200, 1, edit rng)
   expect agreement.worst_r_hat(frame, visits, 2) > 2.0
 }
+
+data Pair { first: F64, second: F64 }
+
+test "any floats at all give samples or a refusal" (
+  conditions: List<(Pair, Pair)>,
+  is_boxed: Bool,
+) {
+  var region = if is_boxed { box([(-1.0, 1.0), (-1.0, 1.0)]) } else { Region.new(2) }
+  for (weights, limits) in conditions {
+    region.between([weights.first, weights.second], limits.first, limits.second) catch _ {}
+  }
+
+  var rng = random.new(1)
+  samples = sample(region, 3, edit rng) catch _ { return }
+  expect samples.points.size == 3 and samples.points.all(point => region.contains(point, 1e-9))
+  if samples.shape is :spread(spread) { expect spread.r_hat.is_finite() }
+}
+
+test "regions near the ends of the floats are sampled, and one past them is refused" {
+  var rng = random.new(1)
+  limits = each((0.0, 1e-300), (1e-300, 1.0), (5e-324, 1.0), (-1e300, 1e300))
+  shape = sample(box([limits, (0.0, 1.0)]), 3, edit rng).shape
+  expect shape is :spread(spread) and spread.dimension == 2
+
+  widest = box([(-F64.max_value(), F64.max_value())])
+  expect sample(widest, 3, edit rng) fails Refusal.beyond_precision
+}
