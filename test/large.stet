@@ -1,0 +1,44 @@
+// Samples regions that are too large for the ordinary tests, through the public interface.
+
+import mixtures { Region }
+import random
+
+data WrongResult { region: Text }
+
+fn check(name: Str, region: Region, dimension: Size, mean: F64) {
+  var rng = random.new(1)
+  samples = mixtures.sample(region, 1000, edit rng)
+  :spread(spread) = samples.shape else fail WrongResult { region: name }
+  if spread.dimension != dimension or spread.r_hat > 1.05 { fail WrongResult { region: name } }
+
+  // Each region treats its ingredients alike, so they all have the same mean.
+  for at in 0..region.ingredient_count {
+    drawn = samples.points.sum(point => point[at]) / 1000.0
+    if not drawn.is_near(mean, 0.15 * mean) { fail WrongResult { region: name } }
+  }
+}
+
+fn blends(size: Size) -> Region {
+  var region = Region.new(size)
+  region.exactly(List.filled(size, 1.0), 1.0)
+  for at in 0..size { region.limit(at, 0.0, 1.0) }
+  region
+}
+
+// Tables whose rows and columns each sum to one. Many walls meet at each corner of this region.
+fn tables(side: Size) -> Region {
+  size = side * side
+  var region = Region.new(size)
+  for line in 0..side {
+    region.exactly(List.filled_by(size, at => if at / side == line { 1.0 } else { 0.0 }), 1.0)
+    region.exactly(List.filled_by(size, at => if at % side == line { 1.0 } else { 0.0 }), 1.0)
+  }
+
+  for at in 0..size { region.limit(at, 0.0, 1.0) }
+  region
+}
+
+fn main() {
+  check("blends", blends(60), 59, 1.0 / 60.0)
+  check("tables", tables(7), 36, 1.0 / 7.0)
+}
