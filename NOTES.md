@@ -13,3 +13,12 @@
 4. If only one blend is possible I'm told so, and if there are more I'm not.
 5. The blends cover the whole region evenly, even if it's thin or my units differ wildly.
 6. If the walks haven't covered the same ground, the measure of agreement shows it.
+
+## Other rules that a user would notice
+- The caller's numbers are taken to be uncertain by 1 part in 10^14 of a condition's terms. A gap or an overlap that's smaller than that counts as touching, so floors of 0.1 and 0.2 under a total of 0.3 give a single point. Such a region is sampled as flat, and sides that are that close to parallel count as parallel.
+- A region with no points is empty, even if nothing limits some ingredient. Limits that are the wrong way round make it empty, and aren't an invalid condition.
+- The conditions that an empty region names do clash, but may not be the fewest that do, or the only ones.
+- A count of 0 still gives the region's shape or its refusal.
+- Each walk draws at least 100 points for R-hat, however few samples are asked for. The samples are the first of those points, with the walks taking turns.
+- The same region, options and state of the generator give the same samples. An empty, unbounded or single-point region uses no random numbers.
+- A region with no ingredients is a single point, unless a condition rules out a sum of 0.
