@@ -56,7 +56,7 @@ It fails with a `Refusal`, which prints as a sentence:
 |-|-|
 | `:empty(conditions)` | No point meets all of these conditions. |
 | `:unbounded(ingredient)` | There are points, but this amount can rise or fall without end. |
-| `:tolerance_too_tight(Miss { condition, amount })` | Rounding to floats misses a condition by this much. An equality whose terms are in the millions needs a larger tolerance than the default. |
+| `:tolerance_too_tight(Miss { condition, amount })` | Rounding to floats misses a condition by this much. An equality whose terms are in the millions may need a larger tolerance than the default. |
 | `:beyond_precision` | The numbers are too extreme for floats, as when a range overflows. |
 
 ## How it works
