@@ -21,7 +21,25 @@ InvalidCondition is Shown {
 // The points that meet a list of conditions. Each call adds one condition, and they're numbered
 // from 0 in that order.
 pub type Region { pub readonly ingredient_count: Size, pub readonly conditions: List<Condition> }
-  claim every condition in @conditions { condition.weights.size == @ingredient_count }
+  claim every condition in @conditions { is_valid(condition, @ingredient_count) }
+
+// A condition has a finite weight for each ingredient, and each side is either finite or open.
+pub spec fn is_valid(condition: Condition, ingredient_count: Size) -> Bool {
+  condition.weights.size == ingredient_count
+    and (every weight in condition.weights { weight.is_finite() })
+    and (condition.low.is_finite() or condition.low == -F64.infinity())
+    and (condition.high.is_finite() or condition.high == F64.infinity())
+}
+
+// Says that a call added the condition and did nothing else, or that it rightly refused to.
+pub spec fn adds(before: Region, after: Region, condition: Condition, is_refused: Bool) -> Bool {
+  is_refused == not is_valid(condition, before.ingredient_count)
+    and after.ingredient_count == before.ingredient_count
+    and identical(
+      after.conditions,
+      if is_refused { before.conditions } else { before.conditions + [condition] },
+    )
+}
 
 // Returns a region with no conditions, so amounts can even be negative until they're limited.
 pub fn Region.new(ingredient_count: Size) -> Region {
@@ -32,11 +50,7 @@ pub fn Region.new(ingredient_count: Size) -> Region {
 
 // Keeps a weighted sum from `low` to `high`. An infinity leaves its side open.
 pub fn Region.between(edit self, weights: [F64], low: F64, high: F64) fails InvalidCondition {
-  claim @ingredient_count == old @ingredient_count
-  claim if fails { identical(@conditions, old @conditions) }
-  claim if succeeds {
-    identical(@conditions, old @conditions + [Condition { weights, low, high }])
-  }
+  claim adds(old self, self, Condition { weights, low, high }, fails)
 
   if weights.size != @ingredient_count { fail :wrong_weight_count }
   if not weights.all(weight => weight.is_finite()) { fail :not_finite }
@@ -46,26 +60,48 @@ pub fn Region.between(edit self, weights: [F64], low: F64, high: F64) fails Inva
 
 // Fixes a weighted sum, such as the total of all the ingredients.
 pub fn Region.exactly(edit self, weights: [F64], value: F64) fails InvalidCondition {
+  claim adds(old self, self, Condition { weights, low: value, high: value }, fails)
+
   @between(weights, value, value)
 }
 
 // Puts a ceiling on a weighted sum, such as the cost.
 pub fn Region.at_most(edit self, weights: [F64], high: F64) fails InvalidCondition {
+  claim adds(old self, self, Condition { weights, low: -F64.infinity(), high }, fails)
+
   @between(weights, -F64.infinity(), high)
 }
 
 // Puts a floor under a weighted sum, such as the protein.
 pub fn Region.at_least(edit self, weights: [F64], low: F64) fails InvalidCondition {
+  claim adds(old self, self, Condition { weights, low, high: F64.infinity() }, fails)
+
   @between(weights, low, F64.infinity())
 }
 
 // Keeps one ingredient from `low` to `high`. Ingredients are numbered from 0.
 pub fn Region.limit(edit self, ingredient: Int, low: F64, high: F64) fails InvalidCondition {
+  claim if 0 <= ingredient < @ingredient_count {
+    adds(
+      old self,
+      self,
+      Condition { weights: alone(ingredient, @ingredient_count), low, high },
+      fails,
+    )
+  } else {
+    fails and identical(self, old self)
+  }
+
   if not (0 <= ingredient < @ingredient_count) { fail :no_such_ingredient }
 
   var weights = List.filled(@ingredient_count, 0.0)
   weights[ingredient] = 1.0
   @between(weights, low, high)
+}
+
+// The weights that pick out one ingredient.
+pub spec fn alone(ingredient: Int, ingredient_count: Size) -> [F64] {
+  range_list(0, ingredient_count).map(at => if at == ingredient { 1.0 } else { 0.0 })
 }
 
 // Says whether the point has a finite amount of each ingredient, and misses no condition by more
