@@ -13,7 +13,7 @@ import random
 import ./agreement
 import ./frame { Frame }
 import ./refusal
-import ./region as regions
+import ./region as regions { is_inside }
 import ./survey { survey }
 import ./walk { Walk, sweeps_to_forget }
 import ./warm_up { warm_up }
@@ -62,11 +62,11 @@ pub fn sample(
 ) -> Samples fails Refusal {
   claim if succeeds { result.points.size == count }
   claim if succeeds {
-    every point in result.points { region.contains(point, options.tolerance) }
+    every point in result.points { is_inside(point, region, options.tolerance) }
   }
 
   claim if succeeds and result.shape is :single_point(only) {
-    region.contains(only, options.tolerance)
+    is_inside(only, region, options.tolerance)
       and every point in result.points { identical(point, only) }
   }
 
@@ -108,13 +108,13 @@ fn take_turns(
 }
 
 // Tests a point against the caller's own conditions, so that nothing rests on the geometry.
-fn check(region: Region, point: [F64], tolerance: F64) fails Refusal {
-  claim if succeeds { region.contains(point, tolerance) }
+fn check(region: Region, point: [F64], tolerance: Tolerance) fails Refusal {
+  claim if succeeds { is_inside(point, region, tolerance) }
 
   if region.contains(point, tolerance) { return }
   for number, condition in region.conditions {
     amount = condition.miss(point)
-    if amount > tolerance {
+    if amount > tolerance and amount.is_finite() {
       fail :tolerance_too_tight(Miss { condition: number, amount })
     }
   }

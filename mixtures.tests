@@ -71,6 +71,12 @@ test "a single point has to meet the tolerance too" {
   )
 }
 
+test "a point whose terms overflow is beyond precision, since no tolerance would help" {
+  var region = Region.new(1)
+  region.at_least([2.0], 0.0)
+  expect check(region, [1e308], 1e-9) fails Refusal.beyond_precision
+}
+
 test "walks that are stuck in different places are seen to disagree" {
   var frame = survey(box([(0.0, 1.0), (0.0, 1.0)]), 1e-9), rng = random.new(1)
 

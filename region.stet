@@ -104,25 +104,75 @@ pub spec fn alone(ingredient: Int, ingredient_count: Size) -> [F64] {
   range_list(0, ingredient_count).map(at => if at == ingredient { 1.0 } else { 0.0 })
 }
 
+// The point's weighted sum less the limit, worked out exactly and then rounded once. This is kept
+// apart from `excess_over`, so that a slip there can't change what the claims mean.
+pub spec fn exact_excess(weights: [F64], point: [F64], limit: F64) -> F64 {
+  var total = math.ExactSum.new()
+  total.add_dot(weights, point)
+  total.add(-limit)
+  total.value()
+}
+
+// Says that the point's weighted sum is past neither limit by more than the tolerance. That's only
+// known if no term overflows, since `exact_excess` isn't exact otherwise.
+pub spec fn meets(point: [F64], condition: Condition, tolerance: F64) -> Bool {
+  Condition { weights, low, high } = condition
+  is_exact = every at, weight in weights { (weight * point[at]).is_finite() }
+  tolerance >= 0.0
+    and (not low.is_finite() or (is_exact and exact_excess(weights, point, low) >= -tolerance))
+    and (not high.is_finite() or (is_exact and exact_excess(weights, point, high) <= tolerance))
+}
+
+// Says that the point has a finite amount of each ingredient, and meets every condition.
+pub spec fn is_inside(point: [F64], region: Region, tolerance: F64) -> Bool {
+  point.size == region.ingredient_count
+    and (every amount in point { amount.is_finite() })
+    and (every condition in region.conditions { meets(point, condition, tolerance) })
+}
+
 // Says whether the point has a finite amount of each ingredient, and misses no condition by more
 // than the tolerance.
 pub fn Region.contains(self, point: [F64], tolerance: F64) -> Bool {
+  claim if tolerance.is_finite() { result == is_inside(point, self, tolerance) }
+
   point.size == @ingredient_count
     and point.all(amount => amount.is_finite())
     and @conditions.all(condition => condition.miss(point) <= tolerance)
 }
 
 // Returns how far the point's weighted sum is outside the limits, or 0 if it's inside them. The sum
-// is exact, so large terms that cancel can't hide a miss.
+// is exact, so large terms that cancel can't hide a miss. If a term overflows, the miss is
+// infinite.
 pub fn Condition.miss(self, point: [F64]) -> F64 {
   require point.size == @weights.size
+
+  // The miss is the smallest tolerance within which the point meets the condition.
+  claim every tolerance: F64 {
+    if tolerance.is_finite() { (result <= tolerance) == meets(point, self, tolerance) }
+  }
+
+  // One infinite term would outweigh all the finite ones, even if together they're larger.
+  has_limit = @low.is_finite() or @high.is_finite()
+  if has_limit and @overflows_at(point) { return F64.infinity() }
 
   below = if @low.is_finite() { -@excess_over(@low, point) } else { 0.0 }
   above = if @high.is_finite() { @excess_over(@high, point) } else { 0.0 }
   max(0.0, max(below, above))
 }
 
+fn Condition.overflows_at(self, point: [F64]) -> Bool {
+  for at, weight in @weights {
+    if not (weight * point[at]).is_finite() { return true }
+  }
+
+  false
+}
+
 fn Condition.excess_over(self, limit: F64, point: [F64]) -> F64 {
+  require point.size == @weights.size
+
+  claim identical(result, exact_excess(@weights, point, limit))
+
   var total = math.ExactSum.new()
   total.add_dot(@weights, point)
   total.add(-limit)

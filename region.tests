@@ -32,6 +32,18 @@ test "terms that overflow don't hide a miss" {
   expect not region.contains([2e300, -1e300], 0.5)
 }
 
+test "a term that overflows doesn't outweigh finite terms that are larger together" {
+  var region = Region.new(3)
+  region.at_least([2.0, -1.5, -1.5], 0.0)
+  expect not region.contains([1e308, 1e308, 1e308], 0.5)
+}
+
+test "a condition with no limits rules nothing out, even where it overflows" {
+  var region = Region.new(1)
+  region.between([2.0], -F64.infinity(), F64.infinity())
+  expect region.contains([1e308], 0.0)
+}
+
 test "a point of the wrong size, or that isn't finite, is in no region" {
   expect not Region.new(2).contains([1.0], 1.0)
   expect not Region.new(1).contains([each(F64.nan(), F64.infinity())], 1.0)
