@@ -70,6 +70,13 @@ pub fn sample(
       and every point in result.points { identical(point, only) }
   }
 
+  // The points come from walks that were warmed up, and that have had the effort asked for.
+  claim if succeeds and result.shape is :spread(_) { take_turns called }
+  claim before warm_up(_, walk_count, _) { walk_count == options.walks }
+  claim before take_turns(_, walks, _, effort, _) {
+    effort == options.effort and last warm_up returned warmed and identical(walks, warmed)
+  }
+
   var frame = survey(region, options.tolerance)
   if frame.dimension() == 0 {
     only = frame.origin.amounts
@@ -97,6 +104,12 @@ fn take_turns(
   effort: Effort,
   edit rng: random.Rng,
 ) -> List<List<F64>> {
+  claim result.size == turns
+  claim Walk.advance.calls.size == turns
+  claim before Walk.advance(_, _, sweeps, _) {
+    sweeps == effort * sweeps_to_forget(frame.dimension())
+  }
+
   var visits = List<List<F64>>()
   for turn in 0..turns {
     edit walk = walks[turn % walks.size]

@@ -87,6 +87,34 @@ test "walks that are stuck in different places are seen to disagree" {
   expect agreement.worst_r_hat(frame, visits, 2) > 2.0
 }
 
+test "more effort brings walks together that were slow to meet" {
+  var frame = survey(box([(0.0, 1.0), (0.0, 1.0)]), 1e-9), rng = random.new(1)
+  frame.axes = [frame.direction([1.0, 0.02]), frame.direction([1.0, -0.02])]
+  r_hats = [1, 100].map(effort => {
+    var walks = [-10.0, 10.0].map(offset => Walk.new(frame, [offset, -offset]))
+    agreement.worst_r_hat(frame, take_turns(frame, edit walks, 200, effort, edit rng), 2)
+  })
+
+  expect r_hats[0] > 1.05 and r_hats[1] < 1.02
+}
+
+// Returns how many numbers a call takes from its generator.
+fn numbers_used(count: Size, options: Options) -> F64 {
+  var rng = random.new(1), replay = random.new(1), used = 0.0
+  _ = sample(feed(), count, edit rng, options)
+  next = rng.next()
+  while replay.next() != next { used += 1.0 }
+  used
+}
+
+// The walks forget so quickly that the samples can't show the effort, but the work that's done can.
+test "effort multiplies the jumps from one sample to the next" {
+  effort = each(2, 5)
+  usual = numbers_used(800, Options {}) - numbers_used(400, Options {})
+  raised = numbers_used(800, Options { effort }) - numbers_used(400, Options { effort })
+  expect usual > 0.0 and (raised / usual).is_near(F64(effort), 0.05)
+}
+
 data Pair { first: F64, second: F64 }
 
 test "any floats at all give samples or a refusal" (

@@ -44,6 +44,28 @@ test "a walk's sample says next to nothing about its next one" {
   expect math.dot(offsets[4..], offsets[..count - 4]).abs() < 0.1 * math.dot(offsets, offsets)
 }
 
+// Returns the correlation of each value with the next one from the same walk, of the usual four.
+fn memory(values: [F64]) -> F64 {
+  mean = values.sum() / F64(values.size)
+  offsets = values.map(value => value - mean)
+  math.dot(offsets[4..], offsets[..offsets.size - 4]) / math.dot(offsets, offsets)
+}
+
+// The survey's axes cross this region's long diagonal, so without rescaling the memory is over 0.2.
+test "the warm-up lets the walks move freely along a long diagonal" {
+  size = 10
+  var region = box(List.filled(size, (-1.0, 1.0)))
+  for first in 0..size {
+    for second in 0..first {
+      var weights = List.filled(size, 0.0)
+      (weights[first], weights[second]) = (1.0, -1.0)
+      region.between(weights, -1.0, 1.0)
+    }
+  }
+
+  expect memory(draw(region).map(point => point.sum())).abs() < 0.1
+}
+
 test "a box is even on every side, however its units differ" {
   limits = [(0.0, 1e-30), (-1e20, 1e20), (1e6, 1e6 + 0.001), (5.0, 6.0)]
   points = draw(box(limits))
