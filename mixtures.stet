@@ -77,6 +77,15 @@ pub fn sample(
     effort == options.effort and last warm_up returned warmed and identical(walks, warmed)
   }
 
+  // The R-hat that's reported is the one that was measured, on all that the walks visited.
+  claim if succeeds and result.shape is :spread(spread) {
+    last agreement.worst_r_hat returned measured and identical(spread.r_hat, measured)
+  }
+
+  claim before agreement.worst_r_hat(_, visits, walk_count) {
+    walk_count == options.walks and last take_turns returned taken and identical(visits, taken)
+  }
+
   var frame = survey(region, options.tolerance)
   if frame.dimension() == 0 {
     only = frame.origin.amounts
