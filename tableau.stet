@@ -11,6 +11,14 @@ import ./wide { Wide }
 // That's why 0.1 + 0.2 counts as 0.3 here.
 const resolution = 1e-14
 
+// An edge with more blur than this passes on only a share of its owner's doubt. All of it could
+// slide the corner across the region, and real walls would then be taken for rounding.
+const slight_blur = 1e-9
+
+// On an edge with more blur than this, rounding could explain even a real rate, so rates are taken
+// as they stand. Otherwise a climb would stop short of its peak, and flatten a solid region.
+const heavy_blur = 1e-2
+
 // A slack is `constant` plus the sum of its terms, each of which is an ingredient and its weight.
 data Slack { condition: Size, is_equality: Bool, constant: F64, terms: List<(Size, F64)> }
 
@@ -148,8 +156,8 @@ fn Tableau.firm(self, vector: [Wide], is_point: Bool) -> List<F64> fails Refusal
 
   var doubts = copy own_doubts
   for edge in @edges {
-    inherited = own_doubts[edge.owner]
-    if inherited == 0.0 { continue }
+    if own_doubts[edge.owner] == 0.0 { continue }
+    inherited = own_doubts[edge.owner] * min(1.0, slight_blur / @blur(edge))
     for row, rate in edge.rates { doubts[row] += inherited * rate.high.abs() }
   }
 
@@ -157,6 +165,14 @@ fn Tableau.firm(self, vector: [Wide], is_point: Bool) -> List<F64> fails Refusal
   List.filled_by(vector.size, row => {
     if vector[row].high.abs() > doubts[row] { vector[row].high } else { 0.0 }
   })
+}
+
+// Returns the fraction of itself by which rounding in its owner's terms could change an edge.
+// That's large where two nearly parallel walls meet, since one's edge has to run a long way beside
+// the other.
+fn Tableau.blur(self, edge: Edge) -> F64 {
+  if edge.owner < @ingredient_count { return 0.0 }
+  @slack(edge.owner).doubt(edge.rates, edge.owner, is_point: false)
 }
 
 // The slack is also worked out afresh from the amounts, which shows how far the pivots have let it
@@ -179,7 +195,8 @@ fn Tableau.edges_that_move(self, row: Size, among: [Size]) -> List<Size> fails R
 }
 
 fn Tableau.moves(self, edge: Size, row: Size) -> Bool fails Refusal {
-  @edges[edge].rates[row].high != 0.0 and @firm_rates(edge)[row] != 0.0
+  @edges[edge].rates[row].high != 0.0
+    and (@firm_rates(edge)[row] != 0.0 or @blur(@edges[edge]) > heavy_blur)
 }
 
 // Returns the numbers of the row's own condition and of those that hold the row where it is.
