@@ -16,6 +16,7 @@
 
 ## Other rules that a user would notice
 - The caller's numbers are taken to be uncertain by 1 part in 10^14 of a condition's terms. A gap or an overlap that's smaller than that counts as touching, so floors of 0.1 and 0.2 under a total of 0.3 give a single point. Such a region is sampled as flat, and sides that are that close to parallel count as parallel.
+- A weight that's tiny beside its neighbors is taken as it stands, and never as 0, since it may be right in other units. If working with it uses up the solver's 32 digits, the region is refused as `:beyond_precision`.
 - A point at which a weight times an amount overflows is taken to miss that condition by infinity, unless the condition has no limits. `contains` rejects it, and `sample` refuses it as `:beyond_precision`.
 - A region with no points is empty, even if nothing limits some ingredient. Limits that are the wrong way round make it empty, and aren't an invalid condition.
 - The conditions that an empty region names do clash, but may not be the fewest that do, or the only ones.

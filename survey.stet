@@ -7,6 +7,9 @@ import ./simplex
 import ./tableau { Tableau }
 import ./wide { Wide }
 
+// No number of samples would show a wall that's out of place by this share of its range.
+const max_error = 1e-6
+
 // `center` is the mean of the corners where the slacks peak, so it's at least a fixed share of each
 // peak away from that wall. `peaks` is 0 for a row that isn't a wall.
 data Extent { center: List<Wide>, peaks: List<F64> }
@@ -20,16 +23,17 @@ pub fn survey(region: Region, tolerance: F64) -> Frame fails Refusal {
     decreases tableau.open_edges().size
 
     dimension = tableau.open_edges().size
-    extent = measure(edit tableau)
+    extent = measure(edit tableau, tolerance)
     if tableau.open_edges().size >= dimension {
       tableau.check_near_misses()
       choose_narrow_edges(edit tableau, extent.peaks)
+      check_walls(tableau, extent)
       return frame_of(tableau, extent)
     }
   }
 }
 
-fn measure(edit tableau: Tableau) -> Extent fails Refusal {
+fn measure(edit tableau: Tableau, tolerance: F64) -> Extent fails Refusal {
   var center = copy tableau.corner, peaks = List.filled(tableau.row_count(), 0.0), corners = 0.0
   for row in 0..tableau.row_count() {
     if not tableau.is_wall[row] { continue }
@@ -37,6 +41,7 @@ fn measure(edit tableau: Tableau) -> Extent fails Refusal {
     simplex.maximize(edit tableau, row)
     peak = tableau.firm_corner()[row]
     if peak <= 0.0 {
+      tableau.check_drift(tolerance)
       tableau.flatten(row)
       continue
     }
@@ -75,6 +80,22 @@ fn overshoot(tableau: Tableau, peaks: [F64]) -> (Size, Size)? {
   }
 
   found
+}
+
+// Refuses the region if the pivots have moved a wall from where the caller put it. The walks would
+// otherwise cover some other region, and nothing would show it if that lay inside the real one.
+fn check_walls(tableau: Tableau, extent: Extent) fails Refusal {
+  for row, peak in extent.peaks {
+    if not tableau.is_wall[row] { continue }
+
+    var error = tableau.error(extent.center, row, is_point: true)
+    for at in tableau.open_edges() {
+      edge = tableau.edges[at]
+      error += tableau.error(edge.rates, row, is_point: false) * extent.peaks[edge.owner]
+    }
+
+    if error > max_error * peak { fail :beyond_precision }
+  }
 }
 
 fn frame_of(tableau: Tableau, extent: Extent) -> Frame fails Refusal {

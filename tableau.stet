@@ -22,6 +22,10 @@ const heavy_blur = 1e-2
 // A slack is `constant` plus the sum of its terms, each of which is an ingredient and its weight.
 data Slack { condition: Size, is_equality: Bool, constant: F64, terms: List<(Size, F64)> }
 
+// `rounding` is what the caller's numbers leave uncertain in a slack. `drift` is how far the pivots
+// have taken it from the value that the amounts give.
+data Errors { rounding: F64, drift: F64 }
+
 // A direction that raises the row `owner` by 1, and leaves the other edges' owners alone. The edge
 // is free if its owner is an amount, open if that's a wall, and otherwise locked.
 pub data Edge { owner: Size, rates: List<Wide> }
@@ -175,18 +179,37 @@ fn Tableau.blur(self, edge: Edge) -> F64 {
   @slack(edge.owner).doubt(edge.rates, edge.owner, is_point: false)
 }
 
-// The slack is also worked out afresh from the amounts, which shows how far the pivots have let it
-// drift. Without that, a speck of drift would be trusted in a row whose true terms are all 0.
+// Without the drift, a speck of it would be trusted in a row whose true terms are all 0.
 fn Slack.doubt(self, vector: [Wide], row: Size, is_point: Bool) -> F64 {
+  errors = @errors(vector, row, is_point)
+  errors.rounding + 2.0 * errors.drift
+}
+
+fn Slack.errors(self, vector: [Wide], row: Size, is_point: Bool) -> Errors {
   var afresh = if is_point { @constant } else { 0.0 }
-  var doubt = resolution * afresh.abs()
+  var rounding = resolution * afresh.abs()
   for (ingredient, weight) in @terms {
     term = weight * vector[ingredient].high
     afresh += term
-    doubt += resolution * term.abs()
+    rounding += resolution * term.abs()
   }
 
-  doubt + 2.0 * (afresh - vector[row].high).abs()
+  Errors { rounding, drift: (afresh - vector[row].high).abs() }
+}
+
+// Returns how much of the row's drift is more than rounding. It's only large if a pivot on a tiny
+// rate has used up all of our digits.
+pub fn Tableau.error(self, vector: [Wide], row: Size, is_point: Bool) -> F64 {
+  errors = @slack(row).errors(vector, row, is_point)
+  max(0.0, errors.drift - errors.rounding)
+}
+
+// Refuses the region if the corner has drifted by more than the tolerance. Drift counts as doubt,
+// so that could make a real peak pass for 0.
+pub fn Tableau.check_drift(self, tolerance: F64) fails Refusal {
+  for row in @ingredient_count..@row_count() {
+    if @error(@corner, row, is_point: true) > tolerance { fail :beyond_precision }
+  }
 }
 
 // Returns the edges among these on which the row changes by more than rounding.
