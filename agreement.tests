@@ -20,10 +20,10 @@ expect r_hat(List.filled(400, 0.5), 4) == F64.infinity()
 // The first ingredient is the difference of two coordinates, in tiny units, and the second is
 // fixed.
 fn slanted() -> Frame {
-  Frame {
-    origin: Vector { slacks: [], amounts: [1.0, 1.0] },
-    axes: [1e-200, -1e-200].map(rate => Vector { slacks: [], amounts: [rate, 0.0] }),
-  }
+  Frame.new(Vector { slacks: [], amounts: [1.0, 1.0] }, [1e-200, -1e-200].map(rate => Vector {
+    slacks: [],
+    amounts: [rate, 0.0],
+  }))
 }
 
 test "walks that differ only in an ingredient, or only on an axis, don't agree" {

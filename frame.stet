@@ -4,12 +4,27 @@
 pub data Vector { slacks: List<F64>, amounts: List<F64> }
 
 // The origin is strictly inside the region. There's one axis for each direction that's left free.
-pub data Frame { origin: Vector, axes: List<Vector> }
+pub type Frame { pub readonly origin: Vector, pub readonly axes: List<Vector> }
+  claim every axis in @axes { have_same_sizes(axis, @origin) }
+
+pub spec fn have_same_sizes(a: Vector, b: Vector) -> Bool {
+  a.slacks.size == b.slacks.size and a.amounts.size == b.amounts.size
+}
+
+pub fn Frame.new(take origin: Vector, take axes: List<Vector>) -> Frame {
+  proved require every axis in axes { have_same_sizes(axis, origin) }
+
+  Frame { origin, axes }
+}
 
 pub fn Frame.dimension(self) -> Size { @axes.size }
 
 // Returns the point that has these coordinates.
 pub fn Frame.point(self, coordinates: [F64]) -> Vector {
+  require coordinates.size == @axes.size
+
+  claim have_same_sizes(result, @origin)
+
   // The origin is added last, so that a region far from 0 is rounded only once at that size.
   var point = @direction(coordinates)
   point.add_multiple(1.0, @origin)
@@ -19,6 +34,8 @@ pub fn Frame.point(self, coordinates: [F64]) -> Vector {
 // Returns the sum of the axes, each times its coordinate.
 pub fn Frame.direction(self, coordinates: [F64]) -> Vector {
   require coordinates.size == @axes.size
+
+  claim have_same_sizes(result, @origin)
 
   var sum = Vector {
     slacks: List.filled(@origin.slacks.size, 0.0),
@@ -30,6 +47,8 @@ pub fn Frame.direction(self, coordinates: [F64]) -> Vector {
 }
 
 fn Vector.add_multiple(edit self, factor: F64, other: Vector) {
+  proved require have_same_sizes(self, other)
+
   add_multiple(edit @slacks, factor, other.slacks)
   add_multiple(edit @amounts, factor, other.amounts)
 }

@@ -81,7 +81,7 @@ test "walks that are stuck in different places are seen to disagree" {
   var frame = survey(box([(0.0, 1.0), (0.0, 1.0)]), 1e-9), rng = random.new(1)
 
   // The axes are now nearly parallel, so the walks can hardly move sideways.
-  frame.axes = [frame.direction([1.0, 0.001]), frame.direction([1.0, -0.001])]
+  frame = Frame.new(frame.origin, [frame.direction([1.0, 0.001]), frame.direction([1.0, -0.001])])
   var walks = [-100.0, 100.0].map(offset => Walk.new(frame, [offset, -offset]))
   visits = take_turns(frame, edit walks, 200, 1, edit rng)
   expect agreement.worst_r_hat(frame, visits, 2) > 2.0
@@ -89,7 +89,7 @@ test "walks that are stuck in different places are seen to disagree" {
 
 test "more effort brings walks together that were slow to meet" {
   var frame = survey(box([(0.0, 1.0), (0.0, 1.0)]), 1e-9), rng = random.new(1)
-  frame.axes = [frame.direction([1.0, 0.02]), frame.direction([1.0, -0.02])]
+  frame = Frame.new(frame.origin, [frame.direction([1.0, 0.02]), frame.direction([1.0, -0.02])])
   r_hats = [1, 100].map(effort => {
     var walks = [-10.0, 10.0].map(offset => Walk.new(frame, [offset, -offset]))
     agreement.worst_r_hat(frame, take_turns(frame, edit walks, 200, effort, edit rng), 2)

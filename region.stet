@@ -161,6 +161,8 @@ pub fn Condition.miss(self, point: [F64]) -> F64 {
 }
 
 fn Condition.overflows_at(self, point: [F64]) -> Bool {
+  require point.size == @weights.size
+
   for at, weight in @weights {
     if not (weight * point[at]).is_finite() { return true }
   }

@@ -17,6 +17,8 @@ type Goal =
 
 // Returns a tableau that's at a corner of the region, and has no free edges.
 pub fn first_corner(region: Region, tolerance: F64) -> Tableau fails Refusal {
+  claim if succeeds { result.ingredient_count == region.ingredient_count }
+
   var tableau = Tableau.new(region)
   tableau.remove_equalities()
   for edge in tableau.free_edges() { move_to_nearest_wall(edit tableau, edge) }
@@ -37,12 +39,20 @@ pub fn first_corner(region: Region, tolerance: F64) -> Tableau fails Refusal {
 
 // Moves to a corner where the row is as high as it can be.
 pub fn maximize(edit tableau: Tableau, row: Size) fails Refusal {
+  proved require row < tableau.row_count()
+
+  claim tableau.is_same_size(old tableau)
+
   climb(edit tableau, row, :peak)
   tableau.excuse_near_misses()
 }
 
 // The nearest wall is chosen so that a huge, idle limit never swamps the other numbers.
 fn move_to_nearest_wall(edit tableau: Tableau, edge: Size) fails Refusal {
+  proved require edge < tableau.edges.size
+
+  claim tableau.is_same_size(old tableau)
+
   rates = tableau.firm_rates(edge)
   var crossed = List<Size>()
   for row, rate in rates {
@@ -54,6 +64,10 @@ fn move_to_nearest_wall(edit tableau: Tableau, edge: Size) fails Refusal {
 }
 
 fn meet_wall(edit tableau: Tableau, row: Size, tolerance: F64) fails Refusal {
+  proved require tableau.has_slack(row)
+
+  claim tableau.is_same_size(old tableau)
+
   climb(edit tableau, row, :meet)
   if tableau.corner[row].high >= 0.0 { return }
   if tableau.firm_corner()[row] < 0.0 { tableau.note_miss(row, tolerance) }
@@ -63,14 +77,18 @@ fn meet_wall(edit tableau: Tableau, row: Size, tolerance: F64) fails Refusal {
 }
 
 fn climb(edit tableau: Tableau, row: Size, goal: Goal) fails Refusal {
+  proved require row < tableau.row_count()
+
+  claim tableau.is_same_size(old tableau)
+
   for pivots in 0..max_pivots_per_row * tableau.row_count() {
     if goal is :meet and tableau.corner[row].high >= 0.0 { return }
 
     // The steepest edge is usually quickest, but only Bland's rule of the lowest row can't cycle.
     is_slow = pivots > tableau.row_count()
     rising = tableau.open_edges().filter(edge => tableau.edges[edge].rates[row].high > 0.0)
-    edge = tableau.best_edge(row, rising, each_edge => {
-      if is_slow { -F64(each_edge.owner) } else { each_edge.rates[row].high }
+    edge = tableau.best_edge(row, rising, (owner, rate) => {
+      if is_slow { -F64(owner) } else { rate }
     }) else return
 
     stop = first_stop(tableau, edge, row, goal) else fail unbounded_along(tableau, edge)
@@ -82,6 +100,10 @@ fn climb(edit tableau: Tableau, row: Size, goal: Goal) fails Refusal {
 
 // Returns the row that first reaches 0 along an edge. The lowest row wins a tie.
 fn first_stop(tableau: Tableau, edge: Size, climbing: Size, goal: Goal) -> Size? fails Refusal {
+  proved require edge < tableau.edges.size
+
+  claim if succeeds and result is some(stop) { stop < tableau.row_count() }
+
   var nearest: Size? = none, shortest = wide.zero
   for row, firm_rate in tableau.firm_rates(edge) {
     can_stop = match goal {
@@ -106,6 +128,8 @@ fn distance_to_zero(value: Wide, rate: Wide) -> Wide {
 }
 
 fn unbounded_along(tableau: Tableau, edge: Size) -> Refusal fails Refusal {
+  proved require edge < tableau.edges.size
+
   tableau.check_near_misses()
   amounts = tableau.firm_rates(edge)
   ingredient = amounts[..tableau.ingredient_count].find_where(rate => rate != 0.0)

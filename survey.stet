@@ -1,5 +1,7 @@
 // Finds a region's true dimension and a point well inside it, by maximizing each slack in turn.
 
+must not panic
+
 import ./frame { Frame, Vector }
 import ./refusal { Refusal }
 import ./region { Region }
@@ -14,8 +16,14 @@ const max_error = 1e-6
 // peak away from that wall. `peaks` is 0 for a row that isn't a wall.
 data Extent { center: List<Wide>, peaks: List<F64> }
 
+spec fn Extent.fits(self, tableau: Tableau) -> Bool {
+  @center.size == tableau.row_count() and @peaks.size == tableau.row_count()
+}
+
 // Returns a frame for the region, which has no axes if the region is a single point.
 pub fn survey(region: Region, tolerance: F64) -> Frame fails Refusal {
+  claim terminates
+
   var tableau = simplex.first_corner(region, tolerance)
 
   // Inequalities can hide an equality. Finding one changes the edges, so the measuring starts over.
@@ -34,6 +42,9 @@ pub fn survey(region: Region, tolerance: F64) -> Frame fails Refusal {
 }
 
 fn measure(edit tableau: Tableau, tolerance: F64) -> Extent fails Refusal {
+  claim tableau.is_same_size(old tableau)
+  claim if succeeds { result.fits(tableau) }
+
   var center = copy tableau.corner, peaks = List.filled(tableau.row_count(), 0.0), corners = 0.0
   for row in 0..tableau.row_count() {
     if not tableau.is_wall[row] { continue }
@@ -60,6 +71,10 @@ fn measure(edit tableau: Tableau, tolerance: F64) -> Extent fails Refusal {
 // owner's. The edges then lie along the region, however thin or slanted that is, and so lose
 // nothing when they're rounded to floats. Each pivot halves the volume that they span.
 fn choose_narrow_edges(edit tableau: Tableau, peaks: [F64]) fails Refusal {
+  proved require peaks.size == tableau.row_count()
+
+  claim tableau.is_same_size(old tableau)
+
   for _ in 0..simplex.max_pivots_per_row * tableau.row_count() + 1 {
     (edge, row) = overshoot(tableau, peaks) else return
     tableau.pivot(edge, row)
@@ -69,6 +84,10 @@ fn choose_narrow_edges(edit tableau: Tableau, peaks: [F64]) fails Refusal {
 }
 
 fn overshoot(tableau: Tableau, peaks: [F64]) -> (Size, Size)? {
+  proved require peaks.size == tableau.row_count()
+
+  claim if result is some((edge, row)) { edge < tableau.edges.size and row < tableau.row_count() }
+
   var found: (Size, Size)? = none, worst = 2.0
   for edge in tableau.open_edges() {
     length = peaks[tableau.edges[edge].owner]
@@ -85,6 +104,8 @@ fn overshoot(tableau: Tableau, peaks: [F64]) -> (Size, Size)? {
 // Refuses the region if the pivots have moved a wall from where the caller put it. The walks would
 // otherwise cover some other region, and nothing would show it if that lay inside the real one.
 fn check_walls(tableau: Tableau, extent: Extent) fails Refusal {
+  proved require extent.fits(tableau)
+
   for row, peak in extent.peaks {
     if not tableau.is_wall[row] { continue }
 
@@ -99,6 +120,8 @@ fn check_walls(tableau: Tableau, extent: Extent) fails Refusal {
 }
 
 fn frame_of(tableau: Tableau, extent: Extent) -> Frame fails Refusal {
+  proved require extent.fits(tableau)
+
   origin = vector_of(tableau, extent.peaks, extent.center, 1.0)
   axes = tableau.open_edges().map(at => {
     edge = tableau.edges[at]
@@ -106,11 +129,18 @@ fn frame_of(tableau: Tableau, extent: Extent) -> Frame fails Refusal {
   })
 
   if not origin.slacks.all(slack => slack > 0.0) { fail :beyond_precision }
-  Frame { origin, axes }
+  Frame.new(origin, axes)
 }
 
 // Slacks are given as shares of their peaks, so that the walks never see the caller's units.
 fn vector_of(tableau: Tableau, peaks: [F64], rows: [Wide], scale: F64) -> Vector fails Refusal {
+  proved require peaks.size == tableau.row_count(), rows.size == tableau.row_count()
+
+  claim if succeeds {
+    result.amounts.size == tableau.ingredient_count
+      and result.slacks.size == tableau.is_wall.count_of(true)
+  }
+
   amounts = rows[..tableau.ingredient_count].map(amount => amount.high * scale)
   var slacks = List<F64>()
   for row, slack in rows {

@@ -45,9 +45,33 @@ pub type Tableau {
   squeezed_by: Map<Size, List<Size>> = Map(),
   near_misses: List<NearMiss> = [],
 }
+  claim @corner.size == @ingredient_count + @slacks.size and @is_wall.size == @corner.size
+  claim @edges.size == @ingredient_count
+  claim every edge in @edges {
+    edge.rates.size == @corner.size and edge.owner < @corner.size
+  }
+  claim every row in 0..@ingredient_count { not @is_wall[row] }
+  claim every slack in @slacks { slack.fits(@ingredient_count) }
+  claim every miss in @near_misses { miss.row < @corner.size }
+
+spec fn Slack.fits(self, size: Int) -> Bool {
+  every term in @terms { term.0 < size }
+}
+
+pub spec fn Tableau.has_slack(self, row: Int) -> Bool { @ingredient_count <= row < @corner.size }
+
+pub spec fn Tableau.has_edges(self, edges: [Size]) -> Bool {
+  every edge in edges { edge < @edges.size }
+}
+
+pub spec fn Tableau.is_same_size(self, other: Tableau) -> Bool {
+  @ingredient_count == other.ingredient_count and @corner.size == other.corner.size
+}
 
 // Starts at the origin, with a free edge for each ingredient.
 pub fn Tableau.new(region: Region) -> Tableau {
+  claim result.ingredient_count == region.ingredient_count
+
   count = region.ingredient_count
   slacks = slacks_of(region)
   corner = List.filled(count, wide.zero) + slacks.map(slack => Wide { high: slack.constant })
@@ -67,6 +91,8 @@ pub fn Tableau.new(region: Region) -> Tableau {
 }
 
 fn slacks_of(region: Region) -> List<Slack> {
+  claim every slack in result { slack.fits(region.ingredient_count) }
+
   var slacks = List<Slack>()
   for number, condition in region.conditions {
     is_equality = condition.low == condition.high
@@ -85,6 +111,8 @@ fn slacks_of(region: Region) -> List<Slack> {
 }
 
 fn terms_of(weights: [F64], sign: F64) -> List<(Size, F64)> {
+  claim every term in result { term.0 < weights.size }
+
   var terms = List<(Size, F64)>()
   for ingredient, weight in weights {
     if weight != 0.0 { terms.push((ingredient, sign * weight)) }
@@ -96,6 +124,8 @@ fn terms_of(weights: [F64], sign: F64) -> List<(Size, F64)> {
 pub fn Tableau.row_count(self) -> Size { @corner.size }
 
 pub fn Tableau.is_equality(self, row: Size) -> Bool {
+  proved require row < @row_count()
+
   row >= @ingredient_count and @slack(row).is_equality
 }
 
@@ -104,6 +134,8 @@ pub fn Tableau.free_edges(self) -> List<Size> { @edges_where(owner => owner < @i
 pub fn Tableau.open_edges(self) -> List<Size> { @edges_where(owner => @is_wall[owner]) }
 
 fn Tableau.edges_where(self, is_wanted: fn(Size) -> Bool) -> List<Size> {
+  claim every edge in result { edge < @edges.size and is_wanted(@edges[edge].owner) }
+
   var found = List<Size>()
   for at, edge in @edges {
     if is_wanted(edge.owner) { found.push(at) }
@@ -112,10 +144,18 @@ fn Tableau.edges_where(self, is_wanted: fn(Size) -> Bool) -> List<Size> {
   found
 }
 
-fn Tableau.slack(self, row: Size) -> read Slack { @slacks[row - @ingredient_count] }
+fn Tableau.slack(self, row: Size) -> read Slack {
+  proved require @has_slack(row)
+
+  @slacks[row - @ingredient_count]
+}
 
 // Moves along an edge to where `row` is 0, and makes that row the edge's owner.
 pub fn Tableau.pivot(edit self, edge: Size, row: Size) fails Refusal {
+  proved require edge < @edges.size, row < @row_count()
+
+  claim @is_same_size(old self)
+
   rate = @edges[edge].rates[row]
   var rates = @edges[edge].rates.map(each_rate => each_rate.over(rate))
   rates[row] = wide.one
@@ -143,16 +183,26 @@ pub fn Tableau.pivot(edit self, edge: Size, row: Size) fails Refusal {
 fn is_finite(vector: [Wide]) -> Bool { vector.all(value => value.high.is_finite()) }
 
 // Returns the corner, with 0 for each value that rounding in the caller's numbers could explain.
-pub fn Tableau.firm_corner(self) -> List<F64> fails Refusal { @firm(@corner, is_point: true) }
+pub fn Tableau.firm_corner(self) -> List<F64> fails Refusal {
+  claim if succeeds { result.size == @row_count() }
+
+  @firm(@corner, is_point: true)
+}
 
 // Returns an edge's rates, with 0 for each that rounding in the caller's numbers could explain.
 pub fn Tableau.firm_rates(self, edge: Size) -> List<F64> fails Refusal {
+  proved require edge < @edges.size
+
   @firm(@edges[edge].rates, is_point: false)
 }
 
 // A row is in doubt by the rounding in its own terms, and by that in the conditions which fix the
 // vector, as it's passed on along their edges. No choice of units changes the verdict.
 fn Tableau.firm(self, vector: [Wide], is_point: Bool) -> List<F64> fails Refusal {
+  proved require vector.size == @row_count()
+
+  claim if succeeds { result.size == vector.size }
+
   var own_doubts = List.filled(@ingredient_count, 0.0)
   for at, slack in @slacks {
     own_doubts.push(slack.doubt(vector, @ingredient_count + at, is_point))
@@ -175,17 +225,23 @@ fn Tableau.firm(self, vector: [Wide], is_point: Bool) -> List<F64> fails Refusal
 // That's large where two nearly parallel walls meet, since one's edge has to run a long way beside
 // the other.
 fn Tableau.blur(self, edge: Edge) -> F64 {
+  proved require edge.owner < @row_count(), edge.rates.size == @row_count()
+
   if edge.owner < @ingredient_count { return 0.0 }
   @slack(edge.owner).doubt(edge.rates, edge.owner, is_point: false)
 }
 
 // Without the drift, a speck of it would be trusted in a row whose true terms are all 0.
 fn Slack.doubt(self, vector: [Wide], row: Size, is_point: Bool) -> F64 {
+  proved require row < vector.size, @fits(vector.size)
+
   errors = @errors(vector, row, is_point)
   errors.rounding + 2.0 * errors.drift
 }
 
 fn Slack.errors(self, vector: [Wide], row: Size, is_point: Bool) -> Errors {
+  proved require row < vector.size, @fits(vector.size)
+
   var afresh = if is_point { @constant } else { 0.0 }
   var rounding = resolution * afresh.abs()
   for (ingredient, weight) in @terms {
@@ -200,6 +256,8 @@ fn Slack.errors(self, vector: [Wide], row: Size, is_point: Bool) -> Errors {
 // Returns how much of the row's drift is more than rounding. It's only large if a pivot on a tiny
 // rate has used up all of our digits.
 pub fn Tableau.error(self, vector: [Wide], row: Size, is_point: Bool) -> F64 {
+  proved require vector.size == @row_count(), @has_slack(row)
+
   errors = @slack(row).errors(vector, row, is_point)
   max(0.0, errors.drift - errors.rounding)
 }
@@ -214,16 +272,26 @@ pub fn Tableau.check_drift(self, tolerance: F64) fails Refusal {
 
 // Returns the edges among these on which the row changes by more than rounding.
 fn Tableau.edges_that_move(self, row: Size, among: [Size]) -> List<Size> fails Refusal {
+  proved require row < @row_count(), @has_edges(among)
+
+  claim if succeeds {
+    every edge in result { among.has(edge) }
+  }
+
   among.filter(edge => @moves(edge, row))
 }
 
 fn Tableau.moves(self, edge: Size, row: Size) -> Bool fails Refusal {
+  proved require edge < @edges.size, row < @row_count()
+
   @edges[edge].rates[row].high != 0.0
     and (@firm_rates(edge)[row] != 0.0 or @blur(@edges[edge]) > heavy_blur)
 }
 
 // Returns the numbers of the row's own condition and of those that hold the row where it is.
 fn Tableau.conflict(self, row: Size) -> List<Size> fails Refusal {
+  proved require @has_slack(row)
+
   holding = @edges_that_move(row, @edges_where(owner => owner >= @ingredient_count))
   var conditions: List<Size> = [@slack(row).condition]
   for edge in holding {
@@ -237,10 +305,15 @@ fn Tableau.conflict(self, row: Size) -> List<Size> fails Refusal {
   conditions
 }
 
-// Returns the edge among these that moves the row and has the highest score, if any moves it.
-pub fn Tableau.best_edge(self, row: Size, among: [Size], score: fn(Edge) -> F64) -> Size?
+// Returns the edge among these that moves the row and has the highest score, if any moves it. A
+// score comes from the edge's owner and the row's rate.
+pub fn Tableau.best_edge(self, row: Size, among: [Size], score: fn(Size, F64) -> F64) -> Size?
     fails Refusal {
-  for edge in among.sorted_by(each_edge => -score(@edges[each_edge])) {
+  proved require row < @row_count(), @has_edges(among)
+
+  claim if succeeds and result is some(best) { best < @edges.size }
+
+  for edge in among.sorted_by(at => -score(@edges[at].owner, @edges[at].rates[row].high)) {
     if @moves(edge, row) { return edge }
   }
 
@@ -249,9 +322,11 @@ pub fn Tableau.best_edge(self, row: Size, among: [Size], score: fn(Edge) -> F64)
 
 // Locks one edge for each equality, except for those that the earlier ones already decide.
 pub fn Tableau.remove_equalities(edit self) fails Refusal {
+  claim @is_same_size(old self)
+
   for row in 0..@row_count() {
     if not @is_equality(row) { continue }
-    steepest = @best_edge(row, @free_edges(), edge => edge.rates[row].high.abs())
+    steepest = @best_edge(row, @free_edges(), (_, rate) => rate.abs())
     if steepest is some(edge) { @pivot(edge, row) }
   }
 }
@@ -266,6 +341,10 @@ pub fn Tableau.check_equalities(edit self, tolerance: F64) fails Refusal {
 // Refuses the region because the row can't be brought to 0, unless it's within the tolerance. Such
 // a miss may yet turn out to be rounding, at a corner where the row's terms are larger than here.
 pub fn Tableau.note_miss(edit self, row: Size, tolerance: F64) fails Refusal {
+  proved require @has_slack(row)
+
+  claim @is_same_size(old self)
+
   conflict = @conflict(row)
   if @corner[row].high.abs() > tolerance { fail :empty(conflict) }
   @near_misses.push(NearMiss { row, conflict })
@@ -273,6 +352,8 @@ pub fn Tableau.note_miss(edit self, row: Size, tolerance: F64) fails Refusal {
 
 // Forgets the near misses that are no more than rounding at this corner.
 pub fn Tableau.excuse_near_misses(edit self) fails Refusal {
+  claim @is_same_size(old self)
+
   if @near_misses.is_empty() { return }
   values = @firm_corner()
   @near_misses.retain(miss => values[miss.row] != 0.0)
@@ -287,6 +368,10 @@ pub fn Tableau.check_near_misses(self) fails Refusal {
 // Records that a wall's slack is at its peak here, and that the peak is 0. Every edge that would
 // lower it is then of no use, and is locked.
 pub fn Tableau.flatten(edit self, row: Size) fails Refusal {
+  proved require @has_slack(row)
+
+  claim @is_same_size(old self)
+
   conditions = @conflict(row)
   for edge in @edges_that_move(row, @open_edges()) {
     owner = @edges[edge].owner

@@ -51,7 +51,7 @@ fn rescale(edit frame: Frame, edit walks: [Walk], center: [F64], stretch: [List<
     frame.direction(stretch.map(row => if column < row.size { row[column] } else { 0.0 }))
   })
 
-  frame = Frame { origin: frame.point(center), axes }
+  frame = Frame.new(frame.point(center), axes)
   for edit walk in walks {
     offset = List.filled_by(center.size, axis => walk.coordinates[axis] - center[axis])
     walk = Walk.new(frame, solve(stretch, offset))

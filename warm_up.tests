@@ -3,13 +3,10 @@ import ./frame { Vector }
 // A strip along the diagonal of its axes, which is 2 long and a thousand times thinner. Its amounts
 // are the distances along it and across it, as shares of the distance to the wall.
 fn needle() -> Frame {
-  Frame {
-    origin: Vector { slacks: [1.0, 1.0, 1.0, 1.0], amounts: [0.0, 0.0] },
-    axes: [
-      Vector { slacks: [1.0, -1.0, 1000.0, -1000.0], amounts: [1.0, 1000.0] },
-      Vector { slacks: [1.0, -1.0, -1000.0, 1000.0], amounts: [1.0, -1000.0] },
-    ],
-  }
+  Frame.new(Vector { slacks: [1.0, 1.0, 1.0, 1.0], amounts: [0.0, 0.0] }, [
+    Vector { slacks: [1.0, -1.0, 1000.0, -1000.0], amounts: [1.0, 1000.0] },
+    Vector { slacks: [1.0, -1.0, -1000.0, 1000.0], amounts: [1.0, -1000.0] },
+  ])
 }
 
 test "a thin, slanted region ends up round" {
