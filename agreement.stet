@@ -10,6 +10,9 @@ pub const min_points_per_walk = 100
 // Returns the worst R-hat of any ingredient or axis. The axes count because a thin direction hardly
 // shows in the ingredients. `visits` has the coordinates of the walks' points, taken in turns.
 pub fn worst_r_hat(frame: Frame, visits: [List<F64>], walk_count: Size) -> F64 {
+  require walk_count > 0
+  proved require every visit in visits { visit.size == frame.axes.size }
+
   var worst = 0.0
   for axis in 0..frame.dimension() {
     worst = max(worst, r_hat(visits.map(visit => visit[axis]), walk_count))
@@ -26,6 +29,8 @@ pub fn worst_r_hat(frame: Frame, visits: [List<F64>], walk_count: Size) -> F64 {
 // Returns how an ingredient depends on the coordinates, or none if it's fixed. Its offset and its
 // units are left out, since they don't change R-hat and could drown its variance in rounding.
 fn unit_weights(frame: Frame, ingredient: Size) -> List<F64>? {
+  require ingredient < frame.origin.amounts.size
+
   largest = try frame.axes.map(axis => axis.amounts[ingredient].abs()).max()
   if largest == 0.0 { return none }
   frame.axes.map(axis => axis.amounts[ingredient] / largest)
@@ -33,6 +38,8 @@ fn unit_weights(frame: Frame, ingredient: Size) -> List<F64>? {
 
 // The walks take turns in `values`. A few at the end are left out, to make equal halves.
 fn r_hat(values: [F64], walk_count: Size) -> F64 {
+  require walk_count > 0
+
   length = values.size / walk_count / 2
   var halves = List<List<F64>>()
   for walk in 0..walk_count {

@@ -7,13 +7,26 @@ import ./frame { add_multiple }
 // The running sums from which a mean and a covariance follow. The points are assumed to lie around
 // 0, or else subtracting the mean would lose digits.
 pub type Cloud { count: F64, sums: List<F64>, products: List<List<F64>> }
+  claim @products.size == @sums.size and is_matrix(@products)
+
+pub spec fn is_matrix(rows: [List<F64>]) -> Bool {
+  every row, entries in rows { entries.size == row + 1 }
+}
+
+pub spec fn Cloud.dimension(self) -> Int { @sums.size }
 
 pub fn Cloud.new(dimension: Size) -> Cloud {
+  claim result.dimension() == dimension
+
   products = List.filled_by(dimension, row => List.filled(row + 1, 0.0))
   Cloud { count: 0.0, sums: List.filled(dimension, 0.0), products }
 }
 
 pub fn Cloud.add(edit self, point: [F64]) {
+  proved require point.size == @dimension()
+
+  claim @dimension() == (old self).dimension()
+
   @count += 1.0
   add_multiple(edit @sums, 1.0, point)
   for row, edit products in @products { add_multiple(edit products, point[row], point[..row + 1]) }
@@ -22,6 +35,8 @@ pub fn Cloud.add(edit self, point: [F64]) {
 pub fn Cloud.mean(self) -> List<F64> { @sums.map(sum => sum / @count) }
 
 pub fn Cloud.covariance(self) -> List<List<F64>> {
+  claim is_matrix(result) and result.size == @dimension()
+
   mean = @mean()
   map_entries(@products, (row, column, sum) => sum / @count - mean[row] * mean[column])
 }
@@ -29,6 +44,10 @@ pub fn Cloud.covariance(self) -> List<List<F64>> {
 // Returns the triangle that gives the matrix when it's multiplied by its transpose, or none if the
 // matrix isn't positive definite.
 pub fn cholesky(matrix: [List<F64>]) -> List<List<F64>>? {
+  proved require is_matrix(matrix)
+
+  claim if result is some(factor) { is_matrix(factor) and factor.size == matrix.size }
+
   var triangle = List<List<F64>>()
   for row, entries in matrix {
     var solved = solve(triangle, entries[..row])
@@ -44,6 +63,9 @@ pub fn cholesky(matrix: [List<F64>]) -> List<List<F64>>? {
 // Returns the vector that the triangle turns into `target`.
 pub fn solve(triangle: [List<F64>], target: [F64]) -> List<F64> {
   require triangle.size == target.size
+  proved require is_matrix(triangle)
+
+  claim result.size == target.size
 
   var solved = List<F64>()
   for row, entries in triangle {
@@ -55,6 +77,8 @@ pub fn solve(triangle: [List<F64>], target: [F64]) -> List<F64> {
 
 // Says whether the variance is under the limit in every direction, and not just along the axes.
 pub fn is_variance_under(covariance: [List<F64>], limit: F64) -> Bool {
+  proved require is_matrix(covariance)
+
   room = map_entries(covariance, (row, column, entry) => {
     if row == column { limit - entry } else { -entry }
   })
@@ -63,6 +87,8 @@ pub fn is_variance_under(covariance: [List<F64>], limit: F64) -> Bool {
 }
 
 fn map_entries(matrix: [List<F64>], f: fn(Size, Size, F64) -> F64) -> List<List<F64>> {
+  proved require is_matrix(matrix)
+
   List.filled_by(matrix.size, row => {
     List.filled_by(row + 1, column => f(row, column, matrix[row][column]))
   })

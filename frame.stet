@@ -11,6 +11,10 @@ pub spec fn have_same_sizes(a: Vector, b: Vector) -> Bool {
   a.slacks.size == b.slacks.size and a.amounts.size == b.amounts.size
 }
 
+pub spec fn Frame.is_same_size(self, other: Frame) -> Bool {
+  @axes.size == other.axes.size and have_same_sizes(@origin, other.origin)
+}
+
 pub fn Frame.new(take origin: Vector, take axes: List<Vector>) -> Frame {
   proved require every axis in axes { have_same_sizes(axis, origin) }
 

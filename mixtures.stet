@@ -9,6 +9,8 @@
 
 pub module
 
+must not panic
+
 import random
 import ./agreement
 import ./frame { Frame }
@@ -113,16 +115,20 @@ fn take_turns(
   effort: Effort,
   edit rng: random.Rng,
 ) -> List<List<F64>> {
-  claim result.size == turns
-  claim Walk.advance.calls.size == turns
-  claim before Walk.advance(_, _, sweeps, _) {
-    sweeps == effort * sweeps_to_forget(frame.dimension())
-  }
+  require walks.size > 0
+  proved require every walk in walks { walk.fits(frame) }
+
+  claim result.size == turns and every visit in result { visit.size == frame.axes.size }
+  claim if succeeds { Walk.advance.calls.size == effort * turns }
+  claim before Walk.advance(_, _, sweeps, _) { sweeps == sweeps_to_forget(frame.dimension()) }
 
   var visits = List<List<F64>>()
   for turn in 0..turns {
     edit walk = walks[turn % walks.size]
-    walk.advance(frame, effort * sweeps_to_forget(frame.dimension()), edit rng)
+    for _ in 0..effort {
+      walk.advance(frame, sweeps_to_forget(frame.dimension()), edit rng)
+    }
+
     visits.push(walk.coordinates)
   }
 
@@ -131,6 +137,8 @@ fn take_turns(
 
 // Tests a point against the caller's own conditions, so that nothing rests on the geometry.
 fn check(region: Region, point: [F64], tolerance: Tolerance) fails Refusal {
+  require point.size == region.ingredient_count
+
   claim if succeeds { is_inside(point, region, tolerance) }
 
   if region.contains(point, tolerance) { return }

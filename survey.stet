@@ -1,7 +1,5 @@
 // Finds a region's true dimension and a point well inside it, by maximizing each slack in turn.
 
-must not panic
-
 import ./frame { Frame, Vector }
 import ./refusal { Refusal }
 import ./region { Region }
@@ -23,6 +21,7 @@ spec fn Extent.fits(self, tableau: Tableau) -> Bool {
 // Returns a frame for the region, which has no axes if the region is a single point.
 pub fn survey(region: Region, tolerance: F64) -> Frame fails Refusal {
   claim terminates
+  claim if succeeds { result.origin.amounts.size == region.ingredient_count }
 
   var tableau = simplex.first_corner(region, tolerance)
 

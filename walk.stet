@@ -8,14 +8,26 @@ import ./frame { Frame, add_multiple }
 // `slacks` follows from the coordinates, and is kept so that a jump needn't work it out.
 pub type Walk { pub readonly coordinates: List<F64>, slacks: List<F64> }
 
+pub spec fn Walk.fits(self, frame: Frame) -> Bool {
+  @coordinates.size == frame.axes.size and @slacks.size == frame.origin.slacks.size
+}
+
 pub fn Walk.new(frame: Frame, take coordinates: List<F64>) -> Walk {
+  require coordinates.size == frame.dimension()
+
+  claim result.fits(frame)
+
   Walk { slacks: frame.point(coordinates).slacks, coordinates }
 }
 
 // Returns how many sweeps it takes for a walk in a round region to all but forget where it was.
-pub fn sweeps_to_forget(dimension: Size) -> Size { dimension + 2 }
+pub fn sweeps_to_forget(dimension: Size) -> Int { dimension + 2 }
 
-pub fn Walk.advance(edit self, frame: Frame, sweeps: Size, edit rng: random.Rng) {
+pub fn Walk.advance(edit self, frame: Frame, sweeps: Int, edit rng: random.Rng) {
+  proved require @fits(frame)
+
+  claim @fits(frame)
+
   for _ in 0..sweeps { @sweep(frame, edit rng) }
 
   // This clears the rounding that the jumps have added up.
@@ -25,6 +37,10 @@ pub fn Walk.advance(edit self, frame: Frame, sweeps: Size, edit rng: random.Rng)
 // Makes one jump in any direction, and then one for each dimension along a random axis. The axes
 // are that many times cheaper, and the other jump gets out of corners where they're all short.
 pub fn Walk.sweep(edit self, frame: Frame, edit rng: random.Rng) {
+  proved require @fits(frame)
+
+  claim @fits(frame)
+
   heading = List.filled_by(frame.dimension(), _ => rng.normal())
   var rates = List.filled(@slacks.size, 0.0)
   for at, axis in frame.axes { add_multiple(edit rates, heading[at], axis.slacks) }
