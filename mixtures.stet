@@ -72,6 +72,24 @@ pub fn sample(
       and every point in result.points { identical(point, only) }
   }
 
+  // The survey's verdict is passed on as it is, and reaching one takes no random numbers.
+  claim if survey(region, options.tolerance) fails reason {
+    fails given and identical(given, reason) and identical(rng, old rng)
+  }
+
+  claim if survey(region, options.tolerance) returns found {
+    if succeeds {
+      match result.shape {
+        :single_point(_) => found.dimension() == 0 and identical(rng, old rng)
+        :spread(spread) => spread.dimension == found.dimension() > 0
+      }
+    } else {
+      // The only other reason to refuse is a point that really is outside the region.
+      (fails :tolerance_too_tight(_) or fails :beyond_precision)
+        and any check(_, point, _) failed _ { not is_inside(point, region, options.tolerance) }
+    }
+  }
+
   // The points come from walks that were warmed up, and that have had the effort asked for.
   claim if succeeds and result.shape is :spread(_) { take_turns called }
   claim before warm_up(_, walk_count, _) { walk_count == options.walks }
@@ -139,7 +157,18 @@ fn take_turns(
 fn check(region: Region, point: [F64], tolerance: Tolerance) fails Refusal {
   require point.size == region.ingredient_count
 
-  claim if succeeds { is_inside(point, region, tolerance) }
+  claim succeeds == is_inside(point, region, tolerance)
+  claim if fails reason {
+    match reason {
+      :tolerance_too_tight(miss) => {
+        miss.condition < region.conditions.size
+          and miss.amount == region.conditions[miss.condition].miss(point)
+          and miss.amount > tolerance
+      }
+      :beyond_precision => true
+      :empty(_) | :unbounded(_) => false
+    }
+  }
 
   if region.contains(point, tolerance) { return }
   for number, condition in region.conditions {
