@@ -71,6 +71,21 @@ test "a single point has to meet the tolerance too" {
   )
 }
 
+test "the default options are those that the README states" {
+  Options { tolerance, walks, effort } = Options {}
+  expect tolerance == 1e-9 and walks == 4 and effort == 1
+}
+
+test "with no options, a miss of 4.7e-10 is allowed and one of 3.7e-9 isn't" {
+  var small = Region.new(1), large = Region.new(1), rng = random.new(1)
+  small.exactly([3.0], 1e7)
+  large.exactly([3.0], 1e8)
+
+  expect sample(small, 1, edit rng).points == [[1e7 / 3.0]]
+  miss = Miss { condition: 0, amount: F64(2).powi(-28) }
+  expect sample(large, 1, edit rng) fails Refusal.tolerance_too_tight(miss)
+}
+
 test "a point whose terms overflow is beyond precision, since no tolerance would help" {
   var region = Region.new(1)
   region.at_least([2.0], 0.0)
