@@ -130,6 +130,11 @@ test "effort multiplies the jumps from one sample to the next" {
   expect usual > 0.0 and (raised / usual).is_near(F64(effort), 0.05)
 }
 
+test "the warm-up stops once the region is round, and costs less than 800 samples" {
+  per_400 = numbers_used(800, Options {}) - numbers_used(400, Options {})
+  expect numbers_used(400, Options {}) - per_400 < 2.0 * per_400
+}
+
 data Pair { first: F64, second: F64 }
 
 test "any floats at all give samples or a refusal" (

@@ -22,6 +22,9 @@ spec fn Extent.fits(self, tableau: Tableau) -> Bool {
 pub fn survey(region: Region, tolerance: F64) -> Frame fails Refusal {
   claim terminates
   claim if succeeds { result.origin.amounts.size == region.ingredient_count }
+  claim if succeeds {
+    every slack in result.origin.slacks { slack > 0.0 }
+  }
 
   var tableau = simplex.first_corner(region, tolerance)
 

@@ -1,3 +1,4 @@
+import random
 import ./shapes { blends, box }
 
 test "the origin is well inside, and the total removes one direction" {
@@ -73,4 +74,21 @@ test "a miss is excused if it's rounding at the region's size, and is within the
   expect survey(near_miss(1.0, 1e-12, is_equality), 1e-9) fails Refusal.empty([2, 3])
   expect survey(near_miss(1e30, 1.0, is_equality), 1e-9) fails Refusal.empty([2, 3])
   expect survey(near_miss(F64.infinity(), 1e-12, is_equality), 1e-9) fails Refusal.empty([2, 3])
+}
+
+test "a near miss makes a region empty, even beside an ingredient that nothing limits" {
+  var region = Region.new(2)
+  region.limit(0, 1.0, 1.0 - 1e-12)
+  expect survey(region, 1e-9) fails Refusal.empty([0])
+}
+
+test "no axis crosses a wall's range more than twice, however thin and slanted the region is" {
+  var rng = random.new(each(0..100)), region = box(List.filled(4, (-1.0, 1.0)))
+  for _ in 0..6 {
+    width = F64(10).powi(-rng.between(0, 6))
+    region.between(List.filled_by(4, _ => rng.normal()), -width, width)
+  }
+
+  axes = survey(region, 1e-9).axes
+  expect axes.size == 4 and axes.all(axis => axis.slacks.all(rate => rate.abs() <= 2.0 + 1e-12))
 }

@@ -25,3 +25,10 @@ test "a walk stays in a triangle, and spends a quarter of its time in each corne
 
   expect visits.all(count => 900 <= count <= 1100)
 }
+
+test "advancing clears the rounding from a walk's slacks" {
+  frame = survey(blends(5), 1e-9)
+  var rng = random.new(1), walk = Walk.new(frame, [0.0, 0.0, 0.0, 0.0])
+  walk.advance(frame, 100, edit rng)
+  expect walk.slacks == frame.point(walk.coordinates).slacks
+}

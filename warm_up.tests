@@ -1,16 +1,16 @@
 import ./frame { Vector }
 
-// A strip along the diagonal of its axes, which is 2 long and a thousand times thinner. Its amounts
+// A strip along the diagonal of its axes, which is 2 long and `ratio` times thinner. Its amounts
 // are the distances along it and across it, as shares of the distance to the wall.
-fn needle() -> Frame {
+fn needle(ratio: F64 = 1000.0) -> Frame {
   Frame.new(Vector { slacks: [1.0, 1.0, 1.0, 1.0], amounts: [0.0, 0.0] }, [
-    Vector { slacks: [1.0, -1.0, 1000.0, -1000.0], amounts: [1.0, 1000.0] },
-    Vector { slacks: [1.0, -1.0, -1000.0, 1000.0], amounts: [1.0, -1000.0] },
+    Vector { slacks: [1.0, -1.0, ratio, -ratio], amounts: [1.0, ratio] },
+    Vector { slacks: [1.0, -1.0, -ratio, ratio], amounts: [1.0, -ratio] },
   ])
 }
 
 test "a thin, slanted region ends up round" {
-  var frame = needle(), rng = random.new(each(0..5))
+  var frame = needle(each(1e3, 1e7)), rng = random.new(each(0..5))
   _ = warm_up(edit frame, 4, edit rng)
 
   // An even draw from -1 to 1 has a variance of 1/3, which the axes' squares should add up to.

@@ -11,6 +11,9 @@ data Row { weights: List<Int>, bound: Int, is_strict: Bool = false }
 
 data Rule { weights: List<Int>, bound: Int, is_equality: Bool }
 
+// In units up to e to this power, no region may be refused as beyond precision.
+const usual_spread = 30.0
+
 fn rows_of(rules: [Rule]) -> List<Row> {
   var rows = List<Row>()
   for rule in rules {
@@ -82,8 +85,8 @@ fn random_rules(edit rng: random.Rng, size: Size) -> List<Rule> {
   })
 }
 
-fn disguised(edit rng: random.Rng, rules: [Rule], size: Size) -> Region {
-  spread = [0.0, 1.0, 30.0][rng.below(3)]
+fn disguised(edit rng: random.Rng, rules: [Rule], size: Size, widest: F64) -> Region {
+  spread = [0.0, 1.0, widest][rng.below(3)]
   distance = [0, 3, 100_000][rng.below(3)]
   units = List.filled_by(size, _ => (spread * (2.0 * rng.float() - 1.0)).exp())
   offsets = List.filled_by(size, _ => rng.between(-distance, distance))
@@ -101,14 +104,15 @@ fn disguised(edit rng: random.Rng, rules: [Rule], size: Size) -> Region {
   region
 }
 
-// Returns the kind of region that it drew, so that a caller can see that every kind was tried.
-fn check_one(seed: Int) -> Text {
+// Returns the kind of region that it drew, so that a caller can see that every kind was tried. The
+// units go up to e to the power of `widest`.
+fn check_one(seed: Int, widest: F64 = usual_spread) -> Text {
   var rng = random.new(seed)
   size = rng.between(1, 4)
   rules = random_rules(edit rng, size)
   rows = rows_of(rules)
 
-  frame = survey(disguised(edit rng, rules, size), 1e-9) catch e {
+  frame = survey(disguised(edit rng, rules, size, widest), 1e-9) catch e {
     match e {
       :empty(conflict) => {
         expect not has_point(rows_of(conflict.map(number => rules[number])), size)
@@ -118,6 +122,7 @@ fn check_one(seed: Int) -> Text {
         expect has_point(rows, size) and is_unlimited(rows, size, ingredient)
         return "unbounded"
       }
+      :beyond_precision if widest > usual_spread => return "beyond precision"
       else => panic("seed {seed} was refused: {e}")
     }
   }
@@ -140,6 +145,12 @@ test "the model's regions are of every kind" {
   for kind in ["empty", "unbounded", "point", "flat", "solid"] {
     expect kinds.count(drawn => drawn == kind) >= 10
   }
+}
+
+test "in units near the ends of the floats, the survey agrees or else says that it can't tell" {
+  set_time_limit(120s)
+  kinds = List.filled_by(1000, seed => check_one(seed, widest: 345.0))
+  expect kinds.count(kind => kind == "beyond precision") < 100
 }
 
 test "drift from pivoting isn't taken for an ingredient's real movement" {

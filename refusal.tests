@@ -1,0 +1,8 @@
+test "each refusal says what's wrong, and where" {
+  expect "{Refusal.empty([0, 2])}"
+    == "the region is empty: no point meets all of the conditions [0, 2]"
+  expect "{Refusal.unbounded(1)}" == "the region is unbounded: nothing limits ingredient 1"
+  expect "{Refusal.tolerance_too_tight(Miss { condition: 3, amount: 0.5 })}"
+    == "rounding misses condition 3 by 0.5, so raise the tolerance"
+  expect "{Refusal.beyond_precision}".contains("too extreme")
+}
