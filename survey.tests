@@ -86,7 +86,8 @@ test "no axis crosses a wall's range more than twice, however thin and slanted t
   var rng = random.new(each(0..100)), region = box(List.filled(4, (-1.0, 1.0)))
   for _ in 0..6 {
     width = F64(10).powi(-rng.between(0, 6))
-    region.between(List.filled_by(4, _ => rng.normal()), -width, width)
+    low = if rng.chance(0.5) { -width } else { -F64.infinity() }
+    region.between(List.filled_by(4, _ => rng.normal()), low, width)
   }
 
   axes = survey(region, 1e-9).axes

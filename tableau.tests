@@ -37,3 +37,8 @@ test "equalities that contradict each other are named" {
 test "a solution that no float can hold is refused" {
   expect reduced([([1e-300, 0.0, 0.0], 1e300)]) fails Refusal.beyond_precision
 }
+
+test "a rate that underflows is refused, and isn't taken for a repeated equality" {
+  equalities: List<(List<F64>, F64)> = [([1.0, 1e-200, 0.0], 0.0), ([1e-200, 0.0, 0.0], 0.0)]
+  expect reduced(equalities) fails Refusal.beyond_precision
+}

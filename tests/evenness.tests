@@ -51,9 +51,9 @@ fn memory(values: [F64]) -> F64 {
   math.dot(offsets[4..], offsets[..offsets.size - 4]) / math.dot(offsets, offsets)
 }
 
-// The survey's axes cross this region's long diagonal, so without rescaling the memory is over 0.2.
-test "the warm-up lets the walks move freely along a long diagonal" {
-  size = 10
+// The survey's axes suit this region badly. Without rescaling, one ingredient's memory is over 0.2.
+test "the warm-up lets the walks move freely where no two amounts may be far apart" {
+  size = 12
   var region = box(List.filled(size, (-1.0, 1.0)))
   for first in 0..size {
     for second in 0..first {
@@ -63,7 +63,8 @@ test "the warm-up lets the walks move freely along a long diagonal" {
     }
   }
 
-  expect memory(draw(region).map(point => point.sum())).abs() < 0.1
+  points = draw(region)
+  for at in 0..size { expect memory(points.map(point => point[at])).abs() < 0.1 }
 }
 
 test "a box is even on every side, however its units differ" {
