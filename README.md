@@ -57,7 +57,7 @@ It fails with a `Refusal`, which prints as a sentence:
 | `:empty(conditions)` | No point meets all of these conditions. |
 | `:unbounded(ingredient)` | There are points, but this amount can rise or fall without end. |
 | `:tolerance_too_tight(Miss { condition, amount })` | Rounding to floats misses a condition by this much. An equality whose terms are in the millions may need a larger tolerance than the default. |
-| `:beyond_precision` | The numbers are too extreme for floats, as when a range overflows. |
+| `:beyond_precision` | The numbers are too extreme for floats, as when a range overflows, or a stray weight is tiny beside its neighbors. |
 
 ## How it works
 A simplex method in 32-digit arithmetic removes the directions that equalities fix, including equalities that are hidden in inequalities. It then finds the corner furthest from each wall, and starts from their mean. In the warm-up, the walks measure the region's covariance and rescale it until it's round. After that, each hit-and-run jump lands evenly on a random line, which is either in any direction or along a rescaled axis.
@@ -65,15 +65,27 @@ A simplex method in 32-digit arithmetic removes the directions that equalities f
 On one core, 2,000 blends take about 0.02 s with 10 ingredients, 0.4 s with 30 and 10 s with 100. Finding the start is quadratic in the number of conditions, and takes about 10 s for 2,000 of them on 15 ingredients.
 
 ## What's proved, and what's tested
-**Proved,** for calls that return:
-- `sample` gives exactly the requested number of points, or a refusal.
-- If it reports a single point, every sample is that point.
-- `between`, which the other calls use, adds just the condition that it's given, and adds nothing if it fails.
+**Proved:**
+- No call panics, unless you give `Condition.miss` a point of the wrong size. Running out of memory isn't covered, so a huge `count` or `walks` can still end the program.
+- `exactly`, `at_most`, `at_least`, `between` and `limit` each add just the condition that the table above gives. They fail only if it's invalid, and then change nothing.
+- For a finite tolerance, `contains` accepts just the finite points of the right size that are past no limit by more than the tolerance, and at which no term of a limited sum overflows. `miss` is the smallest tolerance that would do for one condition.
+- `sample` gives exactly the requested number of points, or a refusal. If it reports a single point, every sample is that point.
+- `sample` passes on what its search of the region finds: the refusal, the single point or the dimension. That search always ends. The only other reason to refuse is a point that `contains` rejects.
+- The walks are warmed up before they're sampled, and make the jumps that `effort` asks for. The `r_hat` that you get is the one that was measured on them.
 
-**Checked on every call:** each sample is tested by `contains` against your own conditions, with exact sums, and the call is refused if one misses by more than the tolerance. It's proved that no sample skips this check. `contains` itself is only tested.
+**Checked on every call:**
+- Every sample is within the tolerance of your own conditions, or else the call is refused. It's proved that no sample skips this check.
+- The solver's walls are still where you put them, to a millionth of their range, or else the call is refused.
+
+**Where the proofs stop:** they take Stet's own libraries on trust, including `math.ExactSum`. That rounds a miss once, to the nearest float, and may also round a term that's under 1e-291. Nothing proves that the search's verdict is right, so the proofs would still hold if it refused every region. Nor do they say what a jump, the warm-up or R-hat computes.
 
 **Only tested:**
 - Telling empty, unbounded, single-point and larger regions apart, and the conditions or ingredient that a refusal names. These are compared with an exact model on random regions in wild units.
-- That good regions are sampled and not refused, including thin ones with hidden equalities, and that nothing panics.
+- That good regions are sampled and not refused, including thin ones with hidden equalities, and ones whose conditions nearly repeat each other.
 - That the samples are even. They're compared with known distributions and with rejection sampling.
-- R-hat, on a worked case and on walks that are stuck or drifting.
+- That the warm-up makes a thin region round, and that more effort brings slow walks together.
+- R-hat, on a worked case, on walks that are stuck or drifting, and against a second version that works from the returned points.
+- That the sums in `miss` are exact. They're compared with big integers.
+- The default options.
+
+**A known weakness:** write 0 for a weight that should be 0. A stray one such as 1e-25, among weights near 1, can use up the solver's digits. In trials with stray weights from 1e-19 to 1e-40, about 1 region in 13 was refused as `:beyond_precision`, and about 1 in 10,000 was wrongly sampled as flat. With stray weights from 1e-15 to 1e-18, about 1 in 2,000 was refused, and none was seen to be wrong.
