@@ -66,18 +66,18 @@ On one core, 2,000 blends take about 0.02 s with 10 ingredients, 0.4 s with 30 a
 
 ## What's proved, and what's tested
 **Proved:**
-- No call panics, unless you give `Condition.miss` a point of the wrong size. Running out of memory isn't covered, so a huge `count` or `walks` can still end the program.
+- No call panics, unless you give `Condition.miss` a point of the wrong size, or an option a value outside its range. Running out of memory isn't covered, so a huge `count` or `walks` can still end the program.
 - `exactly`, `at_most`, `at_least`, `between` and `limit` each add just the condition that the table above gives. They fail only if it's invalid, and then change nothing.
 - For a finite tolerance, `contains` accepts just the finite points of the right size that are past no limit by more than the tolerance, and at which no term of a limited sum overflows. `miss` is the smallest tolerance that would do for one condition.
 - `sample` gives exactly the requested number of points, or a refusal. If it reports a single point, every sample is that point.
 - `sample` passes on what its search of the region finds: the refusal, the single point or the dimension. That search always ends. The only other reason to refuse is a point that `contains` rejects.
-- The walks are warmed up before they're sampled, and make the jumps that `effort` asks for. The `r_hat` that you get is the one that was measured on them.
+- `sample` runs the warm-up, advances those same walks `effort` times for each point, and reports the `r_hat` that it measured on them.
 
 **Checked on every call:**
 - Every sample is within the tolerance of your own conditions, or else the call is refused. It's proved that no sample skips this check.
 - The solver's walls are still where you put them, to a millionth of their range, or else the call is refused.
 
-**Where the proofs stop:** they take Stet's own libraries on trust, including `math.ExactSum`. That rounds a miss once, to the nearest float, and may also round a term that's under 1e-291. Nothing proves that the search's verdict is right, so the proofs would still hold if it refused every region. Nor do they say what a jump, the warm-up or R-hat computes.
+**Where the proofs stop:** they take Stet's own libraries on trust, including `math.ExactSum`. That rounds a miss once, to the nearest float, and may also round a term that's under 1e-291. Nothing proves that the search's verdict is right, so the proofs would still hold if it refused every region. Nor do they say what advancing a walk, the warm-up or R-hat computes.
 
 **Only tested:**
 - Telling empty, unbounded, single-point and larger regions apart, and the conditions or ingredient that a refusal names. These are compared with an exact model on random regions in wild units.
