@@ -93,3 +93,44 @@ test "no axis crosses a wall's range more than twice, however thin and slanted t
   axes = survey(region, 1e-9).axes
   expect axes.size == 4 and axes.all(axis => axis.slacks.all(rate => rate.abs() <= 2.0 + 1e-12))
 }
+
+test "forty grades, each at most a tenth of the next, are neither unbounded nor flat" {
+  size = 40
+  var region = Region.new(size)
+  region.limit(0, 0.0, F64.infinity())
+  region.exactly(List.filled(size, 1.0), 1.0)
+  for grade in 1..size {
+    var weights = List.filled(size, 0.0)
+    (weights[grade - 1], weights[grade]) = (1.0, -0.1)
+    region.at_most(weights, 0.0)
+  }
+
+  expect survey(region, 1e-9).dimension() == size - 1
+}
+
+test "stray weights don't make a blend unbounded" {
+  var region = Region.new(3)
+  region.at_least([1.0, 1.0, 1.0], 1.0)
+  region.at_most([1.0, 1.0, 1.0], 1.0)
+  region.limit(0, 0.3, 1.0)
+  region.at_least([-8.818099024575056e-19, 1.0, 1.1770938057352277e-17], 0.0)
+  region.at_least([0.0, 7.928193771716225e-17, 1.0], 0.0)
+  expect survey(region, 1e-9).dimension() == 2
+}
+
+test "a stray weight doesn't make a blend empty" {
+  var region = Region.new(2)
+  region.at_most([1.0, 1.0], 1.0)
+  region.limit(0, 0.12, 0.94)
+  region.at_least([1.0, 1.0], 1.0)
+  region.at_least([-1.3827150337314424e-26, 1.0], 0.0)
+  expect survey(region, 1e-9).dimension() == 1
+}
+
+test "a stray weight doesn't flatten a triangle, in any units and at any tolerance" {
+  side = each(1.0, F64(2).powi(-40))
+  var region = box([(-side, side), (-side, side)])
+  region.at_most([1.322359065873078e-39, -2.0], 0.0)
+  region.at_most([-1.0, 1.0], 0.0)
+  expect survey(region, each(1e-9, 10.0)).dimension() == 2
+}
