@@ -17,7 +17,9 @@ type Goal =
 
 // Returns a tableau that's at a corner of the region, and has no free edges.
 pub fn first_corner(region: Region, tolerance: F64) -> Tableau fails Refusal {
-  claim if succeeds { result.ingredient_count == region.ingredient_count }
+  claim if succeeds {
+    result.ingredient_count == region.ingredient_count and result.is_checked
+  }
 
   var tableau = Tableau.new(region)
   tableau.remove_equalities()
@@ -42,6 +44,7 @@ pub fn maximize(edit tableau: Tableau, row: Size) fails Refusal {
   proved require row < tableau.row_count()
 
   claim tableau.is_same_size(old tableau)
+  claim if succeeds { tableau.is_checked }
 
   climb(edit tableau, row, :peak)
   tableau.excuse_near_misses()
@@ -49,9 +52,10 @@ pub fn maximize(edit tableau: Tableau, row: Size) fails Refusal {
 
 // The nearest wall is chosen so that a huge, idle limit never swamps the other numbers.
 fn move_to_nearest_wall(edit tableau: Tableau, edge: Size) fails Refusal {
-  proved require edge < tableau.edges.size
+  proved require edge < tableau.edges.size, tableau.is_checked
 
   claim tableau.is_same_size(old tableau)
+  claim if succeeds { tableau.is_checked }
 
   rates = tableau.firm_rates(edge)
   var crossed = List<Size>()
@@ -61,12 +65,14 @@ fn move_to_nearest_wall(edit tableau: Tableau, edge: Size) fails Refusal {
 
   nearest = crossed.min_by(row => (tableau.corner[row].high / rates[row]).abs()) else return
   tableau.pivot(edge, nearest)
+  tableau.check()
 }
 
 fn meet_wall(edit tableau: Tableau, row: Size, tolerance: F64) fails Refusal {
   proved require tableau.has_slack(row)
 
   claim tableau.is_same_size(old tableau)
+  claim if succeeds { tableau.is_checked }
 
   climb(edit tableau, row, :meet)
   if tableau.corner[row].high >= 0.0 { return }
@@ -80,22 +86,37 @@ fn climb(edit tableau: Tableau, row: Size, goal: Goal) fails Refusal {
   proved require row < tableau.row_count()
 
   claim tableau.is_same_size(old tableau)
+  claim if succeeds { tableau.is_checked }
 
   for pivots in 0..max_pivots_per_row * tableau.row_count() {
-    if goal is :meet and tableau.corner[row].high >= 0.0 { return }
-
-    // The steepest edge is usually quickest, but only Bland's rule of the lowest row can't cycle.
-    is_slow = pivots > tableau.row_count()
-    rising = tableau.open_edges().filter(edge => tableau.edges[edge].rates[row].high > 0.0)
-    edge = tableau.best_edge(row, rising, (owner, rate) => {
-      if is_slow { -F64(owner) } else { rate }
-    }) else return
-
-    stop = first_stop(tableau, edge, row, goal) else fail unbounded_along(tableau, edge)
-    tableau.pivot(edge, stop)
+    rising = rising_edge(tableau, row, goal, is_slow: pivots > tableau.row_count())
+    if rising is some(edge)
+        and tableau.can_follow(edge)
+        and first_stop(tableau, edge, row, goal) is some(stop) {
+      tableau.pivot(edge, stop)
+    } else if not tableau.is_checked {
+      // Whatever stopped the climb may be only drift.
+      tableau.check()
+    } else {
+      endless = rising else return
+      fail unbounded_along(tableau, endless)
+    }
   }
 
   fail :beyond_precision
+}
+
+// Returns the edge to climb next, or none if the climb is over.
+fn rising_edge(tableau: Tableau, row: Size, goal: Goal, is_slow: Bool) -> Size? fails Refusal {
+  proved require row < tableau.row_count()
+
+  claim if succeeds and result is some(edge) { edge < tableau.edges.size }
+
+  if goal is :meet and tableau.corner[row].high >= 0.0 { return none }
+
+  // The steepest edge is usually quickest, but only Bland's rule of the lowest row can't cycle.
+  rising = tableau.open_edges().filter(edge => tableau.edges[edge].rates[row].high > 0.0)
+  tableau.best_edge(row, rising, (owner, rate) => if is_slow { -F64(owner) } else { rate })
 }
 
 // Returns the row that first reaches 0 along an edge. The lowest row wins a tie.
@@ -128,7 +149,7 @@ fn distance_to_zero(value: Wide, rate: Wide) -> Wide {
 }
 
 fn unbounded_along(tableau: Tableau, edge: Size) -> Refusal fails Refusal {
-  proved require edge < tableau.edges.size
+  proved require edge < tableau.edges.size, tableau.is_checked
 
   tableau.check_near_misses()
   amounts = tableau.firm_rates(edge)

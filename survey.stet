@@ -33,7 +33,7 @@ pub fn survey(region: Region, tolerance: F64) -> Frame fails Refusal {
     decreases tableau.open_edges().size
 
     dimension = tableau.open_edges().size
-    extent = measure(edit tableau, tolerance)
+    extent = measure(edit tableau)
     if tableau.open_edges().size >= dimension {
       tableau.check_near_misses()
       choose_narrow_edges(edit tableau, extent.peaks)
@@ -43,9 +43,11 @@ pub fn survey(region: Region, tolerance: F64) -> Frame fails Refusal {
   }
 }
 
-fn measure(edit tableau: Tableau, tolerance: F64) -> Extent fails Refusal {
+fn measure(edit tableau: Tableau) -> Extent fails Refusal {
+  proved require tableau.is_checked
+
   claim tableau.is_same_size(old tableau)
-  claim if succeeds { result.fits(tableau) }
+  claim if succeeds { result.fits(tableau) and tableau.is_checked }
 
   var center = copy tableau.corner, peaks = List.filled(tableau.row_count(), 0.0), corners = 0.0
   for row in 0..tableau.row_count() {
@@ -54,7 +56,6 @@ fn measure(edit tableau: Tableau, tolerance: F64) -> Extent fails Refusal {
     simplex.maximize(edit tableau, row)
     peak = tableau.firm_corner()[row]
     if peak <= 0.0 {
-      tableau.check_drift(tolerance)
       tableau.flatten(row)
       continue
     }
@@ -73,13 +74,15 @@ fn measure(edit tableau: Tableau, tolerance: F64) -> Extent fails Refusal {
 // owner's. The edges then lie along the region, however thin or slanted that is, and so lose
 // nothing when they're rounded to floats. Each pivot halves the volume that they span.
 fn choose_narrow_edges(edit tableau: Tableau, peaks: [F64]) fails Refusal {
-  proved require peaks.size == tableau.row_count()
+  proved require peaks.size == tableau.row_count(), tableau.is_checked
 
   claim tableau.is_same_size(old tableau)
+  claim if succeeds { tableau.is_checked }
 
   for _ in 0..simplex.max_pivots_per_row * tableau.row_count() + 1 {
     (edge, row) = overshoot(tableau, peaks) else return
     tableau.pivot(edge, row)
+    tableau.check()
   }
 
   fail :beyond_precision
@@ -122,7 +125,7 @@ fn check_walls(tableau: Tableau, extent: Extent) fails Refusal {
 }
 
 fn frame_of(tableau: Tableau, extent: Extent) -> Frame fails Refusal {
-  proved require extent.fits(tableau)
+  proved require extent.fits(tableau), tableau.is_checked
 
   origin = vector_of(tableau, extent.peaks, extent.center, 1.0)
   axes = tableau.open_edges().map(at => {

@@ -19,6 +19,9 @@ const slight_blur = 1e-9
 // as they stand. Otherwise a climb would stop short of its peak, and flatten a solid region.
 const heavy_blur = 1e-2
 
+// Each refinement wins back some 20 digits, so these cover the whole range of the floats.
+const max_refinements = 30
+
 // A slack is `constant` plus the sum of its terms, each of which is an ingredient and its weight.
 data Slack { condition: Size, is_equality: Bool, constant: F64, terms: List<(Size, F64)> }
 
@@ -40,6 +43,9 @@ pub type Tableau {
   pub readonly edges: List<Edge>,
   // A wall is a row that can't be negative, and isn't known to be 0 all through the region.
   pub readonly is_wall: List<Bool>,
+  // Nothing has drifted from the caller's numbers. A pivot puts that in doubt, since a single one
+  // can use up all of our digits, so `check` has to come between a pivot and any verdict.
+  pub readonly is_checked: Bool = true,
   slacks: List<Slack>,
   // For each flattened wall, the conditions that together leave it no room.
   squeezed_by: Map<Size, List<Size>> = Map(),
@@ -70,16 +76,31 @@ pub spec fn Tableau.is_same_size(self, other: Tableau) -> Bool {
 
 // Starts at the origin, with a free edge for each ingredient.
 pub fn Tableau.new(region: Region) -> Tableau {
-  claim result.ingredient_count == region.ingredient_count
+  claim result.ingredient_count == region.ingredient_count and result.is_checked
 
   count = region.ingredient_count
   slacks = slacks_of(region)
-  corner = List.filled(count, wide.zero) + slacks.map(slack => Wide { high: slack.constant })
   is_wall = List.filled(count, false) + slacks.map(slack => not slack.is_equality)
+  (corner, edges) = (origin(count, slacks), edges_from_origin(count, slacks))
+  Tableau { ingredient_count: count, corner, edges, is_wall, slacks }
+}
 
-  var edges =
-    List.filled_by(count, owner => { Edge { owner, rates: List.filled(corner.size, wide.zero) } })
+fn origin(count: Size, slacks: [Slack]) -> List<Wide> {
+  claim result.size == count + slacks.size
 
+  List.filled(count, wide.zero) + slacks.map(slack => Wide { high: slack.constant })
+}
+
+fn edges_from_origin(count: Size, slacks: [Slack]) -> List<Edge> {
+  proved require every slack in slacks { slack.fits(count) }
+
+  claim result.size == count
+  claim every edge in result {
+    edge.rates.size == count + slacks.size and edge.owner < count
+  }
+
+  zeros = List.filled(count, wide.zero) + slacks.map(_ => wide.zero)
+  var edges = List.filled_by(count, owner => Edge { owner, rates: zeros })
   for edit edge in edges { edge.rates[edge.owner] = wide.one }
   for at, slack in slacks {
     for (ingredient, weight) in slack.terms {
@@ -87,7 +108,7 @@ pub fn Tableau.new(region: Region) -> Tableau {
     }
   }
 
-  Tableau { ingredient_count: count, corner, edges, is_wall, slacks }
+  edges
 }
 
 fn slacks_of(region: Region) -> List<Slack> {
@@ -166,18 +187,34 @@ pub fn Tableau.pivot(edit self, edge: Size, row: Size) fails Refusal {
     if before.high != 0.0 { smallest = min(smallest, rates[at].high.abs()) }
   }
 
+  if not (smallest > 0.0) { fail :beyond_precision }
+
+  @is_checked = false
   distance = @corner[row]
   wide.subtract_multiple(edit @corner, distance, rates)
   for edit other in @edges {
     factor = other.rates[row]
     if factor.high == 0.0 { continue }
-    if not (factor.high.abs() * smallest >= F64.smallest_normal()) { fail :beyond_precision }
+    may_underflow = not (factor.high.abs() * smallest >= F64.smallest_normal())
+    if may_underflow and loses_a_rate(other.rates, factor, rates) { fail :beyond_precision }
     wide.subtract_multiple(edit other.rates, factor, rates)
     if not is_finite(other.rates) { fail :beyond_precision }
   }
 
   if not is_finite(@corner) { fail :beyond_precision }
   @edges[edge] = Edge { owner: row, rates }
+}
+
+// Says whether some product of `factor` and `rates` underflows, with nothing larger to be added to.
+fn loses_a_rate(vector: [Wide], factor: Wide, rates: [Wide]) -> Bool {
+  proved require vector.size == rates.size
+
+  for at, rate in rates {
+    size = (factor.high * rate.high).abs() + vector[at].high.abs()
+    if rate.high != 0.0 and not (size >= F64.smallest_normal()) { return true }
+  }
+
+  false
 }
 
 fn is_finite(vector: [Wide]) -> Bool { vector.all(value => value.high.is_finite()) }
@@ -262,11 +299,108 @@ pub fn Tableau.error(self, vector: [Wide], row: Size, is_point: Bool) -> F64 {
   max(0.0, errors.drift - errors.rounding)
 }
 
-// Refuses the region if the corner has drifted by more than the tolerance. Drift counts as doubt,
-// so that could make a real peak pass for 0.
-pub fn Tableau.check_drift(self, tolerance: F64) fails Refusal {
+fn Tableau.has_drifted(self, vector: [Wide], is_point: Bool) -> Bool {
+  proved require vector.size == @row_count()
+
   for row in @ingredient_count..@row_count() {
-    if @error(@corner, row, is_point: true) > tolerance { fail :beyond_precision }
+    if @error(vector, row, is_point) > 0.0 { return true }
+  }
+
+  false
+}
+
+fn Tableau.has_any_drift(self) -> Bool {
+  @has_drifted(@corner, is_point: true)
+    or @edges.any(edge => @has_drifted(edge.rates, is_point: false))
+}
+
+// Says whether the corner and this one edge can be trusted. That's all that a step along the edge
+// needs, and it costs far less than `check`.
+pub fn Tableau.can_follow(self, edge: Size) -> Bool {
+  proved require edge < @edges.size
+
+  if @is_checked { return true }
+  not @has_drifted(@corner, is_point: true)
+    and not @has_drifted(@edges[edge].rates, is_point: false)
+}
+
+// Compares the corner and every edge with the caller's numbers, and mends them if they've drifted.
+pub fn Tableau.check(edit self) fails Refusal {
+  claim @is_same_size(old self)
+  claim if succeeds { @is_checked }
+
+  if not @is_checked and @has_any_drift() { @rebuild() }
+  @is_checked = true
+}
+
+// Works out the same corner afresh, so that the route that led to it leaves no trace. Its own
+// pivots can lose digits too. Repeating them on their result then only has those errors to remove.
+fn Tableau.rebuild(edit self) fails Refusal {
+  claim @is_same_size(old self)
+
+  owners = @edges.map(edge => edge.owner)
+  @corner = origin(@ingredient_count, @slacks)
+  @edges = edges_from_origin(@ingredient_count, @slacks)
+  for at, owner in owners {
+    steepest = @edges[at..].find_max_by(edge => edge.rates[owner].high.abs()) else 0
+    @edges.swap(at, at + steepest)
+    _ = @try_pivot(at, owner)
+  }
+
+  for _ in 0..max_refinements {
+    if @refine(owners) and not @has_any_drift() { return }
+  }
+
+  fail :beyond_precision
+}
+
+// Works out the slacks from the amounts, and pivots each edge on its owner again. Returns false if
+// some edge didn't move its owner.
+fn Tableau.refine(edit self, owners: [Size]) -> Bool fails Refusal {
+  proved require owners.size == @edges.size, every owner in owners { owner < @row_count() }
+
+  claim @is_same_size(old self)
+
+  work_out_slacks(edit @corner, @slacks, is_point: true)
+  for edit edge in @edges { work_out_slacks(edit edge.rates, @slacks, is_point: false) }
+
+  (corner, edges) = (copy @corner, copy @edges)
+  var is_complete = true
+  for at, owner in owners {
+    if not @try_pivot(at, owner) { is_complete = false }
+  }
+
+  // An amount that should be 0 would otherwise shrink in each round, and never get there.
+  count = @ingredient_count
+  wide.clear_specks(edit @corner[..count], corner[..count])
+  for at, edit edge in @edges {
+    wide.clear_specks(edit edge.rates[..count], edges[at].rates[..count])
+  }
+
+  is_complete
+}
+
+fn Tableau.try_pivot(edit self, edge: Size, row: Size) -> Bool fails Refusal {
+  proved require edge < @edges.size, row < @row_count()
+
+  claim @is_same_size(old self)
+
+  if @edges[edge].rates[row].high == 0.0 { return false }
+  @pivot(edge, row)
+  true
+}
+
+fn work_out_slacks(edit vector: [Wide], slacks: [Slack], is_point: Bool) {
+  proved require slacks.size <= vector.size, every slack in slacks { slack.fits(vector.size) }
+
+  first = vector.size - slacks.size
+  for at, slack in slacks {
+    var sum = Wide { high: if is_point { slack.constant } else { 0.0 } }
+    for (ingredient, weight) in slack.terms {
+      sum = sum.plus(vector[ingredient].times(Wide { high: weight }))
+    }
+
+    vector[first + at] = sum
   }
 }
 
@@ -322,17 +456,25 @@ pub fn Tableau.best_edge(self, row: Size, among: [Size], score: fn(Size, F64) ->
 
 // Locks one edge for each equality, except for those that the earlier ones already decide.
 pub fn Tableau.remove_equalities(edit self) fails Refusal {
+  proved require @is_checked
+
   claim @is_same_size(old self)
+  claim if succeeds { @is_checked }
 
   for row in 0..@row_count() {
     if not @is_equality(row) { continue }
     steepest = @best_edge(row, @free_edges(), (_, rate) => rate.abs())
     if steepest is some(edge) { @pivot(edge, row) }
+    @check()
   }
 }
 
 // Tests the equalities that the others decide.
 pub fn Tableau.check_equalities(edit self, tolerance: F64) fails Refusal {
+  proved require @is_checked
+
+  claim @is_checked
+
   for row, value in @firm_corner() {
     if @is_equality(row) and value != 0.0 { @note_miss(row, tolerance) }
   }
@@ -341,9 +483,9 @@ pub fn Tableau.check_equalities(edit self, tolerance: F64) fails Refusal {
 // Refuses the region because the row can't be brought to 0, unless it's within the tolerance. Such
 // a miss may yet turn out to be rounding, at a corner where the row's terms are larger than here.
 pub fn Tableau.note_miss(edit self, row: Size, tolerance: F64) fails Refusal {
-  proved require @has_slack(row)
+  proved require @has_slack(row), @is_checked
 
-  claim @is_same_size(old self)
+  claim @is_same_size(old self) and @is_checked
 
   conflict = @conflict(row)
   if @corner[row].high.abs() > tolerance { fail :empty(conflict) }
@@ -352,7 +494,9 @@ pub fn Tableau.note_miss(edit self, row: Size, tolerance: F64) fails Refusal {
 
 // Forgets the near misses that are no more than rounding at this corner.
 pub fn Tableau.excuse_near_misses(edit self) fails Refusal {
-  claim @is_same_size(old self)
+  proved require @is_checked
+
+  claim @is_same_size(old self) and @is_checked
 
   if @near_misses.is_empty() { return }
   values = @firm_corner()
@@ -362,15 +506,17 @@ pub fn Tableau.excuse_near_misses(edit self) fails Refusal {
 // Refuses the region if no corner has excused a near miss. This has to come before any other
 // verdict.
 pub fn Tableau.check_near_misses(self) fails Refusal {
+  proved require @is_checked
+
   if @near_misses.first() is some(miss) { fail :empty(miss.conflict) }
 }
 
 // Records that a wall's slack is at its peak here, and that the peak is 0. Every edge that would
 // lower it is then of no use, and is locked.
 pub fn Tableau.flatten(edit self, row: Size) fails Refusal {
-  proved require @has_slack(row)
+  proved require @has_slack(row), @is_checked
 
-  claim @is_same_size(old self)
+  claim @is_same_size(old self) and @is_checked
 
   conditions = @conflict(row)
   for edge in @edges_that_move(row, @open_edges()) {

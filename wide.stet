@@ -46,6 +46,15 @@ pub simd fn subtract_multiple(edit vector: [Wide], factor: Wide, other: [Wide]) 
   for i in 0..vector.size { vector[i] = vector[i].minus(factor.times(other[i])) }
 }
 
+// Zeroes each value that a series of sums has left as a speck beside what it was before them.
+pub fn clear_specks(edit values: [Wide], before: [Wide]) {
+  require values.size == before.size
+
+  for at, edit value in values {
+    if value.high.abs() < cancellation * before[at].high.abs() { value = zero }
+  }
+}
+
 // This is Knuth's two-sum, which loses nothing.
 inline fn exact_sum(a: F64, b: F64) -> Wide {
   high = a + b

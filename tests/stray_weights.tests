@@ -58,11 +58,11 @@ test "stray weights of the size that rounding leaves make no difference" {
   expect not outcomes.has(:refused) and outcomes.count(outcome => outcome is :sampled) >= 90
 }
 
-test "far smaller ones make no difference either, or else the region is refused" {
+test "far smaller ones make no difference either" {
   outcomes = List.filled_by(200, seed => compare(seed, 19, 40))
-  expect outcomes.count(outcome => outcome is :sampled) >= 170
+  expect not outcomes.has(:refused) and outcomes.count(outcome => outcome is :sampled) >= 190
 }
 
-test "a region that the pivots have flattened or shrunk is refused" {
-  expect compare(each(4, 952), 19, 40) is :refused
+test "a region that the pivots would have flattened or shrunk is sampled whole" {
+  expect compare(each(4, 952), 19, 40) is :sampled
 }
