@@ -134,3 +134,15 @@ test "a stray weight doesn't flatten a triangle, in any units and at any toleran
   region.at_most([-1.0, 1.0], 0.0)
   expect survey(region, each(1e-9, 10.0)).dimension() == 2
 }
+
+test "a wall isn't flattened because a stray weight hides the edge that raises it" {
+  var region = box(List.filled(4, (-1.0, 1.0)))
+  region.at_most([-2.0, -1.0, 7.252914141246431e-31, 1.0], 0.0)
+  region.at_most([0.0, -1.5442278940809084e-37, -1.504732943329602e-33, 2.0], 1.0)
+  region.at_most([1.0, -1.0, 2.0, -2.0], 1.0)
+  region.at_most([-1.0, 1.0, -2.0, -1.0], 2.0)
+  region.at_most([-1.8487630407634442e-33, -2.0, 1.327359920960856e-19, -2.0], 0.0)
+
+  frame = survey(region, 1e-9) catch :beyond_precision { return }
+  expect frame.dimension() == 4
+}
