@@ -31,10 +31,7 @@ pub fn first_corner(region: Region, tolerance: F64) -> Tableau fails Refusal {
   tableau.check_equalities(tolerance)
 
   // This comes last, because a region with no points is empty even if nothing limits an edge.
-  if tableau.free_edges().first() is some(edge) {
-    tableau.check_near_misses()
-    fail :unbounded(tableau.edges[edge].owner)
-  }
+  if tableau.free_edges().first() is some(edge) { fail unbounded_along(tableau, edge) }
 
   tableau
 }
@@ -152,8 +149,7 @@ fn unbounded_along(tableau: Tableau, edge: Size) -> Refusal fails Refusal {
   proved require edge < tableau.edges.size, tableau.is_checked
 
   tableau.check_near_misses()
-  amounts = tableau.firm_rates(edge)
-  ingredient = amounts[..tableau.ingredient_count].find_where(rate => rate != 0.0)
-    else return :beyond_precision
-  :unbounded(ingredient)
+  amounts = tableau.firm_rates(edge)[..tableau.ingredient_count]
+  ingredient = amounts.find_where(rate => rate != 0.0) else return :beyond_precision
+  if tableau.is_endless(amounts) { :unbounded(ingredient) } else { :beyond_precision }
 }

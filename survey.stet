@@ -33,7 +33,7 @@ pub fn survey(region: Region, tolerance: F64) -> Frame fails Refusal {
     decreases tableau.open_edges().size
 
     dimension = tableau.open_edges().size
-    extent = measure(edit tableau)
+    extent = measure(edit tableau, tolerance)
     if tableau.open_edges().size >= dimension {
       tableau.check_near_misses()
       choose_narrow_edges(edit tableau, extent.peaks)
@@ -43,7 +43,7 @@ pub fn survey(region: Region, tolerance: F64) -> Frame fails Refusal {
   }
 }
 
-fn measure(edit tableau: Tableau) -> Extent fails Refusal {
+fn measure(edit tableau: Tableau, tolerance: F64) -> Extent fails Refusal {
   proved require tableau.is_checked
 
   claim tableau.is_same_size(old tableau)
@@ -56,6 +56,7 @@ fn measure(edit tableau: Tableau) -> Extent fails Refusal {
     simplex.maximize(edit tableau, row)
     peak = tableau.firm_corner()[row]
     if peak <= 0.0 {
+      if tableau.is_outside(tolerance) { fail :beyond_precision }
       tableau.flatten(row)
       continue
     }

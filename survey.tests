@@ -143,6 +143,7 @@ test "a wall isn't flattened because a stray weight hides the edge that raises i
   region.at_most([-1.0, 1.0, -2.0, -1.0], 2.0)
   region.at_most([-1.8487630407634442e-33, -2.0, 1.327359920960856e-19, -2.0], 0.0)
 
-  frame = survey(region, 1e-9) catch :beyond_precision { return }
-  expect frame.dimension() == 4
+  // A refusal is allowed here, and a wrong answer isn't.
+  is_misreported = (survey(region, 1e-9).dimension() != 4) catch :beyond_precision { false }
+  expect not is_misreported
 }

@@ -19,6 +19,9 @@ const slight_blur = 1e-9
 // as they stand. Otherwise a climb would stop short of its peak, and flatten a solid region.
 const heavy_blur = 1e-2
 
+// Rounding that has been through some ill-chosen pivots stays under this share of a weight.
+const max_unexplained = 1e-6
+
 // Each refinement wins back some 20 digits, so these cover the whole range of the floats.
 const max_refinements = 30
 
@@ -427,6 +430,8 @@ fn Tableau.conflict(self, row: Size) -> List<Size> fails Refusal {
   proved require @has_slack(row)
 
   holding = @edges_that_move(row, @edges_where(owner => owner >= @ingredient_count))
+  if not @is_explained(row, holding) { fail :beyond_precision }
+
   var conditions: List<Size> = [@slack(row).condition]
   for edge in holding {
     owner = @edges[edge].owner
@@ -437,6 +442,58 @@ fn Tableau.conflict(self, row: Size) -> List<Size> fails Refusal {
   conditions.sort()
   conditions.dedup()
   conditions
+}
+
+// Says whether the row's weights are those of these edges' owners, each times the row's rate. That
+// shows from the caller's own numbers that nothing else moves the row. The edges can't show it,
+// since a real rate passes for rounding on an edge that a stray weight has made very long.
+fn Tableau.is_explained(self, row: Size, holding: [Size]) -> Bool {
+  proved require @has_slack(row)
+  proved require every edge in holding { edge < @edges.size and @has_slack(@edges[edge].owner) }
+
+  var left = List.filled(@ingredient_count, 0.0), sizes = List.filled(@ingredient_count, 0.0)
+  parts = holding.map(edge => (@edges[edge].owner, -@edges[edge].rates[row].high))
+  for (part, factor) in parts + [(row, 1.0)] {
+    for (ingredient, weight) in @slack(part).terms {
+      left[ingredient] += factor * weight
+      sizes[ingredient] += (factor * weight).abs()
+    }
+  }
+
+  for at, size in sizes {
+    if not (left[at].abs() <= max_unexplained * size) { return false }
+  }
+
+  true
+}
+
+// Says whether the corner is past some wall by more than both the tolerance and rounding. A pivot
+// on a tiny rate can throw it so far out that any peak passes for rounding.
+pub fn Tableau.is_outside(self, tolerance: F64) -> Bool {
+  for at, slack in @slacks {
+    row = @ingredient_count + at
+    allowed = max(tolerance, max_unexplained * slack.size_of_terms(@corner))
+    if @is_wall[row] and @corner[row].high < -allowed { return true }
+  }
+
+  false
+}
+
+fn Slack.size_of_terms(self, vector: [Wide]) -> F64 {
+  proved require @fits(vector.size)
+
+  @terms.sum(((ingredient, weight)) => (weight * vector[ingredient].high).abs())
+}
+
+// Says whether the caller's own numbers let the amounts go on in this direction without end.
+pub fn Tableau.is_endless(self, direction: [F64]) -> Bool {
+  proved require direction.size == @ingredient_count
+
+  @slacks.all(slack => {
+    terms = slack.terms.map(((ingredient, weight)) => weight * direction[ingredient])
+    fall = if slack.is_equality { terms.sum().abs() } else { -terms.sum() }
+    fall <= max_unexplained * terms.sum(term => term.abs())
+  })
 }
 
 // Returns the edge among these that moves the row and has the highest score, if any moves it. A

@@ -50,3 +50,7 @@ test "few such regions are refused" {
 }
 
 test "these were once misreported" { _ = is_surveyed(each(1111, 2005, 2555, 2872, 2990, 3017)) }
+
+test "a corner that's thrown far outside flattens no wall" {
+  _ = is_surveyed(each(77_052, 395_267))
+}
