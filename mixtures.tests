@@ -161,3 +161,27 @@ test "regions near the ends of the floats are sampled, and one past them is refu
   widest = box([(-F64.max_value(), F64.max_value())])
   expect sample(widest, 3, edit rng) fails Refusal.beyond_precision
 }
+
+// The first share is fixed at 0.3, and the other two can trade freely.
+fn with_one_fixed() -> Region {
+  var region = blends(3)
+  region.limit(0, 0.3, 0.3)
+  region
+}
+
+test "a floor that every blend meets, with a stray weight in it, doesn't leave a single point" {
+  var region = with_one_fixed(), rng = random.new(1)
+
+  // The second floor is 0.3 as well, but for rounding.
+  region.at_least([1.0, 1e-18, 0.0], each(0.3, 0.1 + 0.2))
+  samples = sample(region, 200, edit rng)
+  expect samples.shape is :spread(spread) and spread.dimension == 1
+  expect samples.points.any(point => point[1] < 0.1) and samples.points.any(point => point[1] > 0.6)
+}
+
+test "a trace ingredient stays free under a floor that the bulk already meets" {
+  var region = box([(0.0, 1.0), (0.0, 1.0), (0.0, 1e-15)]), rng = random.new(1)
+  region.exactly([1.0, 1.0, 0.0], 1.0)
+  region.at_least([1.0, 1.0, 1.0], 1.0)
+  expect sample(region, 1, edit rng).shape is :spread(spread) and spread.dimension == 2
+}
