@@ -73,7 +73,7 @@ fn meet_wall(edit tableau: Tableau, row: Size, tolerance: F64) fails Refusal {
 
   climb(edit tableau, row, :meet)
   if tableau.corner[row].high >= 0.0 { return }
-  if tableau.firm_corner()[row] < 0.0 { tableau.note_miss(row, tolerance) }
+  if tableau.firm_peak(row) < 0.0 { tableau.note_miss(row, tolerance) }
 
   // If the region has any points, they touch this wall.
   tableau.flatten(row)

@@ -54,7 +54,7 @@ fn measure(edit tableau: Tableau, tolerance: F64) -> Extent fails Refusal {
     if not tableau.is_wall[row] { continue }
 
     simplex.maximize(edit tableau, row)
-    peak = tableau.firm_corner()[row]
+    peak = tableau.firm_peak(row)
     if peak <= 0.0 {
       if tableau.is_outside(tolerance) { fail :beyond_precision }
       tableau.flatten(row)

@@ -22,11 +22,24 @@ const heavy_blur = 1e-2
 // Rounding that has been through some ill-chosen pivots stays under this share of a weight.
 const max_unexplained = 1e-6
 
+// Our own digits leave a value uncertain by this share of what the caller's numbers do.
+const own_doubt_share = wide.cancellation / resolution
+
+// A move is more than rounding if it changes a condition's terms by this share of their full size.
+const far_share = 1e-3
+
 // Each refinement wins back some 20 digits, so these cover the whole range of the floats.
 const max_refinements = 30
 
 // A slack is `constant` plus the sum of its terms, each of which is an ingredient and its weight.
-data Slack { condition: Size, is_equality: Bool, constant: F64, terms: List<(Size, F64)> }
+// `reach` is how large the condition's limits let its sum be, and says nothing unless it's above 0.
+data Slack {
+  condition: Size,
+  is_equality: Bool,
+  constant: F64,
+  reach: F64,
+  terms: List<(Size, F64)>,
+}
 
 // `rounding` is what the caller's numbers leave uncertain in a slack. `drift` is how far the pivots
 // have taken it from the value that the amounts give.
@@ -120,14 +133,20 @@ fn slacks_of(region: Region) -> List<Slack> {
   var slacks = List<Slack>()
   for number, condition in region.conditions {
     is_equality = condition.low == condition.high
+    reach = if condition.low.is_finite() {
+      max(-condition.low, condition.high)
+    } else {
+      condition.high
+    }
+
     if condition.low.is_finite() {
       terms = terms_of(condition.weights, 1.0)
-      slacks.push(Slack { condition: number, is_equality, constant: -condition.low, terms })
+      slacks.push(Slack { condition: number, is_equality, constant: -condition.low, reach, terms })
     }
 
     if condition.high.is_finite() and not is_equality {
       terms = terms_of(condition.weights, -1.0)
-      slacks.push(Slack { condition: number, is_equality, constant: condition.high, terms })
+      slacks.push(Slack { condition: number, is_equality, constant: condition.high, reach, terms })
     }
   }
 
@@ -236,9 +255,51 @@ pub fn Tableau.firm_rates(self, edge: Size) -> List<F64> fails Refusal {
   @firm(@edges[edge].rates, is_point: false)
 }
 
+// Returns a row that has been climbed to its peak, or 0 if rounding could explain that peak. One
+// that's tiny beside the row's terms is still real if it takes a long move to bring it to 0.
+pub fn Tableau.firm_peak(self, row: Size) -> F64 fails Refusal {
+  proved require row < @row_count(), @is_checked
+
+  (peak, doubt) = (@corner[row].high, @doubts(@corner, is_point: true)[row])
+  if peak.abs() > doubt { return peak }
+
+  edges = @edges_that_move(row, @open_edges())
+  own_doubt = own_doubt_share * doubt
+  if peak.abs() <= own_doubt and edges.any(edge => @is_far(edge, row, own_doubt)) {
+    // Digits that we don't have would decide where this wall is.
+    fail :beyond_precision
+  }
+
+  if edges.any(edge => @is_far(edge, row, peak)) { peak } else { 0.0 }
+}
+
+// Says whether it takes a long move along the edge to change the row by this much. The measure is
+// the caller's own limits, so no choice of units changes the verdict.
+fn Tableau.is_far(self, edge: Size, row: Size, change: F64) -> Bool {
+  proved require edge < @edges.size, row < @row_count()
+
+  rates = @edges[edge].rates
+  distance = (change / rates[row].high).abs()
+  @slacks.any(slack => {
+    full_size = slack.reach + slack.size_of_terms(@corner)
+    slack.reach > 0.0 and distance * slack.size_of_terms(rates) > far_share * full_size
+  })
+}
+
+fn Tableau.firm(self, vector: [Wide], is_point: Bool) -> List<F64> fails Refusal {
+  proved require vector.size == @row_count()
+
+  claim if succeeds { result.size == vector.size }
+
+  doubts = @doubts(vector, is_point)
+  List.filled_by(vector.size, row => {
+    if vector[row].high.abs() > doubts[row] { vector[row].high } else { 0.0 }
+  })
+}
+
 // A row is in doubt by the rounding in its own terms, and by that in the conditions which fix the
 // vector, as it's passed on along their edges. No choice of units changes the verdict.
-fn Tableau.firm(self, vector: [Wide], is_point: Bool) -> List<F64> fails Refusal {
+fn Tableau.doubts(self, vector: [Wide], is_point: Bool) -> List<F64> fails Refusal {
   proved require vector.size == @row_count()
 
   claim if succeeds { result.size == vector.size }
@@ -256,9 +317,7 @@ fn Tableau.firm(self, vector: [Wide], is_point: Bool) -> List<F64> fails Refusal
   }
 
   if not doubts.all(doubt => doubt.is_finite()) { fail :beyond_precision }
-  List.filled_by(vector.size, row => {
-    if vector[row].high.abs() > doubts[row] { vector[row].high } else { 0.0 }
-  })
+  doubts
 }
 
 // Returns the fraction of itself by which rounding in its owner's terms could change an edge.
@@ -569,7 +628,8 @@ pub fn Tableau.check_near_misses(self) fails Refusal {
 }
 
 // Records that a wall's slack is at its peak here, and that the peak is 0. Every edge that would
-// lower it is then of no use, and is locked.
+// lower it is then of no use, and is locked, unless even a long move would only lower it by about
+// as much as the rounding that has just been forgiven.
 pub fn Tableau.flatten(edit self, row: Size) fails Refusal {
   proved require @has_slack(row), @is_checked
 
@@ -577,6 +637,7 @@ pub fn Tableau.flatten(edit self, row: Size) fails Refusal {
 
   conditions = @conflict(row)
   for edge in @edges_that_move(row, @open_edges()) {
+    if @is_far(edge, row, @corner[row].high) { continue }
     owner = @edges[edge].owner
     @is_wall[owner] = false
     @squeezed_by[owner] = conditions

@@ -9,7 +9,7 @@ pub const one = Wide { high: 1.0 }
 
 // A sum that's this small beside its terms is taken to be zero. It's far below the rounding in the
 // caller's numbers, and our own would otherwise leave specks where there should be nothing.
-const cancellation = 1e-22
+pub const cancellation = 1e-22
 
 pub inline fn Wide.negated(self) -> Wide { Wide { high: -@high, low: -@low } }
 
