@@ -38,7 +38,22 @@ fn tables(side: Size) -> Region {
   region
 }
 
+// Only three ingredients are free, and the rest are fixed at the mean. A sum of this many terms
+// rounds by more than a short one does.
+fn mostly_fixed(size: Size) -> Region {
+  share = 1.0 / F64(size)
+  var region = Region.new(size)
+  region.exactly(List.filled(size, 1.0), 1.0)
+  region.at_most(List.filled(size, 0.7), 5.0)
+  for at in 0..size {
+    if at < 3 { region.limit(at, 0.0, 1.0) } else { region.limit(at, share, share) }
+  }
+
+  region
+}
+
 fn main() {
   check("blends", blends(60), 59, 1.0 / 60.0)
   check("tables", tables(7), 36, 1.0 / 7.0)
+  check("mostly fixed", mostly_fixed(700), 2, 1.0 / 700.0)
 }
