@@ -357,8 +357,12 @@ fn Slack.errors(self, vector: [Wide], row: Size, is_point: Bool) -> Errors {
 pub fn Tableau.error(self, vector: [Wide], row: Size, is_point: Bool) -> F64 {
   proved require vector.size == @row_count(), @has_slack(row)
 
-  errors = @slack(row).errors(vector, row, is_point)
-  max(0.0, errors.drift - errors.rounding)
+  slack = @slack(row)
+  errors = slack.errors(vector, row, is_point)
+
+  // The drift is measured by a plain sum, which rounds once for each term.
+  allowance = max(1.0, F64(slack.terms.size) * F64.epsilon() / resolution)
+  max(0.0, errors.drift - allowance * errors.rounding)
 }
 
 fn Tableau.has_drifted(self, vector: [Wide], is_point: Bool) -> Bool {

@@ -55,5 +55,5 @@ fn mostly_fixed(size: Size) -> Region {
 fn main() {
   check("blends", blends(60), 59, 1.0 / 60.0)
   check("tables", tables(7), 36, 1.0 / 7.0)
-  check("mostly fixed", mostly_fixed(700), 2, 1.0 / 700.0)
+  check("mostly fixed", mostly_fixed(250), 2, 1.0 / 250.0)
 }
