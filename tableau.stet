@@ -198,6 +198,7 @@ pub fn Tableau.pivot(edit self, edge: Size, row: Size) fails Refusal {
   proved require edge < @edges.size, row < @row_count()
 
   claim @is_same_size(old self)
+  claim if succeeds { not @is_checked }
 
   rate = @edges[edge].rates[row]
   var rates = @edges[edge].rates.map(each_rate => each_rate.over(rate))
@@ -394,6 +395,7 @@ pub fn Tableau.can_follow(self, edge: Size) -> Bool {
 pub fn Tableau.check(edit self) fails Refusal {
   claim @is_same_size(old self)
   claim if succeeds { @is_checked }
+  claim if succeeds and not (old @is_checked) { Tableau.has_any_drift returned false }
 
   if not @is_checked and @has_any_drift() { @rebuild() }
   @is_checked = true
@@ -403,12 +405,14 @@ pub fn Tableau.check(edit self) fails Refusal {
 // pivots can lose digits too. Repeating them on their result then only has those errors to remove.
 fn Tableau.rebuild(edit self) fails Refusal {
   claim @is_same_size(old self)
+  claim if succeeds { Tableau.has_any_drift returned false }
 
   owners = @edges.map(edge => edge.owner)
   @corner = origin(@ingredient_count, @slacks)
   @edges = edges_from_origin(@ingredient_count, @slacks)
   for at, owner in owners {
-    steepest = @edges[at..].find_max_by(edge => edge.rates[owner].high.abs()) else 0
+    steepest = @edges[at..].find_max_by(edge => edge.rates[owner].high.abs())
+      else panic("there is an edge for each owner")
     @edges.swap(at, at + steepest)
     _ = @try_pivot(at, owner)
   }
