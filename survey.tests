@@ -147,3 +147,20 @@ test "a wall isn't flattened because a stray weight hides the edge that raises i
   is_misreported = (survey(region, 1e-9).dimension() != 4) catch :beyond_precision { false }
   expect not is_misreported
 }
+
+test "a floor just above 0 doesn't make rounding look like room" {
+  floors = each([0.1, 0.2, 0.7], [0.1, 0.3, 0.6], [0.25, 0.25, 0.5])
+  var region = box(floors.map(floor => (floor, 1.0)) + [(1e-30, each(1.0, F64.infinity()))])
+  region.exactly([1.0, 1.0, 1.0, 1.0], 1.0)
+  expect survey(region, 1e-9).dimension() == 0
+}
+
+test "a wall that 32 digits can't place is refused, and doesn't leave a single point" {
+  var region = Region.new(3)
+  region.at_least([1.0, 2.0002096442079207e-39, -2.5117952880946782e-20], 200.0)
+  region.exactly([1.0, 1.0, 1.0], 1000.0)
+  region.limit(2, 583.0, 583.0)
+  region.limit(1, 0.0, 1000.0)
+  region.at_most([0.0, -1.2141384832687634e-22, 2.0], 1166.0)
+  expect survey(region, 1e-9) fails Refusal.beyond_precision
+}

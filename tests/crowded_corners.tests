@@ -54,3 +54,7 @@ test "these were once misreported" { _ = is_surveyed(each(1111, 2005, 2555, 2872
 test "a corner that's thrown far outside flattens no wall" {
   _ = is_surveyed(each(77_052, 395_267))
 }
+
+test "a climb that follows no drifted edge keeps its way" {
+  expect is_surveyed(each(1031, 1131, 1231))
+}

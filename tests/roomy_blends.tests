@@ -104,3 +104,7 @@ test "hardly any roomy blend is refused" {
   // Dozens of tiny strays in one region multiply into more than 32 digits, about 1 time in 100.
   expect refused <= if kind is :tiny_strays { 8 } else { 2 }
 }
+
+test "refining ends even where an amount should be exactly 0" {
+  expect is_surveyed(each(335, 763, 937), :rounded_zeros)
+}
