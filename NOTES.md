@@ -3,6 +3,7 @@
 ## Open questions about the spec
 - **What is the tolerance measured in?** Here it's absolute, in each condition's own units, and the caller states it.
 - **Does the tolerance widen the region?** Here it doesn't. It only bounds the rounding in the samples. Conditions that contradict each other by more than rounding are refused as empty, however large the tolerance is, and a large tolerance doesn't flatten a thin region.
+- **Should a stray weight count as 0?** Here a weight that's tiny beside its neighbors is taken as it stands, since it may be right in other units. So with `x` fixed at 1, `x + 1e-17 y <= 1` silently keeps `y` from being positive. The alternative is to drop any term that can't change its condition by more than rounding. That would also free a trace ingredient that the exact numbers rule out.
 - **How many samples does a single point give?** The spec asks both for the requested number and for the point "as such". Here the result says that it's a single point, and also holds the requested number of copies.
 - **In what form are the random numbers supplied?** Here the caller passes a seeded generator, since nobody can know in advance how many numbers a walk will need.
 
@@ -16,7 +17,8 @@
 
 ## Other rules that a user would notice
 - The caller's numbers are taken to be uncertain by 1 part in 10^14 of a condition's terms. A gap or an overlap that's smaller than that counts as touching, so floors of 0.1 and 0.2 under a total of 0.3 give a single point. Such a region is sampled as flat, and sides that are that close to parallel count as parallel.
-- A weight that's tiny beside its neighbors is taken as it stands, and never as 0, since it may be right in other units. If working with it uses up the solver's 32 digits, the region is refused as `:beyond_precision`.
+- A condition that only just touches doesn't fix an ingredient if closing its gap or overlap would take a long move, which is one that changes some condition's terms by a thousandth of their full size. Only a condition with a ceiling has a full size. So floors that add up to the total, but for rounding, may leave a trace ingredient free, and not give a single point.
+- If working with a tiny weight uses up the solver's 32 digits, the region is refused as `:beyond_precision`.
 - A point at which a weight times an amount overflows is taken to miss that condition by infinity, unless the condition has no limits. `contains` rejects it, and `sample` refuses it as `:beyond_precision`.
 - A region with no points is empty, even if nothing limits some ingredient. Limits that are the wrong way round make it empty, and aren't an invalid condition.
 - The conditions that an empty region names do clash, but may not be the fewest that do, or the only ones.

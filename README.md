@@ -60,9 +60,9 @@ It fails with a `Refusal`, which prints as a sentence:
 | `:beyond_precision` | The numbers are too extreme for floats, as when a range overflows, or a stray weight is tiny beside its neighbors. |
 
 ## How it works
-A simplex method in 32-digit arithmetic removes the directions that equalities fix, including equalities that are hidden in inequalities. It then finds the corner furthest from each wall, and starts from their mean. In the warm-up, the walks measure the region's covariance and rescale it until it's round. After that, each hit-and-run jump lands evenly on a random line, which is either in any direction or along a rescaled axis.
+A simplex method in 32-digit arithmetic removes the directions that equalities fix, including equalities that are hidden in inequalities, and works its numbers out afresh whenever they drift from yours. It then finds the corner furthest from each wall, and starts from their mean. In the warm-up, the walks measure the region's covariance and rescale it until it's round. After that, each hit-and-run jump lands evenly on a random line, which is either in any direction or along a rescaled axis.
 
-On one core, 2,000 blends take about 0.02 s with 10 ingredients, 0.4 s with 30 and 10 s with 100. Finding the start is quadratic in the number of conditions, and takes about 10 s for 2,000 of them on 15 ingredients.
+On one core, 2,000 blends take about 0.02 s with 10 ingredients, 0.4 s with 30 and 10 s with 100. Finding the start is quadratic in the number of conditions, and takes about 15 s for 2,000 of them on 15 ingredients.
 
 ## What's proved, and what's tested
 **Proved:**
@@ -75,17 +75,21 @@ On one core, 2,000 blends take about 0.02 s with 10 ingredients, 0.4 s with 30 a
 
 **Checked on every call:**
 - Every sample is within the tolerance of your own conditions, or else the call is refused. It's proved that no sample skips this check.
+- Before each verdict, the solver's numbers are compared with yours, and are mended or else refused if they've drifted. It's proved that no verdict skips this check.
+- A region is called empty or flat only if the weights of the conditions to blame cancel each other, and unbounded only if some direction meets every condition, in each case to a millionth.
 - The solver's walls are still where you put them, to a millionth of their range, or else the call is refused.
 
-**Where the proofs stop:** they take Stet's own libraries on trust, including `math.ExactSum`. That rounds a miss once, to the nearest float, and may also round a term that's under 1e-291. Nothing proves that the search's verdict is right, so the proofs would still hold if it refused every region. Nor do they say what advancing a walk, the warm-up or R-hat computes.
+**Where the proofs stop:** they take Stet's own libraries on trust, including `math.ExactSum`. That rounds a miss once, to the nearest float, and may also round a term that's under 1e-291. Nothing proves that the search's verdict is right, so the proofs would still hold if it refused every region. Nor do they say what the solver's checks, advancing a walk, the warm-up or R-hat compute.
 
 **Only tested:**
 - Telling empty, unbounded, single-point and larger regions apart, and the conditions or ingredient that a refusal names. These are compared with an exact model on random regions in wild units.
-- That good regions are sampled and not refused, including thin ones with hidden equalities, and ones whose conditions nearly repeat each other.
+- That good regions are sampled and not refused, including thin ones with hidden equalities, and ones with stray weights, long chains of ratios, or conditions that nearly repeat each other or only just hold.
 - That the samples are even. They're compared with known distributions and with rejection sampling.
 - That the warm-up makes a thin region round, and that more effort brings slow walks together.
 - R-hat, on a worked case, on walks that are stuck or drifting, and against a second version that works from the returned points.
 - That the sums in `miss` are exact. They're compared with big integers.
 - The default options.
 
-**A known weakness:** write 0 for a weight that should be 0. A stray one such as 1e-25, among weights near 1, can use up the solver's digits. In trials with stray weights from 1e-19 to 1e-40, about 1 region in 13 was refused as `:beyond_precision`, and about 1 in 10,000 was wrongly sampled as flat. With stray weights from 1e-15 to 1e-18, about 1 in 2,000 was refused, and none was seen to be wrong.
+**A known weakness:** write 0 for a weight that should be 0, since a stray one such as 1e-17 is taken as it stands.
+- It counts in full in a condition that has no other room. If `x` is fixed at 1 and `y` can't be negative, then `x + 1e-17 y <= 1` holds `y` at 0, with no warning.
+- It can use up the solver's digits, and the region is then refused as `:beyond_precision`. In trials with many stray weights, under 1 region in 1,000 was refused if they went down to 1e-18, and about 1 in 100 if they went down to 1e-40. Where such weights were in a condition with no other room, it was up to 1 in 100 and 1 in 3. None of over a million regions with room to spare was misreported.
