@@ -16,6 +16,7 @@ import ./agreement
 import ./frame { Frame }
 import ./refusal
 import ./region as regions { is_inside }
+import ./step as steps
 import ./survey { survey }
 import ./walk { Walk, sweeps_to_forget }
 import ./warm_up { warm_up }
@@ -23,6 +24,7 @@ import ./warm_up { warm_up }
 pub type Region = regions.Region
 pub type Condition = regions.Condition
 pub type InvalidCondition = regions.InvalidCondition
+pub type Step = steps.Step
 pub type Refusal = refusal.Refusal
 pub type Miss = refusal.Miss
 

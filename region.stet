@@ -1,12 +1,13 @@
-// The conditions that a caller states, and the test of whether a point meets them.
+// The conditions and steps that a caller states, and the test of whether a point meets them.
 
 import math
+import ./step { Step, step_of }
 
 // Says that the weighted sum of a point's amounts is from `low` to `high`. A side with no limit is
 // infinite, and an equality has the same number on both sides.
 pub data Condition { weights: List<F64>, low: F64, high: F64 }
 
-pub type InvalidCondition = wrong_weight_count | no_such_ingredient | not_finite
+pub type InvalidCondition = wrong_weight_count | no_such_ingredient | not_finite | invalid_step
 
 InvalidCondition is Shown {
   fn text(self) -> Text {
@@ -14,13 +15,19 @@ InvalidCondition is Shown {
       :wrong_weight_count => "a condition needs one weight for each ingredient"
       :no_such_ingredient => "the region has no ingredient with that number"
       :not_finite => "a condition has a NaN, or an infinity that doesn't mean \"no limit\""
+      :invalid_step => "a step has to be a finite number above 0"
     }
   }
 }
 
-// The points that meet a list of conditions. Each call adds one condition, and they're numbered
-// from 0 in that order.
-pub type Region { pub readonly ingredient_count: Size, pub readonly conditions: List<Condition> }
+// The points that meet a list of conditions, which are numbered from 0 in the order that they're
+// added. An ingredient may also have a step, and its amount is then a whole multiple of that.
+pub type Region {
+  pub readonly ingredient_count: Size,
+  pub readonly conditions: List<Condition>,
+  pub readonly steps: List<Step?>,
+}
+  claim @steps.size == @ingredient_count
   claim every condition in @conditions { is_valid(condition, @ingredient_count) }
 
 // A condition has a finite weight for each ingredient, and each side is either finite or open.
@@ -35,6 +42,7 @@ pub spec fn is_valid(condition: Condition, ingredient_count: Size) -> Bool {
 pub spec fn adds(before: Region, after: Region, condition: Condition, is_refused: Bool) -> Bool {
   is_refused == not is_valid(condition, before.ingredient_count)
     and after.ingredient_count == before.ingredient_count
+    and identical(after.steps, before.steps)
     and identical(
       after.conditions,
       if is_refused { before.conditions } else { before.conditions + [condition] },
@@ -44,8 +52,9 @@ pub spec fn adds(before: Region, after: Region, condition: Condition, is_refused
 // Returns a region with no conditions, so amounts can even be negative until they're limited.
 pub fn Region.new(ingredient_count: Size) -> Region {
   claim result.ingredient_count == ingredient_count and result.conditions.is_empty()
+  claim every step in result.steps { step is none }
 
-  Region { ingredient_count, conditions: [] }
+  Region { ingredient_count, conditions: [], steps: List.filled(ingredient_count, none) }
 }
 
 // Keeps a weighted sum from `low` to `high`. An infinity leaves its side open.
@@ -99,6 +108,24 @@ pub fn Region.limit(edit self, ingredient: Int, low: F64, high: F64) fails Inval
   @between(weights, low, high)
 }
 
+// Keeps one ingredient to whole multiples of `size`, counted from 0. This replaces any step that it
+// had, and takes no condition number.
+pub fn Region.step(edit self, ingredient: Int, size: F64) fails InvalidCondition {
+  claim succeeds == (0 <= ingredient < @ingredient_count and size.is_finite() and size > 0.0)
+  claim identical(self, Region { ..old self, steps: @steps })
+  claim every at, step in @steps {
+    if succeeds and at == ingredient {
+      step is some(given) and given.size == size
+    } else {
+      identical(step, (old @steps)[at])
+    }
+  }
+
+  if not (0 <= ingredient < @ingredient_count) { fail :no_such_ingredient }
+  step = step_of(size) else fail :invalid_step
+  @steps[ingredient] = step
+}
+
 // The weights that pick out one ingredient.
 pub spec fn alone(ingredient: Int, ingredient_count: Size) -> [F64] {
   range_list(0, ingredient_count).map(at => if at == ingredient { 1.0 } else { 0.0 })
@@ -123,21 +150,43 @@ pub spec fn meets(point: [F64], condition: Condition, tolerance: F64) -> Bool {
     and (not high.is_finite() or (is_exact and exact_excess(weights, point, high) <= tolerance))
 }
 
-// Says that the point has a finite amount of each ingredient, and meets every condition.
+// Says that each stepped amount is within the tolerance of a multiple of its step.
+pub spec fn is_on_steps(point: [F64], region: Region, tolerance: F64) -> Bool {
+  every at, step in region.steps {
+    if step is some(given) { (point[at] - given.nearest(point[at])).abs() <= tolerance }
+  }
+}
+
+// Says that the point has a finite amount of each ingredient, and meets every condition and step.
 pub spec fn is_inside(point: [F64], region: Region, tolerance: F64) -> Bool {
   point.size == region.ingredient_count
     and (every amount in point { amount.is_finite() })
     and (every condition in region.conditions { meets(point, condition, tolerance) })
+    and is_on_steps(point, region, tolerance)
 }
 
-// Says whether the point has a finite amount of each ingredient, and misses no condition by more
-// than the tolerance.
+// Says whether the point has a finite amount of each ingredient, and misses no condition or step by
+// more than the tolerance.
 pub fn Region.contains(self, point: [F64], tolerance: F64) -> Bool {
   claim if tolerance.is_finite() { result == is_inside(point, self, tolerance) }
 
   point.size == @ingredient_count
     and point.all(amount => amount.is_finite())
     and @conditions.all(condition => condition.miss(point) <= tolerance)
+    and keeps_to_steps(point, self, tolerance)
+}
+
+pub fn keeps_to_steps(point: [F64], region: Region, tolerance: F64) -> Bool {
+  proved require point.size == region.ingredient_count
+
+  claim result == is_on_steps(point, region, tolerance)
+
+  for at, amount in point {
+    step = region.steps[at] else continue
+    if not ((amount - step.nearest(amount)).abs() <= tolerance) { return false }
+  }
+
+  true
 }
 
 // Returns how far the point's weighted sum is outside the limits, or 0 if it's inside them. The sum

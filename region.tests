@@ -59,3 +59,30 @@ test "a condition that makes no sense is refused" {
   expect region.exactly([1.0, 1.0], each(F64.infinity(), -F64.infinity())) fails :not_finite
   expect region.conditions.is_empty()
 }
+
+test "a stepped amount has to be within the tolerance of a multiple" {
+  var region = Region.new(2)
+  region.step(0, 0.1)
+  expect region.contains([each(0.3, -0.7, 0.0, -0.0), 0.123], 0.0)
+  expect not region.contains([0.1 + 0.2, 0.0], 0.0)
+
+  near = [each(0.28, 0.32), 0.0]
+  expect region.contains(near, 0.021) and not region.contains(near, 0.019)
+}
+
+test "a later step replaces an earlier one, and neither takes a condition number" {
+  var region = Region.new(1)
+  region.step(0, 0.3)
+  region.step(0, 0.35)
+  expect region.contains([0.7], 0.0) and not region.contains([0.6], 0.0)
+  expect region.conditions.is_empty()
+}
+
+test "a bad step is refused, and changes nothing" {
+  var region = Region.new(3)
+  region.step(0, 0.25)
+  before = copy region
+  expect region.step(0, each(0.0, -0.25, F64.infinity(), F64.nan())) fails :invalid_step
+  expect region.step(each(-1, 3), 0.25) fails :no_such_ingredient
+  expect region == before
+}
