@@ -14,6 +14,8 @@ type Goal =
   | meet
   // It goes as high as all of the walls allow.
   | peak
+  // It goes as low as they allow.
+  | trough
 
 // Returns a tableau that's at a corner of the region, and has no free edges.
 pub fn first_corner(region: Region, tolerance: F64) -> Tableau fails Refusal {
@@ -45,6 +47,16 @@ pub fn maximize(edit tableau: Tableau, row: Size) fails Refusal {
 
   climb(edit tableau, row, :peak)
   tableau.excuse_near_misses()
+}
+
+// Moves to a corner where the row is as low as it can be.
+pub fn minimize(edit tableau: Tableau, row: Size) fails Refusal {
+  proved require row < tableau.row_count()
+
+  claim tableau.is_same_size(old tableau)
+  claim if succeeds { tableau.is_checked }
+
+  climb(edit tableau, row, :trough)
 }
 
 // The nearest wall is chosen so that a huge, idle limit never swamps the other numbers.
@@ -112,8 +124,9 @@ fn rising_edge(tableau: Tableau, row: Size, goal: Goal, is_slow: Bool) -> Size? 
   if goal is :meet and tableau.corner[row].high >= 0.0 { return none }
 
   // The steepest edge is usually quickest, but only Bland's rule of the lowest row can't cycle.
-  rising = tableau.open_edges().filter(edge => tableau.edges[edge].rates[row].high > 0.0)
-  tableau.best_edge(row, rising, (owner, rate) => if is_slow { -F64(owner) } else { rate })
+  sign = if goal is :trough { -1.0 } else { 1.0 }
+  rising = tableau.open_edges().filter(edge => sign * tableau.edges[edge].rates[row].high > 0.0)
+  tableau.best_edge(row, rising, (owner, rate) => if is_slow { -F64(owner) } else { sign * rate })
 }
 
 // Returns the row that first reaches 0 along an edge. The lowest row wins a tie.
@@ -126,7 +139,7 @@ fn first_stop(tableau: Tableau, edge: Size, climbing: Size, goal: Goal) -> Size?
   for row, firm_rate in tableau.firm_rates(edge) {
     can_stop = match goal {
       :meet => row == climbing or (row < climbing and firm_rate < 0.0)
-      :peak => firm_rate < 0.0
+      :peak | :trough => firm_rate < 0.0
     }
 
     if not (can_stop and tableau.is_wall[row]) { continue }

@@ -4,6 +4,12 @@
 // The step is exactly `digits` times 10 to the power of `exponent`.
 pub type Step { pub readonly size: F64, digits: Int, exponent: Int }
 
+pub data Span { low: F64, high: F64 }
+
+// The amounts that some conditions allow, and the slightly wider span of those that touch them.
+// Rounding can leave the ends of the first the wrong way round.
+pub data Room { exact: Span, touching: Span }
+
 // This many steps from 0, they're so much closer than the floats that every float is a multiple.
 const countless = 1 << 55
 
@@ -19,16 +25,27 @@ pub fn step_of(size: F64) -> Step? {
   Step { size, digits, exponent }
 }
 
+// Returns the least and greatest multiples in the room, if it has any. A very fine step has many
+// that touch each end. They only differ by rounding, so just the nearest one counts.
+internal fn Step.multiples_in(self, room: Room) -> Span? {
+  (least, greatest) = (@round_up(room.touching.low), @round_down(room.touching.high))
+  if not (least <= greatest) { return none }
+  if least == greatest { return Span { low: least, high: greatest } }
+
+  low = min(max(@nearest(room.exact.low), least), greatest)
+  Span { low, high: min(max(@nearest(room.exact.high), low), greatest) }
+}
+
 // Returns the greatest multiple that isn't above the amount.
-pub fn Step.round_down(self, amount: F64) -> F64 { @neighbors(amount).0 }
+fn Step.round_down(self, amount: F64) -> F64 { @neighbors(amount).0 }
 
 // Returns the least multiple that isn't below the amount.
-pub fn Step.round_up(self, amount: F64) -> F64 {
+internal fn Step.round_up(self, amount: F64) -> F64 {
   (below, above) = @neighbors(amount)
   if below == amount { below } else { above }
 }
 
-pub fn Step.nearest(self, amount: F64) -> F64 {
+internal fn Step.nearest(self, amount: F64) -> F64 {
   (below, above) = @neighbors(amount)
   if amount - below <= above - amount { below } else { above }
 }

@@ -54,3 +54,18 @@ test "multiples agree with big integers, for any step and count" (seed: Int) {
     expect step(size).round_down(next.nextafter(exact)) == exact
   }
 }
+
+fn room(low: F64, high: F64) -> Room {
+  Room { exact: Span { low, high }, touching: Span { low: low - 1e-14, high: high + 1e-14 } }
+}
+
+test "a multiple that touches a room is in it" {
+  expect step(0.1).multiples_in(room(0.1 + 0.2, 0.7 + 0.1)) == Span { low: 0.3, high: 0.8 }
+  expect step(0.1).multiples_in(room(0.31, 0.79)) == Span { low: 0.4, high: 0.7 }
+  expect step(0.1).multiples_in(room(0.31, 0.39)) is none
+}
+
+test "a room that's a point has one multiple, however fine the step is" {
+  fine = step(each(1e-15, 1e-20))
+  expect fine.multiples_in(room(0.5, each(0.5, 0.5 - 1e-15))) == Span { low: 0.5, high: 0.5 }
+}

@@ -12,9 +12,9 @@ const max_error = 1e-6
 
 // `center` is the mean of the corners where the slacks peak, so it's at least a fixed share of each
 // peak away from that wall. `peaks` is 0 for a row that isn't a wall.
-data Extent { center: List<Wide>, peaks: List<F64> }
+pub data Extent { center: List<Wide>, peaks: List<F64> }
 
-spec fn Extent.fits(self, tableau: Tableau) -> Bool {
+pub spec fn Extent.fits(self, tableau: Tableau) -> Bool {
   @center.size == tableau.row_count() and @peaks.size == tableau.row_count()
 }
 
@@ -27,6 +27,16 @@ pub fn survey(region: Region, tolerance: F64) -> Frame fails Refusal {
   }
 
   var tableau = simplex.first_corner(region, tolerance)
+  extent = settle(edit tableau, tolerance)
+  frame_of(tableau, extent)
+}
+
+// Flattens the walls that have no room, and measures the rest.
+pub fn settle(edit tableau: Tableau, tolerance: F64) -> Extent fails Refusal {
+  proved require tableau.is_checked
+
+  claim tableau.is_same_size(old tableau)
+  claim if succeeds { result.fits(tableau) and tableau.is_checked }
 
   // Inequalities can hide an equality. Finding one changes the edges, so the measuring starts over.
   loop {
@@ -38,7 +48,7 @@ pub fn survey(region: Region, tolerance: F64) -> Frame fails Refusal {
       tableau.check_near_misses()
       choose_narrow_edges(edit tableau, extent.peaks)
       check_walls(tableau, extent)
-      return frame_of(tableau, extent)
+      return extent
     }
   }
 }

@@ -298,9 +298,19 @@ fn Tableau.firm(self, vector: [Wide], is_point: Bool) -> List<F64> fails Refusal
   })
 }
 
+// Returns the furthest that rounding in the caller's numbers could move each row of a point.
+pub fn Tableau.leeway(self, point: [Wide]) -> List<F64> fails Refusal {
+  proved require point.size == @row_count()
+
+  claim if succeeds { result.size == point.size }
+
+  @doubts(point, is_point: true, max_blur: F64.infinity())
+}
+
 // A row is in doubt by the rounding in its own terms, and by that in the conditions which fix the
 // vector, as it's passed on along their edges. No choice of units changes the verdict.
-fn Tableau.doubts(self, vector: [Wide], is_point: Bool) -> List<F64> fails Refusal {
+fn Tableau.doubts(self, vector: [Wide], is_point: Bool, max_blur: F64 = slight_blur) -> List<F64>
+    fails Refusal {
   proved require vector.size == @row_count()
 
   claim if succeeds { result.size == vector.size }
@@ -313,7 +323,7 @@ fn Tableau.doubts(self, vector: [Wide], is_point: Bool) -> List<F64> fails Refus
   var doubts = copy own_doubts
   for edge in @edges {
     if own_doubts[edge.owner] == 0.0 { continue }
-    inherited = own_doubts[edge.owner] * min(1.0, slight_blur / @blur(edge))
+    inherited = own_doubts[edge.owner] * min(1.0, max_blur / @blur(edge))
     for row, rate in edge.rates { doubts[row] += inherited * rate.high.abs() }
   }
 
