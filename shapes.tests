@@ -16,3 +16,12 @@ pub fn box(limits: [(F64, F64)]) -> Region {
   for ingredient, (low, high) in limits { region.limit(ingredient, low, high) }
   region
 }
+
+// Gives the first ingredients these steps, where 0 stands for none.
+pub fn stepped(take region: Region, sizes: [F64]) -> Region {
+  for ingredient, size in sizes {
+    if size != 0.0 { region.step(ingredient, size) }
+  }
+
+  region
+}

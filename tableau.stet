@@ -9,7 +9,7 @@ import ./wide { Wide }
 
 // The caller's numbers are taken to be uncertain by this fraction, which is some tens of roundings.
 // That's why 0.1 + 0.2 counts as 0.3 here.
-const resolution = 1e-14
+pub const resolution = 1e-14
 
 // An edge with more blur than this passes on only a share of its owner's doubt. All of it could
 // slide the corner across the region, and real walls would then be taken for rounding.
@@ -26,7 +26,7 @@ const max_unexplained = 1e-6
 const own_doubt_share = wide.cancellation / resolution
 
 // A move is more than rounding if it changes a condition's terms by this share of their full size.
-const far_share = 1e-3
+pub const far_share = 1e-3
 
 // Each refinement wins back some 20 digits, so these cover the whole range of the floats.
 const max_refinements = 30

@@ -1,0 +1,167 @@
+// Lists the choices of stepped amounts, by trying one ingredient after another at each multiple
+// that could still meet the conditions. If every ingredient has a step, the choices are just the
+// weighable blends. Otherwise each condition is weighed alone, so some choices may leave no blend.
+
+import ./refusal { Refusal }
+import ./region { Region }
+import ./step { Room, Span, Step }
+import ./tableau { far_share, resolution }
+import ./wide { Wide }
+
+// A sum, and the total size of its terms, which says how much of it may be rounding.
+data Total { sum: Wide = wide.zero, size: F64 = 0.0 }
+
+// An ingredient's part in one side of a condition, which is turned so that its limit is a ceiling.
+// `ceiling` is the most that the later ingredients could leave of that limit, and `spent` is what
+// the earlier ones are using.
+data Term { side: Size, weight: F64, ceiling: Total, spent: Total = Total {} }
+
+// `untried` holds the multiples that are still to be tried with the earlier ingredients' amounts.
+data Level {
+  ingredient: Size,
+  step: Step,
+  span: Span,
+  terms: List<Term> = [],
+  untried: Span? = none,
+}
+
+pub type Search { ingredient_count: Size, side_count: Size, levels: List<Level> }
+  claim every level in @levels { level.fits(@ingredient_count, @side_count) }
+
+spec fn Level.fits(self, ingredient_count: Int, side_count: Int) -> Bool {
+  @ingredient < ingredient_count and every term in @terms { term.side < side_count }
+}
+
+// `spans` has each ingredient's least and greatest amount.
+pub fn Search.new(region: Region, spans: [Span]) -> Search fails Refusal {
+  proved require spans.size == region.ingredient_count
+
+  var levels = List<Level>()
+  for ingredient, span in spans {
+    if region.steps[ingredient] is some(step) { levels.push(Level { ingredient, step, span }) }
+  }
+
+  // With those that have one multiple out of the way, each level at least doubles the combinations.
+  // The rest then take under two tries for each combination.
+  levels.sort_by(level => (level.span.high - level.span.low) / level.step.size)
+
+  sides = sides_of(region)
+  for side, (weights, limit) in sides {
+    var ceiling = Total {}.plus(limit)
+    for at, span in spans {
+      if region.steps[at] is none { ceiling = ceiling.plus(-least_term(weights[at], span)) }
+    }
+
+    for edit level in reverse levels {
+      weight = weights[level.ingredient]
+      if weight != 0.0 { level.terms.push(Term { side, weight, ceiling }) }
+      ceiling = ceiling.plus(-least_term(weight, level.span))
+    }
+
+    if not ceiling.size.is_finite() { fail :beyond_precision }
+  }
+
+  Search { ingredient_count: region.ingredient_count, side_count: sides.size, levels }
+}
+
+// Returns the weights and the ceiling of each side that has a limit.
+fn sides_of(region: Region) -> List<(List<F64>, F64)> {
+  claim every side in result { side.0.size == region.ingredient_count }
+
+  var sides = List<(List<F64>, F64)>()
+  for condition in region.conditions {
+    if condition.high.is_finite() { sides.push((condition.weights, condition.high)) }
+    if condition.low.is_finite() {
+      sides.push((condition.weights.map(weight => -weight), -condition.low))
+    }
+  }
+
+  sides
+}
+
+fn least_term(weight: F64, span: Span) -> F64 { min(weight * span.low, weight * span.high) }
+
+inline fn Total.plus(self, term: F64) -> Total {
+  Total { sum: @sum.plus(Wide { high: term }), size: @size + term.abs() }
+}
+
+// Returns how many choices there are, or none if it gave up. It never gives up on as few as
+// `combinations` combinations of the multiples in the spans, and often gets through far more.
+pub fn Search.count(self, combinations: u32) -> Size? {
+  @run(2 * Int(combinations) + @levels.size, (_, _) => {})
+}
+
+// Returns the choices that have these places in the list. Amounts that have no step are left at 0.
+pub fn Search.choices_at(self, places: [Size]) -> List<List<F64>> {
+  claim result.size == places.size
+  claim every choice in result { choice.size == @ingredient_count }
+
+  var choices = List.filled(places.size, List.filled(@ingredient_count, 0.0))
+  var waiting = List.filled_by(places.size, at => at).sorted_by(at => -places[at])
+  _ = @run(Int.max_value(), (place, amounts) => {
+    while waiting.last() is some(at) and places[at] == place {
+      choices[at] = amounts
+      _ = waiting.pop()
+    }
+  })
+
+  choices
+}
+
+// Visits each choice and its place in the list. Returns their number, unless the tries run out.
+fn Search.run(self, max_tries: Int, visit: fn(Size, [F64])) -> Size? {
+  var levels = copy @levels, totals = List.filled(@side_count, Total {})
+  var amounts = List.filled(@ingredient_count, 0.0), depth = 0, count = 0
+  for _ in 0..=max_tries {
+    if depth < levels.size {
+      levels[depth].enter(totals)
+      depth += 1
+    } else {
+      visit(count, amounts)
+      count += 1
+    }
+
+    while depth > 0 and not levels[depth - 1].try_next(edit amounts, edit totals) { depth -= 1 }
+    if depth == 0 { return count }
+  }
+
+  none
+}
+
+// Finds the multiples that the earlier ingredients leave room for.
+fn Level.enter(edit self, totals: [Total]) {
+  var room = Room { exact: @span, touching: @span }
+  for edit term in @terms {
+    term.spent = totals[term.side]
+    slack = term.ceiling.sum.minus(term.spent.sum).high
+    rounding = resolution * (term.ceiling.size + term.spent.size + slack.abs())
+    touching = (slack + rounding) / term.weight
+
+    // If rounding hides a long move, as with a stray weight, the multiples along it really differ.
+    is_far = rounding / term.weight.abs() > far_share * (@span.high - @span.low)
+    exact = if is_far { touching } else { slack / term.weight }
+    if term.weight > 0.0 {
+      room.exact.high = min(room.exact.high, exact)
+      room.touching.high = min(room.touching.high, touching)
+    } else {
+      room.exact.low = max(room.exact.low, exact)
+      room.touching.low = max(room.touching.low, touching)
+    }
+  }
+
+  @untried = @step.multiples_in(room)
+}
+
+// Moves on to the next multiple. If there's none, it takes its terms out of the totals.
+fn Level.try_next(edit self, edit amounts: [F64], edit totals: [Total]) -> Bool {
+  untried = @untried else {
+    for term in @terms { totals[term.side] = term.spent }
+    return false
+  }
+
+  Span { low, high } = untried
+  amounts[@ingredient] = low
+  for term in @terms { totals[term.side] = term.spent.plus(term.weight * low) }
+  @untried = if low < high { Span { low: @step.round_up(low.nextafter(high)), high } } else { none }
+  true
+}
