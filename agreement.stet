@@ -3,6 +3,7 @@
 
 import math
 import ./frame { Frame }
+import ./region { Region }
 
 // With fewer, the measure would be mostly noise.
 pub const min_points_per_walk = 100
@@ -24,6 +25,33 @@ pub fn worst_r_hat(frame: Frame, visits: [List<F64>], walk_count: Size) -> F64 {
   }
 
   worst
+}
+
+// The same for weighable blends, which have no axes. The conditions' sums show the thin directions
+// instead. What's the same in every blend is left out, since the steps may be holding it there.
+pub fn worst_r_hat_of_blends(region: Region, blends: [List<F64>], walk_count: Size) -> F64 {
+  require walk_count > 0
+  proved require every blend in blends { blend.size == region.ingredient_count }
+
+  compared = blends[..blends.size - blends.size % (2 * walk_count)]
+  of_amounts = List.filled_by(region.ingredient_count, at => {
+    r_hat_if_varied(compared.map(blend => blend[at]), walk_count)
+  })
+
+  of_sums = region.conditions.map(condition => {
+    r_hat_if_varied(compared.map(blend => math.dot(condition.weights, blend)), walk_count)
+  })
+
+  (of_amounts + of_sums).filter_map(found => found).max() else F64.infinity()
+}
+
+// The values' offset and units are taken out first, as in `unit_weights`.
+fn r_hat_if_varied(values: [F64], walk_count: Size) -> F64? {
+  require walk_count > 0
+
+  (least, greatest) = (try values.min(), try values.max())
+  if not (0.0 < greatest - least < F64.infinity()) { return none }
+  r_hat(values.map(value => (value - least) / (greatest - least)), walk_count)
 }
 
 // Returns how an ingredient depends on the coordinates, or none if it's fixed. Its offset and its

@@ -38,3 +38,28 @@ test "walks that differ only in an ingredient, or only on an axis, don't agree" 
   worst = worst_r_hat(slanted(), visits, 2)
   expect if in_ingredient + on_axes == 0.0 { worst.is_near(1.0, 0.01) } else { worst > 2.0 }
 }
+
+// Two walks take turns, and each goes through the same ten amounts of the first ingredient.
+fn blends_with(count: Size, second: fn(Int, F64) -> F64) -> List<List<F64>> {
+  List.filled_by(count, turn => [F64(turn / 2 % 10), second(turn, F64(turn / 2 % 10))])
+}
+
+test "an ingredient that's held at one amount, or nearly always, doesn't spoil the agreement" {
+  odd_turn = each(-1, 7, 200)
+  blends = blends_with(201, (turn, _) => if turn == odd_turn { 0.2 } else { 0.1 })
+  expect 0.98 < worst_r_hat_of_blends(Region.new(2), blends, 2) < 1.01
+}
+
+test "walks that each keep to their own amount disagree, and so do walks that never move" {
+  apart = blends_with(200, (turn, _) => 1e-300 * F64(turn % 2))
+  expect worst_r_hat_of_blends(Region.new(2), apart, 2) == F64.infinity()
+  expect worst_r_hat_of_blends(Region.new(1), List.filled(200, [0.1]), 2) == F64.infinity()
+}
+
+test "blends that only disagree across a thin condition are seen to" {
+  var region = Region.new(2)
+  blends = blends_with(200, (turn, first) => first + 0.001 * F64(turn % 2))
+  expect worst_r_hat_of_blends(region, blends, 2) < 1.01
+  region.between([-1.0, 1.0], 0.0, 0.001)
+  expect worst_r_hat_of_blends(region, blends, 2) > 2.0
+}

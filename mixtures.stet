@@ -15,11 +15,12 @@ import random
 import ./agreement
 import ./frame { Frame }
 import ./refusal
-import ./region as regions { is_inside }
+import ./region as regions { is_inside, keeps_to_steps }
 import ./step as steps
 import ./survey { survey }
 import ./walk { Walk, sweeps_to_forget }
 import ./warm_up { warm_up }
+import ./weighing { weigh }
 
 pub type Region = regions.Region
 pub type Condition = regions.Condition
@@ -57,7 +58,8 @@ pub data Spread {
 // Each point has an amount for each ingredient. The walks take turns to give them.
 pub data Samples { points: List<List<F64>>, shape: Shape }
 
-// Returns `count` points that are spread evenly over the region.
+// Returns `count` points that are spread evenly over the region. If it has steps, they're spread
+// over the blends that can be weighed out.
 pub fn sample(
   region: Region,
   count: Size,
@@ -109,6 +111,10 @@ pub fn sample(
   }
 
   var frame = survey(region, options.tolerance)
+  if region.steps.any(step => step is not none) {
+    return sample_weighable(region, frame.dimension(), count, edit rng, options)
+  }
+
   if frame.dimension() == 0 {
     only = frame.origin.amounts
     check(region, only, options.tolerance)
@@ -125,6 +131,32 @@ pub fn sample(
   points = visits[..count].map(coordinates => frame.point(coordinates).amounts)
   for point in points { check(region, point, options.tolerance) }
   Samples { points, shape: :spread(Spread { dimension: frame.dimension(), r_hat }) }
+}
+
+// `dimension` is the one that the conditions alone give.
+fn sample_weighable(
+  region: Region,
+  dimension: Size,
+  count: Size,
+  edit rng: random.Rng,
+  options: Options,
+) -> Samples fails Refusal {
+  turns = max(count, options.walks * agreement.min_points_per_walk)
+  match weigh(region, turns, options, edit rng) {
+    :one(only) => {
+      check_weighable(region, only, options.tolerance)
+      Samples { points: List.filled(count, only), shape: :single_point(only) }
+    }
+    :several(blends) => {
+      // It takes two different blends to show that there's more than one.
+      if dimension == 0 or blends.all(blend => blend == blends[0]) { fail :unsettled }
+      r_hat = agreement.worst_r_hat_of_blends(region, blends, options.walks)
+
+      points = blends[..count]
+      for point in points { check_weighable(region, point, options.tolerance) }
+      Samples { points, shape: :spread(Spread { dimension, r_hat }) }
+    }
+  }
 }
 
 // Advances each walk in turn, and returns the coordinates at which they stop.
@@ -168,7 +200,7 @@ fn check(region: Region, point: [F64], tolerance: Tolerance) fails Refusal {
           and miss.amount > tolerance
       }
       :beyond_precision => true
-      :empty(_) | :unbounded(_) => false
+      :empty(_) | :unbounded(_) | :none_weighable | :unsettled => false
     }
   }
 
@@ -181,4 +213,12 @@ fn check(region: Region, point: [F64], tolerance: Tolerance) fails Refusal {
   }
 
   fail :beyond_precision
+}
+
+// A sample has to be exactly on its steps, whatever the tolerance.
+fn check_weighable(region: Region, point: [F64], tolerance: Tolerance) fails Refusal {
+  require point.size == region.ingredient_count
+
+  if not keeps_to_steps(point, region, 0.0) { fail :beyond_precision }
+  check(region, point, tolerance)
 }

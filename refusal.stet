@@ -9,6 +9,10 @@ pub type Refusal =
   | tolerance_too_tight(Miss)
   // The numbers are so extreme that floats can't settle the region's shape.
   | beyond_precision
+  // Some points meet the conditions, but none of them is on the steps.
+  | none_weighable
+  // The weighable blends were too hard to find, or to rule out.
+  | unsettled
 
 pub data Miss { condition: Size, amount: F64 }
 
@@ -21,6 +25,8 @@ Refusal is Shown {
         "rounding misses condition {miss.condition} by {miss.amount}, so raise the tolerance"
       }
       :beyond_precision => "the conditions' numbers are too extreme to work with as floats"
+      :none_weighable => "no blend is weighable: the steps rule out all that the conditions allow"
+      :unsettled => "couldn't settle which blends are weighable, if any"
     }
   }
 }

@@ -5,4 +5,6 @@ test "each refusal says what's wrong, and where" {
   expect "{Refusal.tolerance_too_tight(Miss { condition: 3, amount: 0.5 })}"
     == "rounding misses condition 3 by 0.5, so raise the tolerance"
   expect "{Refusal.beyond_precision}".contains("too extreme")
+  expect "{Refusal.none_weighable}".contains("the steps rule out")
+  expect "{Refusal.unsettled}" == "couldn't settle which blends are weighable, if any"
 }

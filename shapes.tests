@@ -25,3 +25,17 @@ pub fn stepped(take region: Region, sizes: [F64]) -> Region {
 
   region
 }
+
+// The amounts sum to one, and each is from `low` to `high` and has its step, if that isn't 0.
+pub fn weighed_blends(steps: [F64], low: F64 = 0.0, high: F64 = 1.0) -> Region {
+  var region = box(List.filled(steps.size, (low, high)))
+  region.exactly(List.filled(steps.size, 1.0), 1.0)
+  stepped(region, steps)
+}
+
+// Counts the points by how they print, so 0.30000000000000004 isn't 0.3.
+pub fn tally(points: [List<F64>]) -> Map<Text, Int> {
+  var counts = Map<Text, Int>()
+  for point in points { counts.increment("{point}") }
+  counts
+}

@@ -1,0 +1,94 @@
+// Samples regions with steps whose weighable blends are known, through the public interface.
+
+import mixtures { Options, Refusal, Region, Samples }
+import random
+import ../shapes { box, stepped, tally, weighed_blends }
+
+fn draw(region: Region, count: Size, options: Options = Options {}) -> Samples {
+  var rng = random.new(1)
+  mixtures.sample(region, count, edit rng, options)
+}
+
+test "each of the 15 blends of quarters is equally likely, even at a corner" {
+  region = weighed_blends([0.25, 0.25, 0.25])
+  samples = draw(region, 15_000)
+  counts = tally(samples.points)
+  expect counts.size == 15 and counts.has("[1, 0, 0]") and counts.all((_, n) => 850 <= n <= 1150)
+  expect samples.shape is :spread(spread) and spread.dimension == 2 and spread.r_hat < 1.05
+  expect region.contains([0.25, 0.25, 0.5], 1e-9) and not region.contains([0.3, 0.2, 0.5], 1e-9)
+}
+
+test "a bad step leaves the samples as they were" {
+  var region = weighed_blends([0.25, 0.25, 0.25])
+  before = draw(region, 20)
+  (at, size) = each((0, 0.0), (0, -0.25), (0, F64.infinity()), (0, F64.nan()), (3, 0.5))
+  expect region.step(at, size) fails _
+  expect draw(region, 20) == before
+}
+
+test "a blend that costs exactly the limit counts, and a large tolerance admits no more" {
+  var region = weighed_blends([0.1, 0.1, 0.1], 0.1, 0.7)
+  region.at_most([2.0, 3.5, 6.0], 3.55)
+  points = draw(region, 2000, Options { tolerance: each(1e-9, 0.2) }).points
+  counts = tally(points)
+  expect counts.size == 13 and counts.has("[0.3, 0.5, 0.2]") and not counts.has("[0.4, 0.3, 0.3]")
+  expect points.all(point => point.all(amount => "{amount}".size == 3))
+}
+
+test "steps that rule out every blend are refused as the cause" {
+  expect draw(weighed_blends([0.3, 0.3]), each(0, 5)) fails Refusal.none_weighable
+  expect draw(stepped(box([(0.31, each(0.31, 0.39))]), [0.1]), 1) fails Refusal.none_weighable
+}
+
+test "empty and unbounded conditions are refused as they are without steps" {
+  steps = each([0.0, 0.0], [0.3, 0.3])
+  expect draw(weighed_blends(steps, low: 0.6), 0) fails Refusal.empty([0, 1, 2])
+
+  endless = stepped(box([(0.1, 0.2), (0.0, F64.infinity())]), steps)
+  expect draw(endless, 0) fails Refusal.unbounded(1)
+}
+
+test "one weighable blend is a single point, which takes no random numbers" {
+  var region = weighed_blends([0.3, 0.3]), rng = random.new(1), unused = random.new(1)
+  region.step(1, 0.35)
+  count = each(0, 5)
+  samples = mixtures.sample(region, count, edit rng)
+  expect samples.shape == :single_point([0.3, 0.7])
+  expect samples.points == List.filled(count, [0.3, 0.7]) and rng.next() == unused.next()
+}
+
+test "the 22 scattered blends with an exact protein are equally likely" {
+  var region = weighed_blends([0.02, 0.02, 0.02, 0.02])
+  region.exactly([9.0, 12.0, 46.0, 36.0], 21.0)
+  counts = tally(draw(region, 4400).points)
+  expect counts.size == 22 and counts.all((_, n) => 135 <= n <= 265)
+  for blend in ["[0, 0.7, 0.18, 0.12]", "[0.4, 0.3, 0.3, 0]", "[0.6, 0, 0.12, 0.28]"] {
+    expect counts.has(blend)
+  }
+}
+
+test "an ingredient that its step holds at one amount keeps the dimension and the agreement" {
+  var region = weighed_blends([0.1, 0.1, 0.1])
+  region.limit(0, 0.25, 0.35)
+  samples = draw(region, each(0, 400))
+  expect samples.shape is :spread(spread) and spread.dimension == 2 and spread.r_hat < 1.05
+  expect samples.points.all(point => point[0] == 0.3)
+}
+
+test "multiples are counted from 0 in both directions, and none is -0" {
+  points = draw(stepped(box([(-0.35, 0.15)]), [0.1]), 200).points
+  expect points.all(point => point[0] != 0.0 or point[0].bits() == 0)
+  expect tally(points).keys().sorted() == ["[-0.1]", "[-0.2]", "[-0.3]", "[0.1]", "[0]"]
+}
+
+test "a stray weight that holds an ingredient at 0 still does with steps" {
+  var region = stepped(box([(1.0, 1.0), (0.0, 1.0)]), [0.5, 0.25])
+  region.at_most([1.0, 1e-17], 1.0)
+  expect draw(region, 1).shape == :single_point([1.0, 0.0])
+}
+
+test "weighable blends have to meet the tolerance too" {
+  exact = Options { tolerance: 0.0 }
+  expect draw(weighed_blends([0.1, 0.1]), 50, exact) fails Refusal.tolerance_too_tight(_)
+  expect draw(weighed_blends([0.25, 0.25]), 50, exact).points.size == 50
+}

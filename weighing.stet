@@ -1,0 +1,39 @@
+// Decides whether a region has no weighable blend, one or several, and draws them evenly.
+
+import random
+import ./chart { Chart }
+import ./mixtures { Options }
+import ./refusal { Refusal }
+import ./region { Region }
+import ./search { Search }
+import ./step { Span }
+
+// Up to this many combinations of multiples are always searched in full.
+const max_combinations = 1_000_000
+
+// With several, the blends that were drawn are in the order that the walks take turns.
+pub type Weighable = one(List<F64>) | several(List<List<F64>>)
+
+// Returns the only weighable blend, or else `count` even draws.
+pub fn weigh(region: Region, count: Size, options: Options, edit rng: random.Rng) -> Weighable
+    fails Refusal {
+  spans = spans_of(region, options.tolerance)
+  search = Search.new(region, spans)
+  total = search.count(max_combinations) else fail :unsettled
+  if total == 0 { fail :none_weighable }
+  if region.steps.any(step => step is none) { fail :unsettled }
+
+  if total == 1 { return :one(search.choices_at([0])[0]) }
+  :several(search.choices_at(List<Size>.filled_by(count, _ => rng.below(total))))
+}
+
+// Returns the least and greatest amount of each ingredient, which are multiples if it has a step.
+fn spans_of(region: Region, tolerance: F64) -> List<Span> fails Refusal {
+  claim if succeeds { result.size == region.ingredient_count }
+
+  rooms = Chart.new(region, tolerance).rooms()
+  List.filled_by(rooms.size, at => {
+    step = region.steps[at] else return rooms[at].touching
+    step.multiples_in(rooms[at]) else fail Refusal.none_weighable
+  })
+}
