@@ -1,10 +1,11 @@
 // A surveyed region that keeps its tableau, to answer the questions that steps raise.
 
+import ./frame { Frame }
 import ./refusal { Refusal }
-import ./region { Region }
+import ./region { Condition, Region }
 import ./simplex
 import ./step { Room, Span }
-import ./survey { Extent, settle }
+import ./survey { Extent, frame_of, settle }
 import ./tableau { Tableau }
 
 pub type Chart { pub readonly tableau: Tableau, pub readonly extent: Extent }
@@ -18,6 +19,44 @@ pub fn Chart.new(region: Region, tolerance: F64) -> Chart fails Refusal {
   extent = settle(edit tableau, tolerance)
   Chart { tableau, extent }
 }
+
+// Charts the part of the region in which each stepped amount is in its span, unless that's empty.
+pub fn Chart.within(region: Region, spans: [Span], tolerance: F64) -> Chart? fails Refusal {
+  proved require spans.size == region.ingredient_count
+
+  claim if succeeds and result is some(chart) {
+    chart.tableau.ingredient_count == region.ingredient_count
+  }
+
+  part = narrowed(region, spans) catch _ { fail :beyond_precision }
+  Chart.new(part, tolerance) catch reason {
+    if reason is :empty(_) { return none }
+    fail :beyond_precision
+  }
+}
+
+// The spans come first, so that a pinned amount is exact. They stand in for the stepped
+// ingredients' own limits.
+fn narrowed(region: Region, spans: [Span]) -> Region {
+  proved require spans.size == region.ingredient_count
+
+  var part = Region.new(region.ingredient_count)
+  for at, span in spans {
+    if region.steps[at] is not none { part.limit(at, span.low, span.high) }
+  }
+
+  for condition in region.conditions {
+    Condition { weights, low, high } = condition
+    is_replaced = weights.count(weight => weight != 0.0) == 1
+      and weights.find_where(weight => weight != 0.0) is some(at)
+      and region.steps[at] is not none
+    if not is_replaced { part.between(weights, low, high) }
+  }
+
+  part
+}
+
+pub fn Chart.frame(self) -> Frame fails Refusal { frame_of(@tableau, @extent) }
 
 // Returns the least and greatest amount of each ingredient.
 pub fn Chart.rooms(self) -> List<Room> fails Refusal {

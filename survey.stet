@@ -135,7 +135,7 @@ fn check_walls(tableau: Tableau, extent: Extent) fails Refusal {
   }
 }
 
-fn frame_of(tableau: Tableau, extent: Extent) -> Frame fails Refusal {
+pub fn frame_of(tableau: Tableau, extent: Extent) -> Frame fails Refusal {
   proved require extent.fits(tableau), tableau.is_checked
 
   origin = vector_of(tableau, extent.peaks, extent.center, 1.0)

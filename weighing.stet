@@ -6,10 +6,14 @@ import ./mixtures { Options }
 import ./refusal { Refusal }
 import ./region { Region }
 import ./search { Search }
+import ./slices
 import ./step { Span }
 
 // Up to this many combinations of multiples are always searched in full.
 const max_combinations = 1_000_000
+
+// Each choice of stepped amounts costs a survey, if there are other ingredients.
+const max_slices = 10_000
 
 // With several, the blends that were drawn are in the order that the walks take turns.
 pub type Weighable = one(List<F64>) | several(List<List<F64>>)
@@ -21,10 +25,17 @@ pub fn weigh(region: Region, count: Size, options: Options, edit rng: random.Rng
   search = Search.new(region, spans)
   total = search.count(max_combinations) else fail :unsettled
   if total == 0 { fail :none_weighable }
-  if region.steps.any(step => step is none) { fail :unsettled }
 
-  if total == 1 { return :one(search.choices_at([0])[0]) }
-  :several(search.choices_at(List<Size>.filled_by(count, _ => rng.below(total))))
+  if region.steps.all(step => step is not none) {
+    if total == 1 { return :one(search.choices_at([0])[0]) }
+    return :several(search.choices_at(List<Size>.filled_by(count, _ => rng.below(total))))
+  }
+
+  if total > max_slices { fail :unsettled }
+  choices = search.choices_at(List<Size>.filled_by(total, place => place))
+  largest = slices.largest(region, choices, options.tolerance) else fail :unsettled
+  if largest is [only] and only.frame.dimension() == 0 { return :one(only.frame.origin.amounts) }
+  :several(slices.draw(largest, count, edit rng))
 }
 
 // Returns the least and greatest amount of each ingredient, which are multiples if it has a step.

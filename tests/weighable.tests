@@ -92,3 +92,59 @@ test "weighable blends have to meet the tolerance too" {
   expect draw(weighed_blends([0.1, 0.1]), 50, exact) fails Refusal.tolerance_too_tight(_)
   expect draw(weighed_blends([0.25, 0.25]), 50, exact).points.size == 50
 }
+
+fn share(points: [List<F64>], is_counted: fn([F64]) -> Bool) -> F64 {
+  F64(points.count(point => is_counted(point))) / F64(points.size)
+}
+
+test "each amount of a stepped ingredient is as likely as the length that it leaves" {
+  points = draw(weighed_blends([0.25, 0.0, 0.0]), 10_000).points
+  for (amount, expected) in [(0.0, 0.4), (0.25, 0.3), (0.5, 0.2), (0.75, 0.1)] {
+    expect share(points, point => point[0].bits() == amount.bits()).is_near(expected, 0.025)
+  }
+
+  expect points.all(point => point[0] != 1.0)
+  expect share(points, point => point[1] < 0.2 * (1.0 - point[0])).is_near(0.2, 0.025)
+}
+
+test "where the stepped amounts settle the rest, the 11 blends are equally likely" {
+  counts = tally(draw(weighed_blends([0.25, 0.3, 0.0]), 11_000).points)
+  expect counts.size == 11 and counts.has("[1, 0, 0]") and counts.all((_, n) => 850 <= n <= 1150)
+}
+
+test "a filler that rounding leaves just under 0 touches its limit, at any tolerance" {
+  options = Options { tolerance: each(1e-15, 1e-9, 0.5) }
+  expect tally(draw(weighed_blends([0.1, 0.1, 0.0]), 2000, options).points).size == 66
+}
+
+test "one choice of stepped amounts is a single point only if it leaves the others no room" {
+  var region = weighed_blends([0.3, 0.35, 0.0, 0.0])
+  region.at_least([1.0, 1.0, 0.0, 0.0], 0.96)
+  expect draw(region, 0).shape is :single_point(only) and only[..2] == [0.3, 0.7]
+
+  region.step(1, 0.34)
+  expect draw(region, 0).shape is :spread(spread) and spread.dimension == 3 and spread.r_hat < 1.05
+}
+
+test "choices that each condition allows alone may still leave no blend" {
+  var region = weighed_blends([0.5, 0.5, 0.0])
+  region.exactly([1.0, -1.0, 1.0], 0.3)
+  expect draw(region, 0) fails Refusal.none_weighable
+}
+
+test "two far corners that leave the others no room are equally likely" {
+  var diamond = stepped(Region.new(2), [1.0])
+  diamond.between([1.0, 1.0], 0.0, 1.0)
+  diamond.between([1.0, -1.0], 0.0, 1.0)
+  counts = tally(draw(diamond, 2000).points)
+  expect counts.keys().sorted() == ["[0, 0]", "[1, 0]"] and counts.all((_, n) => n > 900)
+}
+
+test "lengths that lie in different directions are compared as lengths" {
+  // The first ingredient switches between a line of length 1, and a slanted one of length 5.
+  var region = stepped(box(List.filled(4, (0.0, F64.infinity()))), [1.0])
+  region.at_most([1.0, 1.0, 0.0, 0.0], 1.0)
+  region.at_most([-3.0, 0.0, 1.0, 0.0], 0.0)
+  region.exactly([0.0, 0.0, 4.0, -3.0], 0.0)
+  expect share(draw(region, 6000).points, point => point[0] == 0.0).is_near(1.0 / 6.0, 0.015)
+}

@@ -1,0 +1,92 @@
+// A slice is what one choice of stepped amounts leaves the other ingredients. This draws from a
+// list of slices by throwing points at boxes around them, so each is as likely as its volume,
+// however far apart they are and whichever way they lie.
+
+import math
+import random
+import ./chart { Chart }
+import ./covariance { cholesky }
+import ./frame { Frame }
+import ./refusal { Refusal }
+import ./region { Region }
+import ./step { Span }
+
+// A slice of this dimension fills about 1/720 of its box, and the share falls fast after that.
+const max_dimension = 6
+
+const max_throws = 10_000_000
+
+// The box starts at the coordinates `corner`, and is 1 long on each axis.
+pub type Slice { pub readonly frame: Frame, corner: List<F64>, log_box_volume: F64 }
+  claim @corner.size == @frame.axes.size
+
+// Returns the slices that have the highest dimension, since the others have no volume beside them.
+// Returns none if that's too high for `draw`.
+pub fn largest(region: Region, choices: [List<F64>], tolerance: F64) -> List<Slice>? fails Refusal {
+  proved require every choice in choices { choice.size == region.ingredient_count }
+
+  var slices = List<Slice>(), highest = 0
+  for choice in choices {
+    pins = choice.map(amount => Span { low: amount, high: amount })
+    chart = Chart.within(region, pins, tolerance) else continue
+    highest = max(highest, chart.tableau.open_edges().size)
+    if highest > max_dimension { return none }
+    slices.push(slice_of(chart))
+  }
+
+  slices.retain(slice => slice.frame.dimension() == highest)
+  slices
+}
+
+// Each axis takes one wall's slack through its whole range, so together they enclose the region.
+fn slice_of(chart: Chart) -> Slice fails Refusal {
+  corner = chart.tableau.open_edges().map(edge => {
+    wall = chart.tableau.edges[edge].owner
+    -chart.extent.center[wall].high / chart.extent.peaks[wall]
+  })
+
+  Slice { frame: chart.frame(), corner, log_box_volume: log_box_volume(chart) }
+}
+
+// The pivots shear the box, which keeps its volume. They leave its sides far from parallel,
+// whatever the units, so that floats can measure it.
+fn log_box_volume(chart: Chart) -> F64 fails Refusal {
+  var tableau = copy chart.tableau, sides = List<List<F64>>(), total = 0.0
+  for edge in chart.tableau.open_edges() {
+    rates = tableau.firm_rates(edge)[..tableau.ingredient_count]
+    steepest = rates.find_max_by(rate => rate.abs()) else fail :beyond_precision
+    sides.push(rates.map(rate => rate / rates[steepest]))
+    total += (rates[steepest] * chart.extent.peaks[tableau.edges[edge].owner]).abs().ln()
+    tableau.pivot(edge, steepest)
+    tableau.check()
+  }
+
+  products = List.filled_by(sides.size, row => {
+    List.filled_by(row + 1, column => math.dot(sides[row], sides[column]))
+  })
+
+  triangle = cholesky(products) else fail :beyond_precision
+  for row, entries in triangle { total += entries[row].ln() }
+  total
+}
+
+// Returns independent, even draws from all of the slices together.
+pub fn draw(slices: [Slice], count: Size, edit rng: random.Rng) -> List<List<F64>> fails Refusal {
+  greatest = slices.map(slice => slice.log_box_volume).max() else fail :none_weighable
+  var ends = List<F64>(), total = 0.0
+  for slice in slices {
+    total += (slice.log_box_volume - greatest).exp()
+    ends.push(total)
+  }
+
+  List.filled_by(count, _ => {
+    for _ in 0..max_throws {
+      mark = total * rng.float()
+      slice = slices[ends[..ends.size - 1].partition_point(end => end <= mark)]
+      point = slice.frame.point(slice.corner.map(start => start + rng.float()))
+      if point.slacks.all(slack => slack >= 0.0) { return point.amounts }
+    }
+
+    fail Refusal.unsettled
+  })
+}
