@@ -65,9 +65,13 @@ pub fn Chart.rooms(self) -> List<Room> fails Refusal {
   var tableau = copy @tableau, rooms = List<Room>()
   for at in 0..@tableau.ingredient_count {
     simplex.minimize(edit tableau, at)
-    (low, below) = (tableau.corner[at].high, tableau.leeway(tableau.corner)[at])
+    low = tableau.corner[at].high
+    below = tableau.leeway(tableau.corner, is_at_corner: true)[at]
+
     simplex.maximize(edit tableau, at)
-    (high, above) = (tableau.corner[at].high, tableau.leeway(tableau.corner)[at])
+    high = tableau.corner[at].high
+    above = tableau.leeway(tableau.corner, is_at_corner: true)[at]
+
     touching = Span { low: low - below, high: high + above }
     rooms.push(Room { exact: Span { low, high }, touching })
   }

@@ -8,7 +8,7 @@ import ./tableau { Tableau }
 import ./wide { Wide }
 
 // No number of samples would show a wall that's out of place by this share of its range.
-const max_error = 1e-6
+pub const max_error = 1e-6
 
 // `center` is the mean of the corners where the slacks peak, so it's at least a fixed share of each
 // peak away from that wall. `peaks` is 0 for a row that isn't a wall.
@@ -149,7 +149,7 @@ pub fn frame_of(tableau: Tableau, extent: Extent) -> Frame fails Refusal {
 }
 
 // Slacks are given as shares of their peaks, so that the walks never see the caller's units.
-fn vector_of(tableau: Tableau, peaks: [F64], rows: [Wide], scale: F64) -> Vector fails Refusal {
+pub fn vector_of(tableau: Tableau, peaks: [F64], rows: [Wide], scale: F64) -> Vector fails Refusal {
   proved require peaks.size == tableau.row_count(), rows.size == tableau.row_count()
 
   claim if succeeds {

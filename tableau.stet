@@ -298,19 +298,35 @@ fn Tableau.firm(self, vector: [Wide], is_point: Bool) -> List<F64> fails Refusal
   })
 }
 
-// Returns the furthest that rounding in the caller's numbers could move each row of a point.
-pub fn Tableau.leeway(self, point: [Wide]) -> List<F64> fails Refusal {
+// A row is in doubt by the rounding in its own terms, and by that in the conditions which fix the
+// vector, as it's passed on along their edges. No choice of units changes the verdict.
+fn Tableau.doubts(self, vector: [Wide], is_point: Bool) -> List<F64> fails Refusal {
+  proved require vector.size == @row_count()
+
+  claim if succeeds { result.size == vector.size }
+
+  @doubts_passed_by(vector, is_point, edge => min(1.0, slight_blur / @blur(@edges[edge])))
+}
+
+// Returns the furthest that rounding in the caller's numbers could move each row of a point. The
+// walls that own edges only hold a point in place if it's at their corner.
+pub fn Tableau.leeway(self, point: [Wide], is_at_corner: Bool) -> List<F64> fails Refusal {
   proved require point.size == @row_count()
 
   claim if succeeds { result.size == point.size }
 
-  @doubts(point, is_point: true, max_blur: F64.infinity())
+  @doubts_passed_by(point, true, edge => {
+    if is_at_corner or not @is_wall[@edges[edge].owner] { 1.0 } else { 0.0 }
+  })
 }
 
-// A row is in doubt by the rounding in its own terms, and by that in the conditions which fix the
-// vector, as it's passed on along their edges. No choice of units changes the verdict.
-fn Tableau.doubts(self, vector: [Wide], is_point: Bool, max_blur: F64 = slight_blur) -> List<F64>
-    fails Refusal {
+// `share` says how much of its owner's doubt each edge passes on.
+fn Tableau.doubts_passed_by(
+  self,
+  vector: [Wide],
+  is_point: Bool,
+  share: fn(Size) -> F64,
+) -> List<F64> fails Refusal {
   proved require vector.size == @row_count()
 
   claim if succeeds { result.size == vector.size }
@@ -321,9 +337,9 @@ fn Tableau.doubts(self, vector: [Wide], is_point: Bool, max_blur: F64 = slight_b
   }
 
   var doubts = copy own_doubts
-  for edge in @edges {
+  for at, edge in @edges {
     if own_doubts[edge.owner] == 0.0 { continue }
-    inherited = own_doubts[edge.owner] * min(1.0, max_blur / @blur(edge))
+    inherited = own_doubts[edge.owner] * share(at)
     for row, rate in edge.rates { doubts[row] += inherited * rate.high.abs() }
   }
 
