@@ -50,7 +50,7 @@ pub fn Frame.direction(self, coordinates: [F64]) -> Vector {
   sum
 }
 
-fn Vector.add_multiple(edit self, factor: F64, other: Vector) {
+pub fn Vector.add_multiple(edit self, factor: F64, other: Vector) {
   proved require have_same_sizes(self, other)
 
   add_multiple(edit @slacks, factor, other.slacks)

@@ -2,9 +2,11 @@
 
 import random
 import ./chart { Chart }
+import ./grid { Grid }
 import ./mixtures { Options }
 import ./refusal { Refusal }
 import ./region { Region }
+import ./rounding
 import ./search { Search }
 import ./slices
 import ./step { Span }
@@ -22,8 +24,29 @@ pub type Weighable = one(List<F64>) | several(List<List<F64>>)
 pub fn weigh(region: Region, count: Size, options: Options, edit rng: random.Rng) -> Weighable
     fails Refusal {
   spans = spans_of(region, options.tolerance)
+  if draw_from_list(region, spans, count, options.tolerance, edit rng) is some(found) {
+    return found
+  }
+
+  chart = Chart.within(region, spans, options.tolerance) else fail :none_weighable
+  (grid, frame) = (Grid.new(region, spans, chart), chart.frame())
+  if frame.dimension() == 0 {
+    return :one(grid.blend_at(frame.origin) else fail :unsettled)
+  }
+
+  :several(rounding.draw(grid, frame, count, options, edit rng))
+}
+
+// Returns none if there are too many choices to list, or they leave too many directions free.
+fn draw_from_list(
+  region: Region,
+  spans: [Span],
+  count: Size,
+  tolerance: F64,
+  edit rng: random.Rng,
+) -> Weighable? fails Refusal {
   search = Search.new(region, spans)
-  total = search.count(max_combinations) else fail :unsettled
+  total = try search.count(max_combinations)
   if total == 0 { fail :none_weighable }
 
   if region.steps.all(step => step is not none) {
@@ -31,9 +54,9 @@ pub fn weigh(region: Region, count: Size, options: Options, edit rng: random.Rng
     return :several(search.choices_at(List<Size>.filled_by(count, _ => rng.below(total))))
   }
 
-  if total > max_slices { fail :unsettled }
+  if total > max_slices { return none }
   choices = search.choices_at(List<Size>.filled_by(total, place => place))
-  largest = slices.largest(region, choices, options.tolerance) else fail :unsettled
+  largest = try slices.largest(region, choices, tolerance)
   if largest is [only] and only.frame.dimension() == 0 { return :one(only.frame.origin.amounts) }
   :several(slices.draw(largest, count, edit rng))
 }

@@ -148,3 +148,23 @@ test "lengths that lie in different directions are compared as lengths" {
   region.exactly([0.0, 0.0, 4.0, -3.0], 0.0)
   expect share(draw(region, 6000).points, point => point[0] == 0.0).is_near(1.0 / 6.0, 0.015)
 }
+
+test "a step that's too fine to list gives even samples, down to the smallest float" {
+  set_time_limit(120s)
+  region = weighed_blends([each(1e-5, 1e-16, 5e-324), 0.0, 0.0])
+  points = draw(region, 2000).points
+  expect share(points, point => point[0] > 0.5).is_near(0.25, 0.03)
+}
+
+test "a whole bag that leaves no room for the finely stepped ingredients gives a single point" {
+  var region = stepped(box([(0.2, 1.0), (0.0, 1.0), (0.0, 1.0)]), [1.0, 0.0, 1e-5])
+  region.exactly([1.0, 1.0, 0.0], 1.0)
+  region.at_most([0.0, -1.0, 1.0], 0.0)
+  expect draw(region, 0).shape == :single_point([1.0, 0.0, 0.0])
+}
+
+test "the same generator gives the same samples, whether they're listed or rounded" {
+  region = weighed_blends(each([0.1, 0.1, 0.1], [0.1, 0.0, 0.0], [1e-5, 0.0, 0.0]))
+  options = Options { walks: 7, effort: 2 }
+  expect draw(region, 9, options) == draw(region, 9, options)
+}

@@ -1,0 +1,83 @@
+// These regions are small enough to list, which is how their true shares are known.
+
+import ./chart { Chart }
+import ./region { Region }
+import ./shapes { box, stepped, tally, weighed_blends }
+import ./step { Span }
+
+fn rounded(region: Region, count: Size) -> List<List<F64>> {
+  var rng = random.new(1)
+  rounded_with(region, count, Options {}, edit rng)
+}
+
+fn rounded_with(
+  region: Region,
+  count: Size,
+  options: Options,
+  edit rng: random.Rng,
+) -> List<List<F64>> {
+  chart = Chart.new(region, 1e-9)
+  spans = List.filled(region.ingredient_count, Span { low: 0.0, high: 1.0 })
+  draw(Grid.new(region, spans, chart), chart.frame(), count, options, edit rng)
+}
+
+test "blends at a corner, on a side and inside are equally likely" {
+  counts = tally(rounded(weighed_blends([0.25, 0.25, 0.25]), 15_000))
+  expect counts.size == 15 and counts.all((_, n) => 900 <= n <= 1100)
+}
+
+test "so are blends with wide gaps between them" {
+  set_time_limit(120s)
+  var region = weighed_blends([0.02, 0.02, 0.02, 0.02])
+  region.exactly([9.0, 12.0, 46.0, 36.0], 21.0)
+  counts = tally(rounded(region, 4400))
+  expect counts.size == 22 and counts.all((_, n) => 150 <= n <= 250)
+}
+
+test "so are blends whose last ingredient is settled, and it's the same float each time" {
+  counts = tally(rounded(weighed_blends([0.25, 0.3, 0.0]), 11_000))
+  expect counts.size == 11 and counts.all((_, n) => 900 <= n <= 1100)
+}
+
+test "each choice is as likely as the length that it leaves, and that's covered evenly" {
+  points = rounded(weighed_blends([0.25, 0.0, 0.0]), 10_000)
+  counts = tally(points.map(point => [point[0], (4.0 * point[1]).floor()]))
+  expect counts.size == 10 and counts.all((_, n) => 900 <= n <= 1100)
+}
+
+test "two clusters that share no ingredient get their true shares" {
+  // The first ingredient switches between 25 blends of the next two, and 5 of the last.
+  var region = stepped(box(List.filled(4, (0.0, 1.0))), [1.0, 0.25, 0.25, 0.25])
+  region.at_most([1.0, 1.0, 0.0, 0.0], 1.0)
+  region.at_most([1.0, 0.0, 1.0, 0.0], 1.0)
+  region.at_most([-1.0, 0.0, 0.0, 1.0], 0.0)
+  counts = tally(rounded(region, 6000))
+  expect counts.size == 30 and counts.all((_, n) => 150 <= n <= 250)
+}
+
+test "a limit that rests on a stray weight still holds" {
+  var region = stepped(box([(1.0, 1.0), (-1.0, 1.0), (0.0, 1.0)]), [0.0, 0.0, 0.25])
+  region.at_most([1.0, 1e-17, 0.0], 1.0)
+  region.at_least([0.0, 1.0, 1.0], 0.0)
+  expect rounded(region, 1000).all(point => point[1] <= 0.0)
+}
+
+test "the walks give up where they find nothing" {
+  set_time_limit(120s)
+  expect rounded(weighed_blends([0.3, 0.3]), 0) fails Refusal.unsettled
+}
+
+// Returns how many numbers a draw takes from its generator.
+fn numbers_used(count: Size, effort: Size) -> F64 {
+  var rng = random.new(1), replay = random.new(1), used = 0.0
+  _ = rounded_with(weighed_blends([0.25, 0.0, 0.0]), count, Options { effort }, edit rng)
+  next = rng.next()
+  while replay.next() != next { used += 1.0 }
+  used
+}
+
+test "effort multiplies the jumps from one blend to the next" {
+  (usual, raised) = (numbers_used(500, 1), numbers_used(500, 3))
+  warming = numbers_used(0, 1)
+  expect ((raised - warming) / (usual - warming)).is_near(3.0, 0.3)
+}

@@ -1,0 +1,105 @@
+// Samples regions with steps that are too large for the ordinary tests, through the public
+// interface.
+
+import mixtures { Region }
+import random
+
+data WrongResult { expected: Text }
+
+fn confirm(is_true: Bool, expected: Str) {
+  if not is_true { fail WrongResult { expected } }
+}
+
+// `thousandths` has each ingredient's step, or 0 if it has none.
+fn draw(take region: Region, thousandths: [Int], count: Size) -> List<List<F64>> {
+  for at, step in thousandths {
+    if step > 0 { region.step(at, F64(step) / 1000.0) }
+  }
+
+  var rng = random.new(1)
+  samples = mixtures.sample(region, count, edit rng)
+  confirm(samples.shape is :spread(spread) and spread.r_hat < 1.05, "the walks agree")
+  confirm(samples.points.size == count, "the count is right")
+  for point in samples.points {
+    confirm(region.contains(point, 1e-9), "each blend meets the conditions")
+    for at, step in thousandths {
+      whole = (point[at] * 1000.0).round().to_int() else panic("the amounts are small")
+      is_exact = (F64(whole) / 1000.0).bits() == point[at].bits()
+      confirm(step == 0 or (is_exact and whole % step == 0), "each amount is on its step")
+    }
+  }
+
+  samples.points
+}
+
+fn mean(points: [List<F64>], value: fn([F64]) -> F64) -> F64 {
+  points.sum(point => value(point)) / F64(points.size)
+}
+
+fn share_of_zeros(amounts: [F64]) -> F64 {
+  F64(amounts.count(amount => amount == 0.0)) / F64(amounts.size)
+}
+
+table Feed | least: F64 | most: F64 | grams: Int | price: F64 | protein: F64 | energy: F64
+    | calcium: F64 {
+  maize     | 300.0 | 700.0 | 5000 | 220.0  | 8.5  | 3350.0 | 0.02
+  wheat     | 0.0   | 250.0 | 5000 | 240.0  | 12.0 | 3100.0 | 0.05
+  soy       | 150.0 | 350.0 | 5000 | 480.0  | 46.0 | 2400.0 | 0.3
+  canola    | 0.0   | 80.0  | 5000 | 330.0  | 36.0 | 2000.0 | 0.65
+  fish_meal | 0.0   | 40.0  | 1000 | 1400.0 | 64.0 | 2900.0 | 5.0
+  oil       | 10.0  | 60.0  | 1000 | 1100.0 | 0.0  | 8800.0 | 0.0
+  limestone | 5.0   | 20.0  | 500  | 60.0   | 0.0  | 0.0    | 38.0
+  phosphate | 5.0   | 20.0  | 500  | 700.0  | 0.0  | 0.0    | 22.0
+  salt      | 2.0   | 4.0   | 100  | 120.0  | 0.0  | 0.0    | 0.0
+  lysine    | 0.0   | 3.0   | 100  | 1800.0 | 95.0 | 4000.0 | 0.0
+}
+
+fn check_broiler_feed() {
+  var region = Region.new(10)
+  region.exactly(List.filled(10, 1.0), 1000.0)
+  for at, feed in Feed.all { region.limit(at, feed.least, feed.most) }
+  region.between(Feed.all.map(feed => feed.protein / 1000.0), 20.0, 22.0)
+  region.between(Feed.all.map(feed => feed.energy / 1000.0), 2950.0, 3150.0)
+  region.between(Feed.all.map(feed => feed.calcium / 1000.0), 0.85, 1.05)
+  region.at_most(Feed.all.map(feed => feed.price / 1000.0), 370.0)
+
+  feeds = draw(region, Feed.all.map(feed => feed.grams), 2000)
+  confirm(475.0 <= mean(feeds, feed => feed[0]) <= 495.0, "the mean of maize")
+  confirm(268.0 <= mean(feeds, feed => feed[2]) <= 278.0, "the mean of soy")
+  confirm(60 <= feeds.count(feed => feed[3] == 0.0) <= 140, "the feeds with no canola")
+}
+
+fn blends(size: Size, most: F64) -> Region {
+  var region = Region.new(size)
+  region.exactly(List.filled(size, 1.0), 1.0)
+  for at in 0..size { region.limit(at, 0.0, most) }
+  region
+}
+
+fn check_thirty_ingredients() {
+  fine = draw(blends(30, 0.1), List.filled(30, 5), 1000)
+  confirm(0.094 <= mean(fine, share_of_zeros) <= 0.114, "the zeros among 200 steps")
+
+  // Of the ways to share out 20 steps, 29 in 49 give the first ingredient none.
+  coarse = draw(blends(30, 1.0), List.filled(30, 50), 1000)
+  confirm(mean(coarse, share_of_zeros).is_near(29.0 / 49.0, 0.006), "the zeros among 20 steps")
+
+  // The volumes that are left to the other 29 go as 1, 0.9^28, 0.8^28 and so on.
+  mixed = draw(blends(30, 1.0), [100], 2000)
+  confirm(mean(mixed, point => share_of_zeros(point[..1])).is_near(0.948, 0.02), "one stepped")
+}
+
+// There are a million combinations, and all but a few are weighable.
+fn check_a_million_combinations() {
+  var region = Region.new(6)
+  for at in 0..6 { region.limit(at, 0.0, 0.9) }
+  region.at_most(List.filled(6, 1.0), 5.3)
+  points = draw(region, List.filled(6, 100), 5000)
+  confirm(mean(points, share_of_zeros).is_near(0.1, 0.007), "the zeros among a million")
+}
+
+fn main() {
+  check_broiler_feed()
+  check_thirty_ingredients()
+  check_a_million_combinations()
+}
