@@ -2,6 +2,7 @@
 
 import random
 import ./chart { Chart }
+import ./divisibility { rules_out }
 import ./grid { Grid }
 import ./mixtures { Options }
 import ./refusal { Refusal }
@@ -24,6 +25,10 @@ pub type Weighable = one(List<F64>) | several(List<List<F64>>)
 pub fn weigh(region: Region, count: Size, options: Options, edit rng: random.Rng) -> Weighable
     fails Refusal {
   spans = spans_of(region, options.tolerance)
+  if region.conditions.any(condition => rules_out(condition, region, spans)) {
+    fail :none_weighable
+  }
+
   if draw_from_list(region, spans, count, options.tolerance, edit rng) is some(found) {
     return found
   }

@@ -40,6 +40,10 @@ test "steps that rule out every blend are refused as the cause" {
   expect draw(stepped(box([(0.31, each(0.31, 0.39))]), [0.1]), 1) fails Refusal.none_weighable
 }
 
+test "steps that don't divide the total are refused, however many combinations there are" {
+  expect draw(weighed_blends(List.filled(30, 0.003)), 0) fails Refusal.none_weighable
+}
+
 test "empty and unbounded conditions are refused as they are without steps" {
   steps = each([0.0, 0.0], [0.3, 0.3])
   expect draw(weighed_blends(steps, low: 0.6), 0) fails Refusal.empty([0, 1, 2])
