@@ -2,7 +2,7 @@
 
 import ./frame { Frame }
 import ./refusal { Refusal }
-import ./region { Condition, Region }
+import ./region { Region, sole_ingredient }
 import ./simplex
 import ./step { Room, Span }
 import ./survey { Extent, frame_of, settle }
@@ -46,11 +46,8 @@ fn narrowed(region: Region, spans: [Span]) -> Region {
   }
 
   for condition in region.conditions {
-    Condition { weights, low, high } = condition
-    is_replaced = weights.count(weight => weight != 0.0) == 1
-      and weights.find_where(weight => weight != 0.0) is some(at)
-      and region.steps[at] is not none
-    if not is_replaced { part.between(weights, low, high) }
+    if sole_ingredient(condition) is some(at) and region.steps[at] is not none { continue }
+    part.between(condition.weights, condition.low, condition.high)
   }
 
   part

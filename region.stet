@@ -131,6 +131,14 @@ pub spec fn alone(ingredient: Int, ingredient_count: Size) -> [F64] {
   range_list(0, ingredient_count).map(at => if at == ingredient { 1.0 } else { 0.0 })
 }
 
+// Returns the ingredient that a condition limits, if it's about just one.
+pub fn sole_ingredient(condition: Condition) -> Size? {
+  claim if result is some(at) { at < condition.weights.size }
+
+  if condition.weights.count(weight => weight != 0.0) > 1 { return none }
+  condition.weights.find_where(weight => weight != 0.0)
+}
+
 // The point's weighted sum less the limit, worked out exactly and then rounded once. This is kept
 // apart from `excess_over`, so that a slip there can't change what the claims mean.
 pub spec fn exact_excess(weights: [F64], point: [F64], limit: F64) -> F64 {

@@ -6,7 +6,7 @@ import ./divisibility { rules_out }
 import ./grid { Grid }
 import ./mixtures { Options }
 import ./refusal { Refusal }
-import ./region { Region }
+import ./region { Region, sole_ingredient }
 import ./rounding
 import ./search { Search }
 import ./slices
@@ -23,6 +23,15 @@ pub type Weighable = one(List<F64>) | several(List<List<F64>>)
 
 // Returns the only weighable blend, or else `count` even draws.
 pub fn weigh(region: Region, count: Size, options: Options, edit rng: random.Rng) -> Weighable
+    fails Refusal {
+  limits = own_limits(region)
+  match find(region, count, options, edit rng) {
+    :one(only) => :one(held_within(limits, only))
+    :several(blends) => :several(blends.map(blend => held_within(limits, blend)))
+  }
+}
+
+fn find(region: Region, count: Size, options: Options, edit rng: random.Rng) -> Weighable
     fails Refusal {
   spans = spans_of(region, options.tolerance)
   if region.conditions.any(condition => rules_out(condition, region, spans)) {
@@ -75,4 +84,21 @@ fn spans_of(region: Region, tolerance: F64) -> List<Span> fails Refusal {
     step = region.steps[at] else return rooms[at].touching
     step.multiples_in(rooms[at]) else fail Refusal.none_weighable
   })
+}
+
+// Returns the limits that the caller put on each ingredient alone, if it has no step.
+fn own_limits(region: Region) -> List<(Size, Span)> {
+  region.conditions.filter_map(condition => {
+    at = try sole_ingredient(condition)
+    if region.steps[at] is not none { return none }
+    (first, second) =
+      (condition.low / condition.weights[at], condition.high / condition.weights[at])
+    (at, Span { low: min(first, second), high: max(first, second) })
+  })
+}
+
+// Steps often settle a filler right on its limit, and rounding can leave it just past, at -3e-17.
+fn held_within(limits: [(Size, Span)], take blend: List<F64>) -> List<F64> {
+  for (at, limit) in limits { blend[at] = min(max(blend[at], limit.low), limit.high) }
+  blend
 }

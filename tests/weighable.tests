@@ -116,9 +116,10 @@ test "where the stepped amounts settle the rest, the 11 blends are equally likel
   expect counts.size == 11 and counts.has("[1, 0, 0]") and counts.all((_, n) => 850 <= n <= 1150)
 }
 
-test "a filler that rounding leaves just under 0 touches its limit, at any tolerance" {
+test "a filler that rounding leaves just under 0 is put on that limit, at any tolerance" {
   options = Options { tolerance: each(1e-15, 1e-9, 0.5) }
-  expect tally(draw(weighed_blends([0.1, 0.1, 0.0]), 2000, options).points).size == 66
+  points = draw(weighed_blends([0.1, 0.1, 0.0]), 2000, options).points
+  expect tally(points).size == 66 and points.all(point => point[2] >= 0.0)
 }
 
 test "one choice of stepped amounts is a single point only if it leaves the others no room" {
