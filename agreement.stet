@@ -8,6 +8,9 @@ import ./region { Region }
 // With fewer, the measure would be mostly noise.
 pub const min_points_per_walk = 100
 
+// How many points the walks give in all. With very many walks, that can be more than a Size.
+pub type Turns = Int where it >= 0
+
 // Returns the worst R-hat of any ingredient or axis. The axes count because a thin direction hardly
 // shows in the ingredients. `visits` has the coordinates of the walks' points, taken in turns.
 pub fn worst_r_hat(frame: Frame, visits: [List<F64>], walk_count: Size) -> F64 {

@@ -1,6 +1,6 @@
 // A surveyed region that keeps its tableau, to answer the questions that steps raise.
 
-import ./frame { Frame }
+import ./frame { Frame, Vector }
 import ./refusal { Refusal }
 import ./region { Region, sole_ingredient }
 import ./simplex
@@ -40,6 +40,8 @@ pub fn Chart.within(region: Region, spans: [Span], tolerance: F64) -> Chart? fai
 fn narrowed(region: Region, spans: [Span]) -> Region {
   proved require spans.size == region.ingredient_count
 
+  claim if succeeds { result.ingredient_count == region.ingredient_count }
+
   var part = Region.new(region.ingredient_count)
   for at, span in spans {
     if region.steps[at] is not none { part.limit(at, span.low, span.high) }
@@ -53,7 +55,18 @@ fn narrowed(region: Region, spans: [Span]) -> Region {
   part
 }
 
-pub fn Chart.frame(self) -> Frame fails Refusal { frame_of(@tableau, @extent) }
+pub fn Chart.frame(self) -> Frame fails Refusal {
+  claim if succeeds {
+    is_vector_of(result.origin, @tableau) and result.axes.size == @tableau.open_edges().size
+  }
+
+  frame_of(@tableau, @extent)
+}
+
+pub spec fn is_vector_of(vector: Vector, tableau: Tableau) -> Bool {
+  vector.amounts.size == tableau.ingredient_count
+    and vector.slacks.size == tableau.is_wall.count_of(true)
+}
 
 // Returns the least and greatest amount of each ingredient.
 pub fn Chart.rooms(self) -> List<Room> fails Refusal {

@@ -9,6 +9,8 @@ import ./tableau { resolution }
 // error.
 const digit_limit = 1_000_000_000_000_000
 
+type Exponent = Int where -402 <= it <= 402
+
 // `spans` has each ingredient's least and greatest amount. A result of false says nothing.
 pub fn rules_out(condition: Condition, region: Region, spans: [Span]) -> Bool {
   proved require spans.size == region.ingredient_count, spans.size == condition.weights.size
@@ -33,8 +35,10 @@ pub fn rules_out(condition: Condition, region: Region, spans: [Span]) -> Bool {
 
 // Returns the greatest common divisor of some decimals, unless floats can't hold it.
 fn common_step(strides: [F64]) -> Step? {
-  var decimals = List<(Int, Int)>()
+  var decimals = List<(Int, Exponent)>()
   for stride in strides {
+    invariant every decimal in decimals { decimal.0 <= digit_limit }
+
     (digits, exponent) = try stride.decimal_digits()
     decimals.push(
       if digits < digit_limit {
@@ -51,6 +55,8 @@ fn common_step(strides: [F64]) -> Step? {
   // shrink.
   var divisor = 0, unit = 0
   for (digits, exponent) in decimals.sorted_by(decimal => -decimal.1) {
+    invariant 0 <= divisor <= digit_limit
+
     if digits <= 0 { return none }
     for _ in exponent..unit { divisor = divisor * 10 % digits }
     (divisor, unit) = (divisor.gcd(digits), exponent)

@@ -2,8 +2,8 @@
 // followers, which the equalities then decide. It works out what blend the leaders' amounts make.
 
 import math
-import ./chart { Chart }
-import ./frame { Vector }
+import ./chart { Chart, is_vector_of }
+import ./frame { Vector, have_same_sizes }
 import ./refusal { Refusal }
 import ./region { Condition, Region }
 import ./step { Span, Step }
@@ -14,6 +14,10 @@ import ./wide { Wide }
 // `direction` changes this ingredient, and leaves the earlier leaders alone.
 pub data Leader { ingredient: Size, step: Step, direction: Vector }
 
+pub spec fn Leader.fits(self, point: Vector) -> Bool {
+  @ingredient < point.amounts.size and have_same_sizes(@direction, point)
+}
+
 pub type Grid {
   pub readonly leaders: List<Leader>,
   // The directions in which the ingredients with no step can move by themselves.
@@ -21,18 +25,28 @@ pub type Grid {
   region: Region,
   spans: List<Span>,
   // Each leader owns a free edge, and each slide is an open one.
-  tableau: Tableau,
+  pub readonly tableau: Tableau,
   peaks: List<F64>,
 }
+  claim @spans.size == @region.ingredient_count and @spans.size == @tableau.ingredient_count
+  claim @peaks.size == @tableau.row_count()
+  claim every leader in @leaders {
+    leader.ingredient < @spans.size and is_vector_of(leader.direction, @tableau)
+  }
+  claim every slide in @slides { is_vector_of(slide, @tableau) }
 
 // The chart is of the part of the region that's within the spans.
 pub fn Grid.new(region: Region, spans: [Span], chart: Chart) -> Grid fails Refusal {
+  proved require spans.size == region.ingredient_count, spans.size == chart.tableau.ingredient_count
+
+  claim if succeeds {
+    result.tableau.is_same_size(chart.tableau) and result.tableau.is_wall == chart.tableau.is_wall
+  }
+
   var tableau = copy chart.tableau, leaders = List<Leader>()
   peaks = chart.extent.peaks
   for (ingredient, step) in coarsest_first(region) {
-    open = tableau.open_edges()
-    best =
-      tableau.best_edge(ingredient, open, (wall, rate) => rate.abs() * peaks[wall]) else continue
+    best = longest_edge(tableau, peaks, ingredient) else continue
 
     // It's still a follower if only a stray weight moves it, by no more than rounding.
     edge = tableau.edges[best]
@@ -52,9 +66,24 @@ pub fn Grid.new(region: Region, spans: [Span], chart: Chart) -> Grid fails Refus
   Grid { leaders, slides, region, spans, tableau, peaks }
 }
 
+// Returns the open edge that moves an ingredient furthest while it crosses the region, if any does.
+fn longest_edge(tableau: Tableau, peaks: [F64], ingredient: Size) -> Size? fails Refusal {
+  proved require peaks.size == tableau.row_count(), ingredient < tableau.ingredient_count
+
+  claim if succeeds and result is some(edge) { edge < tableau.edges.size }
+
+  longest = try tableau.open_edges().max_by(at => {
+    tableau.edges[at].rates[ingredient].high.abs() * peaks[tableau.edges[at].owner]
+  })
+
+  if tableau.moves(longest, ingredient) { longest } else { none }
+}
+
 // This leaves the finest steps to follow, since they're the likeliest to land on a multiple. A
 // step's share of each equality says how coarse it is, in a way that no choice of units changes.
 fn coarsest_first(region: Region) -> List<(Size, Step)> {
+  claim every pair in result { pair.0 < region.ingredient_count }
+
   var stepped = List<(Size, Step)>()
   for ingredient, step in region.steps {
     if step is some(given) { stepped.push((ingredient, given)) }
@@ -75,6 +104,10 @@ fn coarsest_first(region: Region) -> List<(Size, Step)> {
 // Takes a point whose leaders are on their steps, and returns its blend if that's weighable. The
 // rest is worked out afresh in 32 digits, so that the walk's rounding can't push it off a limit.
 pub fn Grid.blend_at(self, point: Vector) -> List<F64>? fails Refusal {
+  proved require is_vector_of(point, @tableau)
+
+  claim if succeeds and result is some(blend) { blend.size == point.amounts.size }
+
   rows = @rows_at(point)
   leeway = @tableau.leeway(rows, is_at_corner: false)
   for row, peak in @peaks {
@@ -101,6 +134,10 @@ pub fn Grid.blend_at(self, point: Vector) -> List<F64>? fails Refusal {
 }
 
 fn Grid.rows_at(self, point: Vector) -> List<Wide> {
+  proved require is_vector_of(point, @tableau)
+
+  claim result.size == @tableau.row_count()
+
   var rows = copy @tableau.corner
   for edge in @tableau.edges {
     distance = if edge.owner < @tableau.ingredient_count {
@@ -119,6 +156,8 @@ fn Grid.rows_at(self, point: Vector) -> List<Wide> {
 
 // Says whether rounding, with that in the amounts themselves, can explain any miss.
 fn touches(blend: [F64], doubts: [F64], condition: Condition) -> Bool {
+  proved require blend.size == condition.weights.size, blend.size == doubts.size
+
   weights = condition.weights
   terms = math.sum_of_pairs(weights, blend, (weight, amount) => (weight * amount).abs())
   inherited = math.sum_of_pairs(weights, doubts, (weight, doubt) => weight.abs() * doubt)

@@ -15,7 +15,7 @@ import random
 import ./agreement
 import ./frame { Frame }
 import ./refusal
-import ./region as regions { is_inside, keeps_to_steps }
+import ./region as regions { has_steps, is_inside, is_on_steps, keeps_to_steps }
 import ./step as steps
 import ./survey { survey }
 import ./walk { Walk, sweeps_to_forget }
@@ -76,12 +76,23 @@ pub fn sample(
       and every point in result.points { identical(point, only) }
   }
 
+  // Stepped amounts are exact multiples, whatever the tolerance.
+  claim if succeeds {
+    every point in result.points { is_on_steps(point, region, 0.0) }
+  }
+
+  claim if succeeds and result.shape is :single_point(only) { is_on_steps(only, region, 0.0) }
+
   // The survey's verdict is passed on as it is, and reaching one takes no random numbers.
   claim if survey(region, options.tolerance) fails reason {
     fails given and identical(given, reason) and identical(rng, old rng)
   }
 
-  claim if survey(region, options.tolerance) returns found {
+  claim if succeeds and result.shape is :spread(spread) {
+    survey(region, options.tolerance) returns found and spread.dimension == found.dimension() > 0
+  }
+
+  claim if not has_steps(region) and survey(region, options.tolerance) returns found {
     if succeeds {
       match result.shape {
         :single_point(_) => found.dimension() == 0 and identical(rng, old rng)
@@ -95,19 +106,24 @@ pub fn sample(
   }
 
   // The points come from walks that were warmed up, and that have had the effort asked for.
-  claim if succeeds and result.shape is :spread(_) { take_turns called }
+  claim if not has_steps(region) and succeeds and result.shape is :spread(_) { take_turns called }
   claim before warm_up(_, walk_count, _) { walk_count == options.walks }
   claim before take_turns(_, walks, _, effort, _) {
     effort == options.effort and last warm_up returned warmed and identical(walks, warmed)
   }
 
   // The R-hat that's reported is the one that was measured, on all that the walks visited.
-  claim if succeeds and result.shape is :spread(spread) {
+  claim if not has_steps(region) and succeeds and result.shape is :spread(spread) {
     last agreement.worst_r_hat returned measured and identical(spread.r_hat, measured)
   }
 
   claim before agreement.worst_r_hat(_, visits, walk_count) {
     walk_count == options.walks and last take_turns returned taken and identical(visits, taken)
+  }
+
+  // With steps, `sample_weighable` makes the claims about the verdict and R-hat.
+  claim if has_steps(region) and succeeds {
+    last sample_weighable returned weighed and identical(result, weighed)
   }
 
   var frame = survey(region, options.tolerance)
@@ -141,6 +157,30 @@ fn sample_weighable(
   edit rng: random.Rng,
   options: Options,
 ) -> Samples fails Refusal {
+  claim if succeeds { result.points.size == count }
+  claim if succeeds {
+    every point in result.points { is_weighable(point, region, options.tolerance) }
+  }
+
+  claim if succeeds and result.shape is :single_point(only) {
+    is_weighable(only, region, options.tolerance)
+      and every point in result.points { identical(point, only) }
+  }
+
+  // A spread is only reported if two different blends were drawn.
+  claim if succeeds and result.shape is :spread(spread) { spread.dimension == dimension > 0 }
+
+  claim if succeeds and result.shape is :spread(spread) {
+    last agreement.worst_r_hat_of_blends returned measured and identical(spread.r_hat, measured)
+  }
+
+  claim before agreement.worst_r_hat_of_blends(_, compared, walk_count) {
+    walk_count == options.walks
+      and last weigh returned :several(drawn)
+      and identical(compared, drawn)
+      and any blend in drawn { blend != drawn[0] }
+  }
+
   turns = max(count, options.walks * agreement.min_points_per_walk)
   match weigh(region, turns, options, edit rng) {
     :one(only) => {
@@ -215,9 +255,15 @@ fn check(region: Region, point: [F64], tolerance: Tolerance) fails Refusal {
   fail :beyond_precision
 }
 
+spec fn is_weighable(point: [F64], region: Region, tolerance: F64) -> Bool {
+  is_inside(point, region, tolerance) and is_on_steps(point, region, 0.0)
+}
+
 // A sample has to be exactly on its steps, whatever the tolerance.
 fn check_weighable(region: Region, point: [F64], tolerance: Tolerance) fails Refusal {
   require point.size == region.ingredient_count
+
+  claim succeeds == is_weighable(point, region, tolerance)
 
   if not keeps_to_steps(point, region, 0.0) { fail :beyond_precision }
   check(region, point, tolerance)

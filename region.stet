@@ -1,7 +1,7 @@
 // The conditions and steps that a caller states, and the test of whether a point meets them.
 
 import math
-import ./step { Step, step_of }
+import ./step { Step, is_step, step_of }
 
 // Says that the weighted sum of a point's amounts is from `low` to `high`. A side with no limit is
 // infinite, and an equality has the same number on both sides.
@@ -111,7 +111,7 @@ pub fn Region.limit(edit self, ingredient: Int, low: F64, high: F64) fails Inval
 // Keeps one ingredient to whole multiples of `size`, counted from 0. This replaces any step that it
 // had, and takes no condition number.
 pub fn Region.step(edit self, ingredient: Int, size: F64) fails InvalidCondition {
-  claim succeeds == (0 <= ingredient < @ingredient_count and size.is_finite() and size > 0.0)
+  claim succeeds == (0 <= ingredient < @ingredient_count and is_step(size))
   claim identical(self, Region { ..old self, steps: @steps })
   claim every at, step in @steps {
     if succeeds and at == ingredient {
@@ -156,6 +156,10 @@ pub spec fn meets(point: [F64], condition: Condition, tolerance: F64) -> Bool {
   tolerance >= 0.0
     and (not low.is_finite() or (is_exact and exact_excess(weights, point, low) >= -tolerance))
     and (not high.is_finite() or (is_exact and exact_excess(weights, point, high) <= tolerance))
+}
+
+pub spec fn has_steps(region: Region) -> Bool {
+  any step in region.steps { step is not none }
 }
 
 // Says that each stepped amount is within the tolerance of a multiple of its step.

@@ -3,7 +3,9 @@
 // between those blends, so none is out of reach.
 
 import random
+import ./agreement { Turns }
 import ./cell { Cell }
+import ./chart { is_vector_of }
 import ./frame { Frame }
 import ./grid { Grid }
 import ./mixtures { Options }
@@ -21,12 +23,18 @@ const trial_blends = 100
 pub fn draw(
   grid: Grid,
   take frame: Frame,
-  count: Size,
+  count: Turns,
   options: Options,
   edit rng: random.Rng,
 ) -> List<List<F64>> fails Refusal {
+  proved require is_vector_of(frame.origin, grid.tableau)
+
+  claim if succeeds {
+    result.size == count and every blend in result { blend.size == grid.tableau.ingredient_count }
+  }
+
   var scouts = warm_up(edit frame, options.walks, edit rng)
-  cell = Cell.new(grid, frame.origin.slacks, wall_shares(frame, edit scouts[0], edit rng))
+  cell = Cell.new(grid, frame.origin, wall_shares(frame, edit scouts[0], edit rng))
 
   var wider = cell.widen(frame)
   var walks = warm_up(edit wider, options.walks, edit rng)
@@ -54,6 +62,10 @@ pub fn draw(
 
 // Estimates how much of the region lies between its center and each wall.
 fn wall_shares(frame: Frame, edit walk: Walk, edit rng: random.Rng) -> List<F64> {
+  proved require walk.fits(frame)
+
+  claim result.size == frame.origin.slacks.size
+
   var counts = List.filled(frame.origin.slacks.size, 1.0)
   for _ in 0..100 + 10 * frame.dimension() {
     for _ in 0..sweeps_to_forget(frame.dimension()) {
@@ -71,6 +83,10 @@ fn wall_shares(frame: Frame, edit walk: Walk, edit rng: random.Rng) -> List<F64>
 // Returns the share of tries that succeed. This also lets each walk forget its first blend, which
 // is likelier to be one that has no others near it.
 fn trial(ground: Ground, edit walks: [Walk], edit rng: random.Rng) -> F64 fails Refusal {
+  proved require walks.size > 0, every walk in walks { walk.fits(ground.frame) }
+
+  claim every walk in walks { walk.fits(ground.frame) }
+
   blends = max(trial_blends, 5 * walks.size)
   var tries: Size = trial_grace * max_tries_per_blend, used = 0.0
   for turn in 0..blends {
@@ -84,7 +100,8 @@ fn trial(ground: Ground, edit walks: [Walk], edit rng: random.Rng) -> F64 fails 
 }
 
 // `frame` is of the widened region.
-data Ground { frame: Frame, cell: Cell, grid: Grid }
+type Ground { frame: Frame, cell: Cell, grid: Grid }
+  claim @cell.fits(@frame.origin) and is_vector_of(@frame.origin, @grid.tableau)
 
 fn Ground.next_blend(
   self,
@@ -93,6 +110,11 @@ fn Ground.next_blend(
   edit tries: Size,
   edit rng: random.Rng,
 ) -> List<F64> fails Refusal {
+  proved require walk.fits(@frame)
+
+  claim walk.fits(@frame)
+  claim if succeeds { result.size == @grid.tableau.ingredient_count }
+
   while tries > 0 {
     tries -= 1
     walk.advance(@frame, sweeps, edit rng)

@@ -25,7 +25,7 @@ data Level {
   untried: Span? = none,
 }
 
-pub type Search { ingredient_count: Size, side_count: Size, levels: List<Level> }
+pub type Search { pub readonly ingredient_count: Size, side_count: Size, levels: List<Level> }
   claim every level in @levels { level.fits(@ingredient_count, @side_count) }
 
 spec fn Level.fits(self, ingredient_count: Int, side_count: Int) -> Bool {
@@ -35,6 +35,8 @@ spec fn Level.fits(self, ingredient_count: Int, side_count: Int) -> Bool {
 // `spans` has each ingredient's least and greatest amount.
 pub fn Search.new(region: Region, spans: [Span]) -> Search fails Refusal {
   proved require spans.size == region.ingredient_count
+
+  claim if succeeds { result.ingredient_count == region.ingredient_count }
 
   var levels = List<Level>()
   for ingredient, span in spans {
@@ -88,7 +90,7 @@ inline fn Total.plus(self, term: F64) -> Total {
 // Returns how many choices there are, or none if it gave up. It never gives up on as few as
 // `combinations` combinations of the multiples in the spans, and often gets through far more.
 pub fn Search.count(self, combinations: u32) -> Size? {
-  @run(2 * Int(combinations) + @levels.size, (_, _) => {})
+  @run(2 * Int(combinations) + @levels.size + 1, (_, _) => {})
 }
 
 // Returns the choices that have these places in the list. Amounts that have no step are left at 0.
@@ -98,7 +100,7 @@ pub fn Search.choices_at(self, places: [Size]) -> List<List<F64>> {
 
   var choices = List.filled(places.size, List.filled(@ingredient_count, 0.0))
   var waiting = List.filled_by(places.size, at => at).sorted_by(at => -places[at])
-  _ = @run(Int.max_value(), (place, amounts) => {
+  _ = @run(Size.largest(), (place, amounts) => {
     while waiting.last() is some(at) and places[at] == place {
       choices[at] = amounts
       _ = waiting.pop()
@@ -109,10 +111,12 @@ pub fn Search.choices_at(self, places: [Size]) -> List<List<F64>> {
 }
 
 // Visits each choice and its place in the list. Returns their number, unless the tries run out.
-fn Search.run(self, max_tries: Int, visit: fn(Size, [F64])) -> Size? {
+fn Search.run(self, max_tries: Size, visit: fn(Size, [F64])) -> Size? {
   var levels = copy @levels, totals = List.filled(@side_count, Total {})
   var amounts = List.filled(@ingredient_count, 0.0), depth = 0, count = 0
-  for _ in 0..=max_tries {
+  for tries in 0..max_tries {
+    invariant count <= tries
+
     if depth < levels.size {
       levels[depth].enter(totals)
       depth += 1
@@ -130,6 +134,10 @@ fn Search.run(self, max_tries: Int, visit: fn(Size, [F64])) -> Size? {
 
 // Finds the multiples that the earlier ingredients leave room for.
 fn Level.enter(edit self, totals: [Total]) {
+  proved require every term in @terms { term.side < totals.size }
+
+  claim @ingredient == old @ingredient and every term in @terms { term.side < totals.size }
+
   var room = Room { exact: @span, touching: @span }
   for edit term in @terms {
     term.spent = totals[term.side]
@@ -154,6 +162,10 @@ fn Level.enter(edit self, totals: [Total]) {
 
 // Moves on to the next multiple. If there's none, it takes its terms out of the totals.
 fn Level.try_next(edit self, edit amounts: [F64], edit totals: [Total]) -> Bool {
+  proved require @fits(amounts.size, totals.size)
+
+  claim @fits(amounts.size, totals.size)
+
   untried = @untried else {
     for term in @terms { totals[term.side] = term.spent }
     return false

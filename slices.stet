@@ -4,6 +4,7 @@
 
 import math
 import random
+import ./agreement { Turns }
 import ./chart { Chart }
 import ./covariance { cholesky }
 import ./frame { Frame }
@@ -25,6 +26,10 @@ pub type Slice { pub readonly frame: Frame, corner: List<F64>, log_box_volume: F
 pub fn largest(region: Region, choices: [List<F64>], tolerance: F64) -> List<Slice>? fails Refusal {
   proved require every choice in choices { choice.size == region.ingredient_count }
 
+  claim if succeeds and result is some(found) {
+    every slice in found { slice.frame.origin.amounts.size == region.ingredient_count }
+  }
+
   var slices = List<Slice>(), highest = 0
   for choice in choices {
     pins = choice.map(amount => Span { low: amount, high: amount })
@@ -40,6 +45,10 @@ pub fn largest(region: Region, choices: [List<F64>], tolerance: F64) -> List<Sli
 
 // Each axis takes one wall's slack through its whole range, so together they enclose the region.
 fn slice_of(chart: Chart) -> Slice fails Refusal {
+  claim if succeeds {
+    result.frame.origin.amounts.size == chart.tableau.ingredient_count
+  }
+
   corner = chart.tableau.open_edges().map(edge => {
     wall = chart.tableau.edges[edge].owner
     -chart.extent.center[wall].high / chart.extent.peaks[wall]
@@ -53,6 +62,9 @@ fn slice_of(chart: Chart) -> Slice fails Refusal {
 fn log_box_volume(chart: Chart) -> F64 fails Refusal {
   var tableau = copy chart.tableau, sides = List<List<F64>>(), total = 0.0
   for edge in chart.tableau.open_edges() {
+    invariant tableau.is_same_size(chart.tableau)
+    invariant every side in sides { side.size == tableau.ingredient_count }
+
     rates = tableau.firm_rates(edge)[..tableau.ingredient_count]
     steepest = rates.find_max_by(rate => rate.abs()) else fail :beyond_precision
     sides.push(rates.map(rate => rate / rates[steepest]))
@@ -71,7 +83,14 @@ fn log_box_volume(chart: Chart) -> F64 fails Refusal {
 }
 
 // Returns independent, even draws from all of the slices together.
-pub fn draw(slices: [Slice], count: Size, edit rng: random.Rng) -> List<List<F64>> fails Refusal {
+pub fn draw(slices: [Slice], count: Turns, edit rng: random.Rng) -> List<List<F64>> fails Refusal {
+  claim if succeeds { result.size == count }
+  claim if succeeds {
+    every blend in result {
+      any slice in slices { blend.size == slice.frame.origin.amounts.size }
+    }
+  }
+
   greatest = slices.map(slice => slice.log_box_volume).max() else fail :none_weighable
   var ends = List<F64>(), total = 0.0
   for slice in slices {
@@ -79,14 +98,27 @@ pub fn draw(slices: [Slice], count: Size, edit rng: random.Rng) -> List<List<F64
     ends.push(total)
   }
 
-  List.filled_by(count, _ => {
-    for _ in 0..max_throws {
-      mark = total * rng.float()
-      slice = slices[ends[..ends.size - 1].partition_point(end => end <= mark)]
-      point = slice.frame.point(slice.corner.map(start => start + rng.float()))
-      if point.slacks.all(slack => slack >= 0.0) { return point.amounts }
-    }
+  var blends = List<List<F64>>()
+  for _ in 0..count { blends.push(throw_until_inside(slices, ends, edit rng)) }
+  blends
+}
 
-    fail Refusal.unsettled
-  })
+// `ends` has the running total of the boxes' volumes.
+fn throw_until_inside(slices: [Slice], ends: [F64], edit rng: random.Rng) -> List<F64>
+    fails Refusal {
+  proved require ends.size == slices.size, ends.size > 0
+
+  claim if succeeds {
+    any slice in slices { result.size == slice.frame.origin.amounts.size }
+  }
+
+  last = ends.size - 1
+  for _ in 0..max_throws {
+    mark = ends[last] * rng.float()
+    slice = slices[ends[..last].partition_point(end => end <= mark)]
+    point = slice.frame.point(slice.corner.map(start => start + rng.float()))
+    if point.slacks.all(slack => slack >= 0.0) { return point.amounts }
+  }
+
+  fail :unsettled
 }

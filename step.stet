@@ -15,9 +15,14 @@ const countless = 1 << 55
 
 type Count = Int where -4 * countless <= it <= 4 * countless
 
+// std gives every finite number its digits, but doesn't claim to.
+pub spec fn is_step(size: F64) -> Bool {
+  size.is_finite() and size > 0.0 and size.decimal_digits() is not none
+}
+
 // Returns none unless the size is finite and above 0.
 pub fn step_of(size: F64) -> Step? {
-  claim (result is not none) == (size.is_finite() and size > 0.0)
+  claim (result is not none) == is_step(size)
   claim if result is some(step) { step.size == size }
 
   if not (size.is_finite() and size > 0.0) { return none }

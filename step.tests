@@ -3,7 +3,8 @@ import random
 
 fn step(size: F64) -> Step { step_of(size) else panic("the size is valid") }
 
-test "a step is a finite number above 0" {
+test "a step is a finite number above 0" (size: F64) {
+  expect (step_of(size) is not none) == (0.0 < size < F64.infinity())
   expect step_of(each(0.0, -0.0, -0.25, F64.infinity(), F64.nan())) is none
 }
 

@@ -511,7 +511,7 @@ fn Tableau.edges_that_move(self, row: Size, among: [Size]) -> List<Size> fails R
   among.filter(edge => @moves(edge, row))
 }
 
-fn Tableau.moves(self, edge: Size, row: Size) -> Bool fails Refusal {
+pub fn Tableau.moves(self, edge: Size, row: Size) -> Bool fails Refusal {
   proved require edge < @edges.size, row < @row_count()
 
   @edges[edge].rates[row].high != 0.0

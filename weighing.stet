@@ -1,6 +1,7 @@
 // Decides whether a region has no weighable blend, one or several, and draws them evenly.
 
 import random
+import ./agreement { Turns }
 import ./chart { Chart }
 import ./divisibility { rules_out }
 import ./grid { Grid }
@@ -21,9 +22,20 @@ const max_slices = 10_000
 // With several, the blends that were drawn are in the order that the walks take turns.
 pub type Weighable = one(List<F64>) | several(List<List<F64>>)
 
+pub spec fn Weighable.fits(self, ingredient_count: Int, count: Int) -> Bool {
+  match self {
+    :one(only) => only.size == ingredient_count
+    :several(blends) => blends.size == count
+      and every blend in blends { blend.size == ingredient_count }
+  }
+}
+
 // Returns the only weighable blend, or else `count` even draws.
-pub fn weigh(region: Region, count: Size, options: Options, edit rng: random.Rng) -> Weighable
+pub fn weigh(region: Region, count: Turns, options: Options, edit rng: random.Rng) -> Weighable
     fails Refusal {
+  claim terminates
+  claim if succeeds { result.fits(region.ingredient_count, count) }
+
   limits = own_limits(region)
   match find(region, count, options, edit rng) {
     :one(only) => :one(held_within(limits, only))
@@ -31,8 +43,10 @@ pub fn weigh(region: Region, count: Size, options: Options, edit rng: random.Rng
   }
 }
 
-fn find(region: Region, count: Size, options: Options, edit rng: random.Rng) -> Weighable
+fn find(region: Region, count: Turns, options: Options, edit rng: random.Rng) -> Weighable
     fails Refusal {
+  claim if succeeds { result.fits(region.ingredient_count, count) }
+
   spans = spans_of(region, options.tolerance)
   if region.conditions.any(condition => rules_out(condition, region, spans)) {
     fail :none_weighable
@@ -55,17 +69,24 @@ fn find(region: Region, count: Size, options: Options, edit rng: random.Rng) -> 
 fn draw_from_list(
   region: Region,
   spans: [Span],
-  count: Size,
+  count: Turns,
   tolerance: F64,
   edit rng: random.Rng,
 ) -> Weighable? fails Refusal {
+  proved require spans.size == region.ingredient_count
+
+  claim if succeeds and result is some(found) { found.fits(region.ingredient_count, count) }
+
   search = Search.new(region, spans)
   total = try search.count(max_combinations)
   if total == 0 { fail :none_weighable }
 
   if region.steps.all(step => step is not none) {
     if total == 1 { return :one(search.choices_at([0])[0]) }
-    return :several(search.choices_at(List<Size>.filled_by(count, _ => rng.below(total))))
+
+    var places = List<Size>()
+    for _ in 0..count { places.push(rng.below(total)) }
+    return :several(search.choices_at(places))
   }
 
   if total > max_slices { return none }
@@ -88,6 +109,8 @@ fn spans_of(region: Region, tolerance: F64) -> List<Span> fails Refusal {
 
 // Returns the limits that the caller put on each ingredient alone, if it has no step.
 fn own_limits(region: Region) -> List<(Size, Span)> {
+  claim every limit in result { limit.0 < region.ingredient_count }
+
   region.conditions.filter_map(condition => {
     at = try sole_ingredient(condition)
     if region.steps[at] is not none { return none }
@@ -99,6 +122,10 @@ fn own_limits(region: Region) -> List<(Size, Span)> {
 
 // Steps often settle a filler right on its limit, and rounding can leave it just past, at -3e-17.
 fn held_within(limits: [(Size, Span)], take blend: List<F64>) -> List<F64> {
+  proved require every limit in limits { limit.0 < blend.size }
+
+  claim result.size == (old blend).size
+
   for (at, limit) in limits { blend[at] = min(max(blend[at], limit.low), limit.high) }
   blend
 }
