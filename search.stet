@@ -32,15 +32,16 @@ spec fn Level.fits(self, ingredient_count: Int, side_count: Int) -> Bool {
   @ingredient < ingredient_count and every term in @terms { term.side < side_count }
 }
 
-// `spans` has each ingredient's least and greatest amount.
-pub fn Search.new(region: Region, spans: [Span]) -> Search fails Refusal {
-  proved require spans.size == region.ingredient_count
+// `rooms` has each ingredient's least and greatest amount, which are multiples if it has a step.
+pub fn Search.new(region: Region, rooms: [Room]) -> Search fails Refusal {
+  proved require rooms.size == region.ingredient_count
 
   claim if succeeds { result.ingredient_count == region.ingredient_count }
 
   var levels = List<Level>()
-  for ingredient, span in spans {
-    if region.steps[ingredient] is some(step) { levels.push(Level { ingredient, step, span }) }
+  for ingredient, room in rooms {
+    step = region.steps[ingredient] else continue
+    levels.push(Level { ingredient, step, span: room.exact })
   }
 
   // With those that have one multiple out of the way, each level at least doubles the combinations.
@@ -50,8 +51,11 @@ pub fn Search.new(region: Region, spans: [Span]) -> Search fails Refusal {
   sides = sides_of(region)
   for side, (weights, limit) in sides {
     var ceiling = Total {}.plus(limit)
-    for at, span in spans {
-      if region.steps[at] is none { ceiling = ceiling.plus(-least_term(weights[at], span)) }
+    for at, room in rooms {
+      if region.steps[at] is not none { continue }
+      least = least_term(weights[at], room.exact)
+      ceiling = ceiling.plus(-least)
+      ceiling.size += (least - least_term(weights[at], room.touching)) / resolution
     }
 
     for edit level in reverse levels {
@@ -88,7 +92,7 @@ inline fn Total.plus(self, term: F64) -> Total {
 }
 
 // Returns how many choices there are, or none if it gave up. It never gives up on as few as
-// `combinations` combinations of the multiples in the spans, and often gets through far more.
+// `combinations` combinations of the multiples in the rooms, and often gets through far more.
 pub fn Search.count(self, combinations: u32) -> Size? {
   @run(2 * Int(combinations) + @levels.size + 1, (_, _) => {})
 }

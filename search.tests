@@ -1,7 +1,11 @@
 import ./shapes { blends, box, stepped }
 
 fn search_of(region: Region) -> Search {
-  Search.new(region, List.filled(region.ingredient_count, Span { low: 0.0, high: 1.0 }))
+  Search.new(region, List.filled(region.ingredient_count, room(0.0, 1.0)))
+}
+
+fn room(low: F64, high: F64) -> Room {
+  Room { exact: Span { low, high }, touching: Span { low, high } }
 }
 
 test "choices are found by their places, in any order and with repeats" {
@@ -16,10 +20,10 @@ test "a choice is kept if the ingredients with no step might make up the rest" {
 
 test "the search gets through as many combinations as it's asked to, and gives up on far more" {
   // The ingredients that have one amount come last, where they would cost the most tries.
-  spans = List.filled_by(30, at => Span { low: 0.0, high: if at < 8 { 1.0 } else { 0.0 } })
-  region = stepped(box(spans.map(span => (span.low, span.high))), List.filled(30, 1.0))
-  expect Search.new(region, spans).count(256) == 256
-  expect Search.new(region, spans).count(200) is none
+  rooms = List.filled_by(30, at => room(0.0, if at < 8 { 1.0 } else { 0.0 }))
+  region = stepped(box(rooms.map(room => (room.exact.low, room.exact.high))), List.filled(30, 1.0))
+  expect Search.new(region, rooms).count(256) == 256
+  expect Search.new(region, rooms).count(200) is none
 }
 
 test "an overlap counts as touching if it's under 1 part in 10^14 of the terms" {
@@ -42,5 +46,5 @@ test "amounts of a very fine step that only differ by rounding are one choice" {
 test "a sum of many terms doesn't round its way out of an equality" {
   var region = stepped(Region.new(3000), List.filled(3000, 0.1))
   region.exactly(List.filled(3000, 1.0), 300.0)
-  expect Search.new(region, List.filled(3000, Span { low: 0.1, high: 0.1 })).count(1) == 1
+  expect Search.new(region, List.filled(3000, room(0.1, 0.1))).count(1) == 1
 }

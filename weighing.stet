@@ -11,7 +11,7 @@ import ./region { Region, sole_ingredient }
 import ./rounding
 import ./search { Search }
 import ./slices
-import ./step { Span }
+import ./step { Room, Span }
 
 // Up to this many combinations of multiples are always searched in full.
 const max_combinations = 1_000_000
@@ -30,7 +30,7 @@ pub spec fn Weighable.fits(self, ingredient_count: Int, count: Int) -> Bool {
   }
 }
 
-// Returns the only weighable blend, or else `count` even draws.
+// Returns the only weighable blend, or else `count` even draws. The region has been surveyed.
 pub fn weigh(region: Region, count: Turns, options: Options, edit rng: random.Rng) -> Weighable
     fails Refusal {
   claim terminates
@@ -47,12 +47,13 @@ fn find(region: Region, count: Turns, options: Options, edit rng: random.Rng) ->
     fails Refusal {
   claim if succeeds { result.fits(region.ingredient_count, count) }
 
-  spans = spans_of(region, options.tolerance)
+  rooms = rooms_of(region, options.tolerance)
+  spans = rooms.map(room => room.touching)
   if region.conditions.any(condition => rules_out(condition, region, spans)) {
     fail :none_weighable
   }
 
-  if draw_from_list(region, spans, count, options.tolerance, edit rng) is some(found) {
+  if draw_from_list(region, rooms, count, options.tolerance, edit rng) is some(found) {
     return found
   }
 
@@ -68,16 +69,16 @@ fn find(region: Region, count: Turns, options: Options, edit rng: random.Rng) ->
 // Returns none if there are too many choices to list, or they leave too many directions free.
 fn draw_from_list(
   region: Region,
-  spans: [Span],
+  rooms: [Room],
   count: Turns,
   tolerance: F64,
   edit rng: random.Rng,
 ) -> Weighable? fails Refusal {
-  proved require spans.size == region.ingredient_count
+  proved require rooms.size == region.ingredient_count
 
   claim if succeeds and result is some(found) { found.fits(region.ingredient_count, count) }
 
-  search = Search.new(region, spans)
+  search = Search.new(region, rooms)
   total = try search.count(max_combinations)
   if total == 0 { fail :none_weighable }
 
@@ -97,13 +98,15 @@ fn draw_from_list(
 }
 
 // Returns the least and greatest amount of each ingredient, which are multiples if it has a step.
-fn spans_of(region: Region, tolerance: F64) -> List<Span> fails Refusal {
+fn rooms_of(region: Region, tolerance: F64) -> List<Room> fails Refusal {
   claim if succeeds { result.size == region.ingredient_count }
 
-  rooms = Chart.new(region, tolerance).rooms()
+  // The survey has passed, so a climb that ends in any other verdict has lost its digits.
+  rooms = Chart.new(region, tolerance).rooms() catch _ { fail :beyond_precision }
   List.filled_by(rooms.size, at => {
-    step = region.steps[at] else return rooms[at].touching
-    step.multiples_in(rooms[at]) else fail Refusal.none_weighable
+    step = region.steps[at] else return rooms[at]
+    multiples = step.multiples_in(rooms[at]) else fail Refusal.none_weighable
+    Room { exact: multiples, touching: multiples }
   })
 }
 

@@ -173,3 +173,17 @@ test "the same generator gives the same samples, whether they're listed or round
   options = Options { walks: 7, effort: 2 }
   expect draw(region, 9, options) == draw(region, 9, options)
 }
+
+test "a fixed ingredient with no step doesn't turn one blend of a very fine step into many" {
+  var region = weighed_blends([0.5, 1e-20, 0.0])
+  region.limit(2, 0.125, 0.125)
+  counts = tally(draw(region, 100).points)
+  expect counts.keys().sorted() == ["[0, 0.875, 0.125]", "[0.5, 0.375, 0.125]"]
+}
+
+test "a small filler touches a limit that rounding in a large total has moved" {
+  var region = stepped(box([(999.7, 999.9), (0.0, 1.0), (0.0, 1.0)]), [0.0, 0.0, 0.1])
+  region.exactly([1.0, 1.0, 0.0], 1000.0)
+  region.exactly([0.0, 1.0, -1.0], 0.0)
+  expect tally(draw(region, 100).points).size == 3
+}
