@@ -47,3 +47,10 @@ test "followers that nearly parallel equalities leave in doubt still have to mee
   region.exactly([0.0, 1.0, 1.0 + 1e-8], 0.5 + 0.2e-8)
   expect grid_of(region).blend_of([0.5, 0.3, 0.2]) is none
 }
+
+test "a stray weight doesn't make a leader in a region that's centered on 0" {
+  var region = stepped(box(List.filled(3, (-1.0, 1.0))), [0.1, 0.1, 0.1])
+  region.exactly([1.0, 3.0, 1e-17], 0.0)
+  spans = List.filled(3, Span { low: -1.0, high: 1.0 })
+  expect Grid.new(region, spans, Chart.new(region, 1e-9)).leading() == [1, 2]
+}
