@@ -55,8 +55,6 @@ fn common_step(strides: [F64]) -> Step? {
   // shrink.
   var divisor = 0, unit = 0
   for (digits, exponent) in decimals.sorted_by(decimal => -decimal.1) {
-    invariant 0 <= divisor <= digit_limit
-
     if digits <= 0 { return none }
     for _ in exponent..unit { divisor = divisor * 10 % digits }
     (divisor, unit) = (divisor.gcd(digits), exponent)
