@@ -167,9 +167,9 @@ fn sample_weighable(
       and every point in result.points { identical(point, only) }
   }
 
-  // A spread is only reported if two different blends were drawn.
   claim if succeeds and result.shape is :spread(spread) { spread.dimension == dimension > 0 }
 
+  // A spread's R-hat is the one that was measured on the blends drawn, and two of those differ.
   claim if succeeds and result.shape is :spread(spread) {
     last agreement.worst_r_hat_of_blends returned measured and identical(spread.r_hat, measured)
   }

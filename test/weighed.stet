@@ -96,10 +96,30 @@ fn check_a_million_combinations() {
   region.at_most(List.filled(6, 1.0), 5.3)
   points = draw(region, List.filled(6, 100), 5000)
   confirm(mean(points, share_of_zeros).is_near(0.1, 0.007), "the zeros among a million")
+
+  // No other combination of these roots has the same sum.
+  roots = [2.0, 3.0, 5.0, 7.0, 11.0, 13.0].map(prime => prime.sqrt())
+  region.exactly(roots, 0.4 * roots.sum())
+  for at in 0..6 { region.step(at, 0.1) }
+
+  var rng = random.new(1)
+  shape = mixtures.sample(region, 0, edit rng).shape
+  confirm(shape == :single_point(List.filled(6, 0.4)), "one blend in a million")
+}
+
+// The even blend is weighable, but it's one among far too many.
+fn check_giving_up() {
+  var region = blends(10, 1.0), rng = random.new(1)
+  weights = List.filled_by(10, _ => rng.float())
+  region.exactly(weights, 0.1 * weights.sum())
+  for at in 0..10 { region.step(at, 0.01) }
+  _ = mixtures.sample(region, 0, edit rng) catch :unsettled { return }
+  confirm(false, "giving up")
 }
 
 fn main() {
   check_broiler_feed()
   check_thirty_ingredients()
   check_a_million_combinations()
+  check_giving_up()
 }

@@ -2,7 +2,7 @@
 
 import mixtures { Options, Region }
 import random
-import ../shapes { blends, box }
+import ../shapes { blends, box, stepped }
 
 fn mean(values: [F64]) -> F64 { values.sum() / F64(values.size) }
 
@@ -44,6 +44,11 @@ test "on a line, the reported R-hat is that of the samples, whether it's above 1
   runs = List.filled_by(20, seed => compare(box([(2.0, 5.0)]), walks, seed))
   expect runs.all(run => run.reported.is_near(run.of_worst_ingredient, 1e-12))
   expect runs.any(run => run.reported > 1.001) and runs.any(run => run.reported < 0.999)
+}
+
+test "with a step, the reported R-hat is that of the weighable samples" (seed: Int) {
+  run = compare(stepped(box([(2.0, 5.0)]), [1.0]), 3, seed)
+  expect run.reported.is_near(run.of_worst_ingredient, 1e-12)
 }
 
 test "no ingredient agrees worse than the reported R-hat says" (seed: Int) {
