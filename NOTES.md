@@ -1,7 +1,7 @@
 # Notes
 
 ## Open questions about the spec
-None.
+- **When a step puts a blend right on a limit, does a stray weight push it over?** The ticket says both that touching counts and that a stray weight counts as it stands. Take `x + 1e-17 y <= 1`. If the conditions fix `x` at 1, then `y` can't be positive, as with no steps. If 1 is only one of `x`'s multiples, then a stepped `y` may be positive there, since that blend touches the limit. A `y` with no step is surveyed as if `x` were fixed, so it may lose those amounts.
 
 ## Rules that must always hold
 1. Every blend that I get is on my steps, and meets all of my conditions within my tolerance.
@@ -23,5 +23,8 @@ None.
 - Each walk draws at least 100 points for R-hat, however few samples are asked for. The samples are the first of those points, with the walks taking turns.
 - The same region, options and state of the generator give the same samples. An empty, unbounded, unweighable or single-point region uses no random numbers.
 - A region with no ingredients is a single point, unless a condition rules out a sum of 0.
-- A weighable blend may touch a limit, by the rule above. But a stray weight still counts as it stands, so an ingredient that it holds at 0 stays there.
+- A weighable blend may touch a limit, by the rule above, so three steps of 1/3 meet a total of 1. It still has to meet the tolerance, or the call is refused as `:tolerance_too_tight`.
+- If a step is so fine that many multiples touch the same limit, only the nearest counts. Multiples that round to the same float are one amount.
+- An amount with no step that rounding leaves just past its own limit is put on that limit, if the region has steps.
+- Near the point at which the package gives up, whether it does can depend on the generator.
 - Only the choices of stepped amounts that leave the other ingredients the most directions are drawn. So if none leaves an area they go by length, and if none leaves a length they're equally likely. Lengths that lie in different directions are compared in the amounts' own units.

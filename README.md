@@ -1,5 +1,5 @@
 # mixtures
-Draws points evenly from a region that's given by linear equalities and inequalities, such as all the blends that sum to one, stay under a cost and keep each ingredient within limits.
+Draws points evenly from a region that's given by linear equalities and inequalities, such as all the blends that sum to one, stay under a cost and keep each ingredient within limits. Ingredients can go in steps, so that each blend can be weighed out as it stands.
 
 Add it to a Stet project with `stet add PATH/TO/THIS/FOLDER local/mixtures`, and then:
 
@@ -58,28 +58,51 @@ It fails with a `Refusal`, which prints as a sentence:
 | `:unbounded(ingredient)` | There are points, but this amount can rise or fall without end. |
 | `:tolerance_too_tight(Miss { condition, amount })` | Rounding to floats misses a condition by this much. An equality whose terms are in the millions may need a larger tolerance than the default. |
 | `:beyond_precision` | The numbers are too extreme for floats, as when a range overflows, or a stray weight is tiny beside its neighbors. |
+| `:none_weighable` | Some blends meet the conditions, but the steps rule them all out. |
+| `:unsettled` | It gave up on finding weighable blends. There may be none, one or many. |
+
+## Steps
+`region.step(ingredient, 0.005)` keeps an amount to whole multiples of 0.005, counted from 0. Ingredients without a step take any amount. A later step replaces an earlier one, and steps take no condition numbers. The call fails with `InvalidCondition` if the ingredient is unknown, or the step isn't a finite number above 0.
+
+A blend is *weighable* if it's on the steps, and meets or touches every limit. A step means the decimal that it prints as, so three steps of 0.1 are 0.3. A larger tolerance admits no more blends to the samples, but `contains` lets a point of your own be that far from a multiple.
+
+- If the stepped amounts settle the whole blend, every weighable blend is equally likely, and samples may repeat. Otherwise each choice of stepped amounts is as likely as the length, area or volume that it leaves the other ingredients.
+- The shape is a single point if just one blend is weighable. A spread has the dimension that the conditions alone give. Its `r_hat` is the worst of any ingredient or condition's sum that varies among the weighable blends that were drawn.
+
+### When it gives up
+It first tries to list the choices of stepped amounts, and stops after trying about two million multiples. That's always enough for a million combinations, counting each ingredient's multiples between the least and greatest amounts that the conditions allow. So it never gives up on those if every ingredient has a step. If some have none, it uses a list of up to 10,000 choices that each leave up to 6 directions free.
+
+Past that, it rounds the points that the walks visit, and keeps the weighable ones. It refuses with `:unsettled` if fewer than about 1 in 20,000 are, or if they're all the same blend. That takes a second or so with 10 ingredients, and about a minute with 100. Then try one of these:
+- Turn an `exactly` into a `between` with a little room, or widen a narrow one.
+- Leave an ingredient with a wide range without a step, one for each `exactly`.
+- Use narrower limits or coarser steps, until there are at most a million combinations.
 
 ## How it works
 A simplex method in 32-digit arithmetic removes the directions that equalities fix, including equalities that are hidden in inequalities, and works its numbers out afresh whenever they drift from yours. It then finds the corner furthest from each wall, and starts from their mean. In the warm-up, the walks measure the region's covariance and rescale it until it's round. After that, each hit-and-run jump lands evenly on a random line, which is either in any direction or along a rescaled axis.
 
-On one core, 2,000 blends take about 0.02 s with 10 ingredients, 0.4 s with 30 and 10 s with 100. Finding the start is quadratic in the number of conditions, and takes about 15 s for 2,000 of them on 15 ingredients.
+With steps, blends are drawn independently from their list if there is one, and `effort` then changes nothing. Otherwise the walks roam a region that's widened so that the same volume rounds to every weighable blend, even one that's on a limit or far from the rest.
+
+On one core, 2,000 blends take about 0.02 s with 10 ingredients, 0.4 s with 30 and 10 s with 100. Finding the start is quadratic in the number of conditions, and takes about 15 s for 2,000 of them on 15 ingredients. Steps make it take about three times as long, and up to half a second more for the list. It takes longer where there are very many conditions, or weighable blends are rare: 1,000 feeds with an exact protein and an exact energy took 20 s.
 
 ## What's proved, and what's tested
 **Proved:**
 - No call panics, unless you give `Condition.miss` a point of the wrong size, or an option a value outside its range. Running out of memory isn't covered, so a huge `count` or `walks` can still end the program.
 - `exactly`, `at_most`, `at_least`, `between` and `limit` each add just the condition that the table above gives. They fail only if it's invalid, and then change nothing.
-- For a finite tolerance, `contains` accepts just the finite points of the right size that are past no limit by more than the tolerance, and at which no term of a limited sum overflows. `miss` is the smallest tolerance that would do for one condition.
+- `step` sets that ingredient's step and nothing else. It fails on a bad step or an unknown ingredient, and then changes nothing.
+- For a finite tolerance, `contains` accepts just the finite points of the right size that are past no limit and off no step by more than the tolerance, and at which no term of a limited sum overflows. `miss` is the smallest tolerance that would do for one condition.
 - `sample` gives exactly the requested number of points, or a refusal. If it reports a single point, every sample is that point.
-- `sample` passes on what its search of the region finds: the refusal, the single point or the dimension. That search always ends. The only other reason to refuse is a point that `contains` rejects.
-- `sample` runs the warm-up, advances those same walks `effort` times for each point, and reports the `r_hat` that it measured on them.
+- `sample` passes on the refusal or the dimension that its search of the conditions finds, whatever the steps. That search always ends, and so does the one for weighable blends.
+- With no steps, it passes on a single point too, and the only other reason to refuse is a point that `contains` rejects.
+- With no steps, `sample` runs the warm-up, advances those same walks `effort` times for each point, and reports the `r_hat` that it measured on them. With steps, it reports the one that it measured on the blends that it drew.
 
 **Checked on every call:**
 - Every sample is within the tolerance of your own conditions, or else the call is refused. It's proved that no sample skips this check.
+- Every stepped amount of a sample is exactly a multiple, and with steps a spread is only reported if two different blends were drawn. It's proved that nothing skips these checks either.
 - Before each verdict, the solver's numbers are compared with yours, and are mended or else refused if they've drifted. It's proved that no verdict skips this check.
 - A region is called empty or flat only if the weights of the conditions to blame cancel each other, and unbounded only if some direction meets every condition, in each case to a millionth.
 - The solver's walls are still where you put them, to a millionth of their range, or else the call is refused.
 
-**Where the proofs stop:** they take Stet's own libraries on trust, including `math.ExactSum`. That rounds a miss once, to the nearest float, and may also round a term that's under 1e-291. Nothing proves that the search's verdict is right, so the proofs would still hold if it refused every region. Nor do they say what the solver's checks, advancing a walk, the warm-up or R-hat compute.
+**Where the proofs stop:** they take Stet's own libraries on trust, including `math.ExactSum`. That rounds a miss once, to the nearest float, and may also round a term that's under 1e-291. Nothing proves that the search's verdict is right, so the proofs would still hold if it refused every region. Nor do they say what the solver's checks, advancing a walk, the warm-up or R-hat compute. With steps, they'd hold if it always gave up, and they take the function that finds the nearest multiple on trust.
 
 **Only tested:**
 - Telling empty, unbounded, single-point and larger regions apart, and the conditions or ingredient that a refusal names. These are compared with an exact model on random regions in wild units.
@@ -88,6 +111,9 @@ On one core, 2,000 blends take about 0.02 s with 10 ingredients, 0.4 s with 30 a
 - That the warm-up makes a thin region round, and that more effort brings slow walks together.
 - R-hat, on a worked case, on walks that are stuck or drifting, and against a second version that works from the returned points.
 - That the sums in `miss` are exact. They're compared with big integers.
+- That every valid step is accepted, and that its multiples are exact. They're compared with big integers.
+- Telling no weighable blend, one and many apart, that weighable samples are even, and that a larger tolerance admits no more. These are compared with a model that tries every combination, with known shares and with rejection sampling.
+- When it gives up on steps, and that `effort` multiplies the jumps between rounded blends.
 - The default options.
 
 **A known weakness:** write 0 for a weight that should be 0, since a stray one such as 1e-17 is taken as it stands.
