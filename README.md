@@ -82,7 +82,7 @@ A simplex method in 32-digit arithmetic removes the directions that equalities f
 
 With steps, blends are drawn independently from their list if there is one, and `effort` then changes nothing. Otherwise the walks roam a region that's widened so that the same volume rounds to every weighable blend, even one that's on a limit or far from the rest.
 
-On one core, 2,000 blends take about 0.02 s with 10 ingredients, 0.4 s with 30 and 10 s with 100. Finding the start is quadratic in the number of conditions, and takes about 15 s for 2,000 of them on 15 ingredients. Steps make it take about three times as long, and up to half a second more for the list. It takes longer where there are very many conditions, or weighable blends are rare: 1,000 feeds with an exact protein and an exact energy took 20 s.
+On one core, 2,000 blends take about 0.02 s with 10 ingredients, 0.4 s with 30 and 10 s with 100. Finding the start is quadratic in the number of conditions, and takes about 15 s for 2,000 of them on 15 ingredients. With steps, a call takes about three times as long, and up to half a second more for the list. It takes longer where there are very many conditions, or weighable blends are rare: 1,000 feeds with an exact protein and an exact energy took 20 s.
 
 ## What's proved, and what's tested
 **Proved:**
