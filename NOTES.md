@@ -1,7 +1,7 @@
 # Notes
 
 ## Open questions about the spec
-- **When a step puts a blend right on a limit, does a stray weight push it over?** The ticket says both that touching counts and that a stray weight counts as it stands. Take `x + 1e-17 y <= 1`. If the conditions fix `x` at 1, then `y` can't be positive, as with no steps. If 1 is only one of `x`'s multiples, then a stepped `y` may be positive there, since that blend touches the limit. A `y` with no step is surveyed as if `x` were fixed, so it may lose those amounts.
+- **What should happen when she asks for no repeats, and for more samples than there are blends?** The ticket doesn't say. A short list would break rule 2 and a repeat would break rule 7, so the call is refused as `:too_few_blends`, with the number that there are. That goes for a single point too: a count of 0 or 1 returns it as such, and a larger one is refused as `:too_few_blends(1)`, which still tells her that only one blend is possible.
 
 ## Rules that must always hold
 1. Every blend that I get is on my steps, and meets all of my conditions within my tolerance.
@@ -10,6 +10,8 @@
 4. If only one blend is possible I'm told so, and if there are more I'm not. With steps, I'm told that nothing is weighable, that one blend is, or that more are, only when it's true. Otherwise I'm told that the matter couldn't be settled.
 5. The blends cover the whole region evenly, even if it's thin or my units differ wildly. No weighable blend is favored or left out for lying on a limit, or far from the others.
 6. If the walks haven't covered the same ground, the measure of agreement shows it.
+7. When I ask for no repeats, I'm not handed the same blend twice. I'm told that there are too few blends for that only when it's true.
+8. Asking for no repeats favors no blend over another, wherever it comes among my samples.
 
 ## Other rules that a user would notice
 - The tolerance doesn't widen the region. It only bounds the rounding in the samples, so a large one neither fills an empty region, flattens a thin one nor makes another blend weighable.
@@ -20,7 +22,8 @@
 - A region with no points is empty, even if nothing limits some ingredient. Limits that are the wrong way round make it empty, and aren't an invalid condition.
 - The conditions that an empty region names do clash, but may not be the fewest that do, or the only ones.
 - A count of 0 still gives the region's shape or its refusal.
-- Each walk draws at least 100 points for R-hat, however few samples are asked for. The samples are the first of those points, with the walks taking turns.
+- Each walk draws at least 100 points for R-hat, however few samples are asked for. The samples are the first of those points, with the walks taking turns. With no repeats they're the first different ones, and the walks go on until there are enough.
+- Amounts of 0 and -0 are equal, so they don't make two blends different. Amounts that are one float apart do, whatever the tolerance.
 - The same region, options and state of the generator give the same samples. An empty, unbounded, unweighable or single-point region uses no random numbers.
 - A region with no ingredients is a single point, unless a condition rules out a sum of 0.
 - A weighable blend may touch a limit, by the rule above, so three steps of 1/3 meet a total of 1. It still has to meet the tolerance, or the call is refused as `:tolerance_too_tight`.

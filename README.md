@@ -118,4 +118,5 @@ On one core, 2,000 blends take about 0.02 s with 10 ingredients, 0.4 s with 30 a
 
 **A known weakness:** write 0 for a weight that should be 0, since a stray one such as 1e-17 is taken as it stands.
 - It counts in full in a condition that has no other room. If `x` is fixed at 1 and `y` can't be negative, then `x + 1e-17 y <= 1` holds `y` at 0, with no warning.
+- Where a step puts a blend right on a limit, it matters whether the stray weight's own ingredient has a step. Say that 1 is just one of `x`'s multiples in `x + 1e-17 y <= 1`. A `y` with a step may be positive there, since that blend touches the limit. A `y` with no step is treated as if `x` were fixed at 1, so it may lose those amounts, with no warning.
 - It can use up the solver's digits, and the region is then refused as `:beyond_precision`. In trials with many stray weights, under 1 region in 1,000 was refused if they went down to 1e-18, and about 1 in 100 if they went down to 1e-40. Where such weights were in a condition with no other room, it was up to 1 in 100 and 1 in 3. None of over a million regions with room to spare was misreported.
