@@ -240,7 +240,7 @@ fn check(region: Region, point: [F64], tolerance: Tolerance) fails Refusal {
           and miss.amount > tolerance
       }
       :beyond_precision => true
-      :empty(_) | :unbounded(_) | :none_weighable | :unsettled => false
+      :empty(_) | :unbounded(_) | :none_weighable | :unsettled | :too_few_found(_) => false
     }
   }
 

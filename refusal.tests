@@ -7,4 +7,5 @@ test "each refusal says what's wrong, and where" {
   expect "{Refusal.beyond_precision}".contains("too extreme")
   expect "{Refusal.none_weighable}".contains("the steps rule out")
   expect "{Refusal.unsettled}" == "couldn't settle which blends are weighable, if any"
+  expect "{Refusal.too_few_found(57)}".ends_with("found only 57, though there may be more")
 }

@@ -1,0 +1,52 @@
+// Decides how long the drawing goes on, and which of the draws are the samples. With no repeats,
+// each blend is kept the first time that it comes. If the draws are even and independent, that
+// makes each sample an even draw from the blends that haven't come yet.
+
+import ./agreement { Turns }
+import ./refusal { Refusal }
+
+// The drawing gives up after this many repeats in a row for each blend that it has found, and one
+// more. If there's another blend that's as likely as those, it's missed twice in a billion times.
+const patience = 20
+
+// Asks for at least `turns` draws, of which at least `different` are different blends.
+pub data Quota { turns: Turns, different: Size = 0 }
+
+// Returns all of the draws, since the walks' agreement has to be measured with the repeats in.
+// `blend_of` gives a draw as the caller would get it, since different draws can round to one blend.
+pub fn Quota.fill(
+  self,
+  draw: fn(Turns) -> List<F64> fails Refusal,
+  blend_of: fn([F64]) -> List<F64>,
+) -> List<List<F64>> fails Refusal {
+  var draws = List<List<F64>>(), seen = Set<List<u64>>()
+  for found in 0..@different {
+    for _ in 0..patience * (found + 1) {
+      drawn = draw(draws.size)
+      is_new = seen.put(key_of(blend_of(drawn)))
+      draws.push(drawn)
+      if is_new { break }
+    }
+
+    if seen.size == found { fail :too_few_found(found) }
+  }
+
+  for turn in draws.size..@turns { draws.push(draw(turn)) }
+  draws
+}
+
+// Returns the first `count` different blends, or all that there are if that's fewer.
+pub fn first_different(blends: [List<F64>], count: Size) -> List<List<F64>> {
+  var kept = List<List<F64>>(), seen = Set<List<u64>>()
+  for blend in blends {
+    if kept.size == count { break }
+    if seen.put(key_of(blend)) { kept.push(blend) }
+  }
+
+  kept
+}
+
+// 0 and -0 are equal, though their bits differ.
+fn key_of(blend: [F64]) -> List<u64> {
+  blend.map(amount => if amount == 0.0 { u64(0) } else { amount.bits() })
+}
