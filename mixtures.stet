@@ -14,6 +14,7 @@ must not panic
 import random
 import ./agreement
 import ./frame { Frame }
+import ./quota { Quota }
 import ./refusal
 import ./region as regions { has_steps, is_inside, is_on_steps, keeps_to_steps }
 import ./step as steps
@@ -182,7 +183,7 @@ fn sample_weighable(
   }
 
   turns = max(count, options.walks * agreement.min_points_per_walk)
-  match weigh(region, turns, options, edit rng) {
+  match weigh(region, Quota { turns }, options, edit rng) {
     :one(only) => {
       check_weighable(region, only, options.tolerance)
       Samples { points: List.filled(count, only), shape: :single_point(only) }
@@ -240,7 +241,8 @@ fn check(region: Region, point: [F64], tolerance: Tolerance) fails Refusal {
           and miss.amount > tolerance
       }
       :beyond_precision => true
-      :empty(_) | :unbounded(_) | :none_weighable | :unsettled | :too_few_found(_) => false
+      :empty(_) | :unbounded(_) | :none_weighable | :unsettled => false
+      :too_few_blends(_) | :too_few_found(_) => false
     }
   }
 

@@ -12,6 +12,16 @@ const patience = 20
 // Asks for at least `turns` draws, of which at least `different` are different blends.
 pub data Quota { turns: Turns, different: Size = 0 }
 
+// Says that there are as many draws as were asked for, and more only to make up for repeats.
+pub spec fn Quota.allows(self, draw_count: Int) -> Bool {
+  draw_count == @turns or (draw_count > @turns and @different > 0)
+}
+
+// Refuses a quota that a region with just `total` blends can't meet.
+pub fn Quota.check(self, total: Size) fails Refusal {
+  if total < @different { fail :too_few_blends(total) }
+}
+
 // Returns all of the draws, since the walks' agreement has to be measured with the repeats in.
 // `blend_of` gives a draw as the caller would get it, since different draws can round to one blend.
 pub fn Quota.fill(

@@ -13,6 +13,8 @@ pub type Refusal =
   | none_weighable
   // The weighable blends were too hard to find, or to rule out.
   | unsettled
+  // No repeats were asked for, and there are only this many different blends.
+  | too_few_blends(Size)
   // No repeats were asked for, and only this many different blends were found. There may be more.
   | too_few_found(Size)
 
@@ -29,6 +31,7 @@ Refusal is Shown {
       :beyond_precision => "the conditions' numbers are too extreme to work with as floats"
       :none_weighable => "no blend is weighable: the steps rule out all that the conditions allow"
       :unsettled => "couldn't settle which blends are weighable, if any"
+      :too_few_blends(total) => "too few different blends for no repeats: the region has {total}"
       :too_few_found(found) => {
         "too few different blends for no repeats: found only {found}, though there may be more"
       }

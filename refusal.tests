@@ -7,5 +7,7 @@ test "each refusal says what's wrong, and where" {
   expect "{Refusal.beyond_precision}".contains("too extreme")
   expect "{Refusal.none_weighable}".contains("the steps rule out")
   expect "{Refusal.unsettled}" == "couldn't settle which blends are weighable, if any"
+  expect "{Refusal.too_few_blends(1)}"
+    == "too few different blends for no repeats: the region has 1"
   expect "{Refusal.too_few_found(57)}".ends_with("found only 57, though there may be more")
 }

@@ -3,12 +3,12 @@
 // between those blends, so none is out of reach.
 
 import random
-import ./agreement { Turns }
 import ./cell { Cell }
 import ./chart { is_vector_of }
 import ./frame { Frame }
 import ./grid { Grid }
 import ./mixtures { Options }
+import ./quota { Quota }
 import ./refusal { Refusal }
 import ./walk { Walk, sweeps_to_forget }
 import ./warm_up { warm_up }
@@ -23,14 +23,16 @@ const trial_blends = 100
 pub fn draw(
   grid: Grid,
   take frame: Frame,
-  count: Turns,
+  quota: Quota,
   options: Options,
   edit rng: random.Rng,
+  blend_of: fn([F64]) -> List<F64>,
 ) -> List<List<F64>> fails Refusal {
   proved require is_vector_of(frame.origin, grid.tableau)
 
   claim if succeeds {
-    result.size == count and every blend in result { blend.size == grid.tableau.ingredient_count }
+    quota.allows(result.size)
+      and every blend in result { blend.size == grid.tableau.ingredient_count }
   }
 
   var scouts = warm_up(edit frame, options.walks, edit rng)
@@ -45,8 +47,7 @@ pub fn draw(
   forgetting = sweeps_to_forget(frame.dimension())
   sweeps = (2.0 * success * F64(forgetting)).ceil().to_int_clamped(1, forgetting)
 
-  var blends = List<List<F64>>()
-  for turn in 0..count {
+  quota.fill(turn => {
     var blend = List<F64>()
     for _ in 0..options.effort {
       // After the trial, it would take a chance of about 1 in 10^40 to use these up.
@@ -54,10 +55,8 @@ pub fn draw(
       blend = ground.next_blend(edit walks[turn % walks.size], sweeps, edit tries, edit rng)
     }
 
-    blends.push(blend)
-  }
-
-  blends
+    blend
+  }, blend_of)
 }
 
 // Estimates how much of the region lies between its center and each wall.

@@ -5,20 +5,21 @@ import ./region { Region }
 import ./shapes { box, stepped, tally, weighed_blends }
 import ./step { Span }
 
-fn rounded(region: Region, count: Size) -> List<List<F64>> {
+fn rounded(region: Region, turns: Size, different: Size = 0) -> List<List<F64>> {
   var rng = random.new(1)
-  rounded_with(region, count, Options {}, edit rng)
+  rounded_with(region, Quota { turns, different }, Options {}, edit rng)
 }
 
 fn rounded_with(
   region: Region,
-  count: Size,
+  quota: Quota,
   options: Options,
   edit rng: random.Rng,
 ) -> List<List<F64>> {
   chart = Chart.new(region, 1e-9)
   spans = List.filled(region.ingredient_count, Span { low: 0.0, high: 1.0 })
-  draw(Grid.new(region, spans, chart), chart.frame(), count, options, edit rng)
+  grid = Grid.new(region, spans, chart)
+  draw(grid, chart.frame(), quota, options, edit rng, blend => blend)
 }
 
 test "blends at a corner, on a side and inside are equally likely" {
@@ -67,10 +68,17 @@ test "the walks give up where they find nothing" {
   expect rounded(weighed_blends([0.3, 0.3]), 0) fails Refusal.unsettled
 }
 
+test "the walks go on until they have every blend, and give up on one more" {
+  (steps, total) = each(([0.25, 0.25, 0.25], 15), ([0.25, 0.3, 0.0], 11))
+  expect tally(rounded(weighed_blends(steps), 0, total)).size == total
+  expect rounded(weighed_blends(steps), 0, total + 1) fails Refusal.too_few_found(total)
+}
+
 // Returns how many numbers a draw takes from its generator.
 fn numbers_used(count: Size, effort: Size) -> F64 {
   var rng = random.new(1), replay = random.new(1), used = 0.0
-  _ = rounded_with(weighed_blends([0.25, 0.0, 0.0]), count, Options { effort }, edit rng)
+  region = weighed_blends([0.25, 0.0, 0.0])
+  _ = rounded_with(region, Quota { turns: count }, Options { effort }, edit rng)
   next = rng.next()
   while replay.next() != next { used += 1.0 }
   used

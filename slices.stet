@@ -4,10 +4,10 @@
 
 import math
 import random
-import ./agreement { Turns }
 import ./chart { Chart }
 import ./covariance { cholesky }
 import ./frame { Frame }
+import ./quota { Quota }
 import ./refusal { Refusal }
 import ./region { Region }
 import ./step { Span }
@@ -83,8 +83,13 @@ fn log_box_volume(chart: Chart) -> F64 fails Refusal {
 }
 
 // Returns independent, even draws from all of the slices together.
-pub fn draw(slices: [Slice], count: Turns, edit rng: random.Rng) -> List<List<F64>> fails Refusal {
-  claim if succeeds { result.size == count }
+pub fn draw(
+  slices: [Slice],
+  quota: Quota,
+  edit rng: random.Rng,
+  blend_of: fn([F64]) -> List<F64>,
+) -> List<List<F64>> fails Refusal {
+  claim if succeeds { quota.allows(result.size) }
   claim if succeeds {
     every blend in result {
       any slice in slices { blend.size == slice.frame.origin.amounts.size }
@@ -98,9 +103,7 @@ pub fn draw(slices: [Slice], count: Turns, edit rng: random.Rng) -> List<List<F6
     ends.push(total)
   }
 
-  var blends = List<List<F64>>()
-  for _ in 0..count { blends.push(throw_until_inside(slices, ends, edit rng)) }
-  blends
+  quota.fill(_ => throw_until_inside(slices, ends, edit rng), blend_of)
 }
 
 // `ends` has the running total of the boxes' volumes.

@@ -1,11 +1,11 @@
 // Decides whether a region has no weighable blend, one or several, and draws them evenly.
 
 import random
-import ./agreement { Turns }
 import ./chart { Chart }
 import ./divisibility { rules_out }
 import ./grid { Grid }
 import ./mixtures { Options }
+import ./quota { Quota }
 import ./refusal { Refusal }
 import ./region { Region, sole_ingredient }
 import ./rounding
@@ -22,30 +22,30 @@ const max_slices = 10_000
 // With several, the blends that were drawn are in the order that the walks take turns.
 pub type Weighable = one(List<F64>) | several(List<List<F64>>)
 
-pub spec fn Weighable.fits(self, ingredient_count: Int, count: Int) -> Bool {
+pub spec fn Weighable.fits(self, ingredient_count: Int, quota: Quota) -> Bool {
   match self {
     :one(only) => only.size == ingredient_count
-    :several(blends) => blends.size == count
+    :several(blends) => quota.allows(blends.size)
       and every blend in blends { blend.size == ingredient_count }
   }
 }
 
-// Returns the only weighable blend, or else `count` even draws. The region has been surveyed.
-pub fn weigh(region: Region, count: Turns, options: Options, edit rng: random.Rng) -> Weighable
+// Returns the only weighable blend, or else a quota of even draws. The region has been surveyed.
+pub fn weigh(region: Region, quota: Quota, options: Options, edit rng: random.Rng) -> Weighable
     fails Refusal {
   claim terminates
-  claim if succeeds { result.fits(region.ingredient_count, count) }
+  claim if succeeds { result.fits(region.ingredient_count, quota) }
 
   limits = own_limits(region)
-  match find(region, count, options, edit rng) {
+  match find(region, quota, options, edit rng) {
     :one(only) => :one(held_within(limits, only))
     :several(blends) => :several(blends.map(blend => held_within(limits, blend)))
   }
 }
 
-fn find(region: Region, count: Turns, options: Options, edit rng: random.Rng) -> Weighable
+fn find(region: Region, quota: Quota, options: Options, edit rng: random.Rng) -> Weighable
     fails Refusal {
-  claim if succeeds { result.fits(region.ingredient_count, count) }
+  claim if succeeds { result.fits(region.ingredient_count, quota) }
 
   rooms = rooms_of(region, options.tolerance)
   spans = rooms.map(room => room.touching)
@@ -53,7 +53,7 @@ fn find(region: Region, count: Turns, options: Options, edit rng: random.Rng) ->
     fail :none_weighable
   }
 
-  if draw_from_list(region, rooms, count, options.tolerance, edit rng) is some(found) {
+  if draw_from_list(region, rooms, quota, options.tolerance, edit rng) is some(found) {
     return found
   }
 
@@ -63,20 +63,21 @@ fn find(region: Region, count: Turns, options: Options, edit rng: random.Rng) ->
     return :one(grid.blend_at(frame.origin) else fail :unsettled)
   }
 
-  :several(rounding.draw(grid, frame, count, options, edit rng))
+  limits = own_limits(region)
+  :several(rounding.draw(grid, frame, quota, options, edit rng, raw => held_within(limits, raw)))
 }
 
 // Returns none if there are too many choices to list, or they leave too many directions free.
 fn draw_from_list(
   region: Region,
   rooms: [Room],
-  count: Turns,
+  quota: Quota,
   tolerance: F64,
   edit rng: random.Rng,
 ) -> Weighable? fails Refusal {
   proved require rooms.size == region.ingredient_count
 
-  claim if succeeds and result is some(found) { found.fits(region.ingredient_count, count) }
+  claim if succeeds and result is some(found) { found.fits(region.ingredient_count, quota) }
 
   search = Search.new(region, rooms)
   total = try search.count(max_combinations)
@@ -84,17 +85,33 @@ fn draw_from_list(
 
   if region.steps.all(step => step is not none) {
     if total == 1 { return :one(search.choices_at([0])[0]) }
-
-    var places = List<Size>()
-    for _ in 0..count { places.push(rng.below(total)) }
-    return :several(search.choices_at(places))
+    quota.check(total)
+    return :several(search.choices_at(draw_places(total, quota, edit rng)))
   }
 
   if total > max_slices { return none }
   choices = search.choices_at(List<Size>.filled_by(total, place => place))
   largest = try slices.largest(region, choices, tolerance)
   if largest is [only] and only.frame.dimension() == 0 { return :one(only.frame.origin.amounts) }
-  :several(slices.draw(largest, count, edit rng))
+  if largest is [first, ..] and first.frame.dimension() == 0 { quota.check(largest.size) }
+
+  limits = own_limits(region)
+  :several(slices.draw(largest, quota, edit rng, raw => held_within(limits, raw)))
+}
+
+// Draws places in a list of `total` blends. Any that are needed to make up for repeats are taken
+// straight from those that haven't come, so asking for the whole list is quick and never gives up.
+fn draw_places(total: Size, quota: Quota, edit rng: random.Rng) -> List<Size> {
+  proved require total > 0
+
+  var places = List<Size>()
+  for _ in 0..quota.turns { places.push(rng.below(total)) }
+  if quota.different == 0 { return places }
+
+  seen = Set.of(places)
+  if seen.size >= quota.different { return places }
+  unseen = List<Size>.filled_by(total, place => place).filter(place => not seen.has(place))
+  places + rng.sample(unseen, quota.different - seen.size)
 }
 
 // Returns the least and greatest amount of each ingredient, which are multiples if it has a step.

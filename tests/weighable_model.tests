@@ -5,6 +5,7 @@ import random
 import ../chart { Chart }
 import ../grid { Grid }
 import ../mixtures { Options, Refusal, Region }
+import ../quota { Quota }
 import ../rounding
 import ../shapes { tally }
 import ../step { Span }
@@ -122,6 +123,7 @@ test "rounding draws the same blends evenly too" (seed: Int) {
 
   chart = Chart.within(region, spans, 1e-9) else panic("it has weighable blends")
   grid = Grid.new(region, spans, chart)
-  count = draws_per_blend * blends.size
-  model.expect_even(blends, rounding.draw(grid, chart.frame(), count, Options {}, edit rng))
+  quota = Quota { turns: draws_per_blend * blends.size }
+  points = rounding.draw(grid, chart.frame(), quota, Options {}, edit rng, blend => blend)
+  model.expect_even(blends, points)
 }
