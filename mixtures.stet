@@ -14,7 +14,7 @@ must not panic
 import random
 import ./agreement
 import ./frame { Frame }
-import ./quota { Quota }
+import ./quota { Quota, first_different }
 import ./refusal
 import ./region as regions { has_steps, is_inside, is_on_steps, keeps_to_steps }
 import ./step as steps
@@ -41,6 +41,8 @@ pub data Options {
   walks: WalkCount = 4,
   // Multiplies the number of jumps from one sample to the next.
   effort: Effort = 1,
+  // Keeps any blend from coming twice. The call is refused if there are too few for that.
+  no_repeats: Bool = false,
 }
 
 pub type Shape =
@@ -99,6 +101,10 @@ pub fn sample(
         :single_point(_) => found.dimension() == 0 and identical(rng, old rng)
         :spread(spread) => spread.dimension == found.dimension() > 0
       }
+    } else if fails :too_few_blends(total) {
+      options.no_repeats and found.dimension() == 0 and total == 1 < count
+    } else if fails :too_few_found(different) {
+      options.no_repeats and found.dimension() > 0 and different < count
     } else {
       // The only other reason to refuse is a point that really is outside the region.
       (fails :tolerance_too_tight(_) or fails :beyond_precision)
@@ -132,20 +138,25 @@ pub fn sample(
     return sample_weighable(region, frame.dimension(), count, edit rng, options)
   }
 
+  quota = quota_for(count, options)
   if frame.dimension() == 0 {
     only = frame.origin.amounts
     check(region, only, options.tolerance)
+    quota.check(1)
     return Samples { points: List.filled(count, only), shape: :single_point(only) }
   }
 
   var walks = warm_up(edit frame, options.walks, edit rng)
-
-  // The walks go on past a small count, so that there's enough to compare them by.
-  turns = max(count, options.walks * agreement.min_points_per_walk)
-  visits = take_turns(frame, edit walks, turns, options.effort, edit rng)
+  visits = take_turns(frame, edit walks, quota, options.effort, edit rng)
   r_hat = agreement.worst_r_hat(frame, visits, options.walks)
 
-  points = visits[..count].map(coordinates => frame.point(coordinates).amounts)
+  // Even with no steps, points repeat if the region is only a few floats wide.
+  points = if options.no_repeats {
+    without_repeats(visits.map(coordinates => frame.point(coordinates).amounts), count)
+  } else {
+    visits[..count].map(coordinates => frame.point(coordinates).amounts)
+  }
+
   for point in points { check(region, point, options.tolerance) }
   Samples { points, shape: :spread(Spread { dimension: frame.dimension(), r_hat }) }
 }
@@ -182,10 +193,11 @@ fn sample_weighable(
       and any blend in drawn { blend != drawn[0] }
   }
 
-  turns = max(count, options.walks * agreement.min_points_per_walk)
-  match weigh(region, Quota { turns }, options, edit rng) {
+  quota = quota_for(count, options)
+  match weigh(region, quota, options, edit rng) {
     :one(only) => {
       check_weighable(region, only, options.tolerance)
+      quota.check(1)
       Samples { points: List.filled(count, only), shape: :single_point(only) }
     }
     :several(blends) => {
@@ -193,39 +205,56 @@ fn sample_weighable(
       if dimension == 0 or blends.all(blend => blend == blends[0]) { fail :unsettled }
       r_hat = agreement.worst_r_hat_of_blends(region, blends, options.walks)
 
-      points = blends[..count]
+      points = if options.no_repeats { without_repeats(blends, count) } else { blends[..count] }
       for point in points { check_weighable(region, point, options.tolerance) }
       Samples { points, shape: :spread(Spread { dimension, r_hat }) }
     }
   }
 }
 
+fn quota_for(count: Size, options: Options) -> Quota {
+  // The walks go on past a small count, so that there's enough to compare them by.
+  turns = max(count, options.walks * agreement.min_points_per_walk)
+  Quota { turns, different: if options.no_repeats { count } else { 0 } }
+}
+
+// This works on the finished blends, so that nothing rests on how they were drawn.
+fn without_repeats(blends: [List<F64>], count: Size) -> List<List<F64>> fails Refusal {
+  different = first_different(blends, count)
+  if different.size < count { fail :too_few_found(different.size) }
+  different
+}
+
 // Advances each walk in turn, and returns the coordinates at which they stop.
 fn take_turns(
   frame: Frame,
   edit walks: [Walk],
-  turns: Size,
+  quota: Quota,
   effort: Effort,
   edit rng: random.Rng,
-) -> List<List<F64>> {
+) -> List<List<F64>> fails Refusal {
   require walks.size > 0
   proved require every walk in walks { walk.fits(frame) }
 
-  claim result.size == turns and every visit in result { visit.size == frame.axes.size }
-  claim if succeeds { Walk.advance.calls.size == effort * turns }
-  claim before Walk.advance(_, _, sweeps, _) { sweeps == sweeps_to_forget(frame.dimension()) }
-
-  var visits = List<List<F64>>()
-  for turn in 0..turns {
-    edit walk = walks[turn % walks.size]
-    for _ in 0..effort {
-      walk.advance(frame, sweeps_to_forget(frame.dimension()), edit rng)
-    }
-
-    visits.push(walk.coordinates)
+  claim if succeeds { quota.allows(result.size) }
+  claim if succeeds {
+    every visit in result { visit.size == frame.axes.size }
   }
 
-  visits
+  claim if succeeds { Walk.advance.calls.size == effort * result.size }
+  claim before Walk.advance(_, _, sweeps, _) { sweeps == sweeps_to_forget(frame.dimension()) }
+
+  quota.fill(
+    turn => {
+      edit walk = walks[turn % walks.size]
+      for _ in 0..effort {
+        walk.advance(frame, sweeps_to_forget(frame.dimension()), edit rng)
+      }
+
+      walk.coordinates
+    },
+    coordinates => frame.point(coordinates).amounts,
+  )
 }
 
 // Tests a point against the caller's own conditions, so that nothing rests on the geometry.

@@ -72,8 +72,8 @@ test "a single point has to meet the tolerance too" {
 }
 
 test "the default options are those that the README states" {
-  Options { tolerance, walks, effort } = Options {}
-  expect tolerance == 1e-9 and walks == 4 and effort == 1
+  Options { tolerance, walks, effort, no_repeats } = Options {}
+  expect tolerance == 1e-9 and walks == 4 and effort == 1 and not no_repeats
 }
 
 test "with no options, a miss of 4.7e-10 is allowed and one of 3.7e-9 isn't" {
@@ -98,7 +98,7 @@ test "walks that are stuck in different places are seen to disagree" {
   // The axes are now nearly parallel, so the walks can hardly move sideways.
   frame = Frame.new(frame.origin, [frame.direction([1.0, 0.001]), frame.direction([1.0, -0.001])])
   var walks = [-100.0, 100.0].map(offset => Walk.new(frame, [offset, -offset]))
-  visits = take_turns(frame, edit walks, 200, 1, edit rng)
+  visits = take_turns(frame, edit walks, Quota { turns: 200 }, 1, edit rng)
   expect agreement.worst_r_hat(frame, visits, 2) > 2.0
 }
 
@@ -107,7 +107,11 @@ test "more effort brings walks together that were slow to meet" {
   frame = Frame.new(frame.origin, [frame.direction([1.0, 0.02]), frame.direction([1.0, -0.02])])
   r_hats = [1, 100].map(effort => {
     var walks = [-10.0, 10.0].map(offset => Walk.new(frame, [offset, -offset]))
-    agreement.worst_r_hat(frame, take_turns(frame, edit walks, 200, effort, edit rng), 2)
+    agreement.worst_r_hat(
+      frame,
+      take_turns(frame, edit walks, Quota { turns: 200 }, effort, edit rng),
+      2,
+    )
   })
 
   expect r_hats[0] > 1.05 and r_hats[1] < 1.02
