@@ -47,9 +47,14 @@ pub fn draw(
   forgetting = sweeps_to_forget(frame.dimension())
   sweeps = (2.0 * success * F64(forgetting)).ceil().to_int_clamped(1, forgetting)
 
+  // A walk lingers a little in a narrow part, and makes up for it by coming less often. Skipping
+  // its repeats would short the blends there by about 1%, unless every other blend is passed over
+  // too.
+  stride = if quota.different > 1 { 2 * options.effort } else { options.effort }
+
   quota.fill(turn => {
     var blend = List<F64>()
-    for _ in 0..options.effort {
+    for _ in 0..stride {
       // After the trial, it would take a chance of about 1 in 10^40 to use these up.
       var tries: Size = trial_blends * max_tries_per_blend
       blend = ground.next_blend(edit walks[turn % walks.size], sweeps, edit tries, edit rng)

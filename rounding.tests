@@ -46,14 +46,28 @@ test "each choice is as likely as the length that it leaves, and that's covered 
   expect counts.size == 10 and counts.all((_, n) => 900 <= n <= 1100)
 }
 
-test "two clusters that share no ingredient get their true shares" {
-  // The first ingredient switches between 25 blends of the next two, and 5 of the last.
+// The first ingredient switches between 25 blends of the next two, and 5 of the last.
+fn two_clusters() -> Region {
   var region = stepped(box(List.filled(4, (0.0, 1.0))), [1.0, 0.25, 0.25, 0.25])
   region.at_most([1.0, 1.0, 0.0, 0.0], 1.0)
   region.at_most([1.0, 0.0, 1.0, 0.0], 1.0)
   region.at_most([-1.0, 0.0, 0.0, 1.0], 0.0)
-  counts = tally(rounded(region, 6000))
+  region
+}
+
+test "two clusters that share no ingredient get their true shares" {
+  counts = tally(rounded(two_clusters(), 6000))
   expect counts.size == 30 and counts.all((_, n) => 150 <= n <= 250)
+}
+
+test "where repeats are skipped, a walk doesn't linger in the narrow cluster" {
+  set_time_limit(120s)
+  is_narrow = rounded(two_clusters(), 10_000, 30).map(blend => blend[0] == 1.0)
+  stays = List.filled_by(10_000 - 4, turn => is_narrow[turn] and is_narrow[turn + 4])
+
+  // A share of 0.24 stay if every blend is taken.
+  share = F64(stays.count(stay => stay)) / F64(is_narrow.count(narrow => narrow))
+  expect share.is_near(5.0 / 30.0, 0.035)
 }
 
 test "a limit that rests on a stray weight still holds" {
