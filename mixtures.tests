@@ -151,7 +151,12 @@ test "any floats at all give samples or a refusal" (
   }
 
   var rng = random.new(1)
-  samples = sample(region, 3, edit rng) catch _ { return }
+  no_repeats = each(false, true)
+  samples = sample(region, 3, edit rng, Options { no_repeats }) catch _ { return }
+  if no_repeats {
+    expect samples.points is [a, b, c] and a != b and a != c and b != c
+  }
+
   expect samples.points.size == 3 and samples.points.all(point => region.contains(point, 1e-9))
   if samples.shape is :spread(spread) { expect spread.r_hat.is_finite() }
 }

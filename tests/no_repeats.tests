@@ -71,3 +71,32 @@ test "listed samples are the usual ones less their repeats, and R-hat still coun
   expect tally(samples.points).keys() == tally(usual.points).keys()[..10]
   expect samples.shape == usual.shape
 }
+
+// Returns the samples of a call with each seed, none of which has a repeat.
+fn many_calls(region: Region, calls: Size, count: Size) -> List<List<List<F64>>> {
+  List.filled_by(calls, seed => {
+    var rng = random.new(seed)
+    points = mixtures.sample(region, count, edit rng, Options { no_repeats: true }).points
+    expect points.size == count and tally(points).size == count
+    points
+  })
+}
+
+test "each of 13 blends is as likely as the others to come, and to come in each place" {
+  set_time_limit(120s)
+  var region = weighed_blends([0.1, 0.1, 0.1], 0.1, 0.7)
+  region.at_most([2.0, 3.5, 6.0], 3.55)
+  calls = many_calls(region, 2600, 8)
+  anywhere = tally(calls.flat_map(points => points))
+  expect anywhere.size == 13 and anywhere.all((_, n) => 1490 <= n <= 1710)
+  for place in 0..8 {
+    here = tally(calls.map(points => points[place]))
+    expect here.size == 13 and here.all((_, n) => 140 <= n <= 260)
+  }
+}
+
+test "the 11 blends whose last ingredient is settled are equally likely to come" {
+  set_time_limit(120s)
+  counts = tally(many_calls(weighed_blends([0.25, 0.3, 0.0]), 1100, 6).flat_map(points => points))
+  expect counts.size == 11 and counts.has("[1, 0, 0]") and counts.all((_, n) => 530 <= n <= 670)
+}

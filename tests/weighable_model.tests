@@ -69,20 +69,21 @@ fn Model.region(self) -> Region {
   region
 }
 
+fn Model.in_units(self, point: [F64]) -> List<Int> {
+  List.filled_by(point.size, at => {
+    whole = (point[at] / F64.from_decimal(1, @units[at])).round().to_int() else panic("it's small")
+    expect point[at].bits() == F64.from_decimal(whole, @units[at]).bits()
+      or (@has_filler and at == 0)
+    whole
+  })
+}
+
 const draws_per_blend = 40
 
 // Expects the points to be all of the blends and no others, about equally often.
 fn Model.expect_even(self, blends: [List<Int>], points: [List<F64>]) {
   var counts = Map<List<Int>, Int>()
-  for point in points {
-    counts.increment(List.filled_by(point.size, at => {
-      whole =
-        (point[at] / F64.from_decimal(1, @units[at])).round().to_int() else panic("it's small")
-      expect point[at].bits() == F64.from_decimal(whole, @units[at]).bits()
-        or (@has_filler and at == 0)
-      whole
-    }))
-  }
+  for point in points { counts.increment(@in_units(point)) }
 
   expect Set.of(counts.keys()) == Set.of(blends) and tally(points).size == blends.size
   chi_square = counts.values().sum(n => F64(n - draws_per_blend).powi(2)) / F64(draws_per_blend)
@@ -109,6 +110,19 @@ test "the verdict is true, and the samples are the weighable blends, evenly" (se
 }
 
 test "a filler in large units isn't refused for lying on its limit" { check_samples(-379_957_349) }
+
+test "with no repeats, every blend can be had once, and one more is refused" (seed: Int) {
+  var rng = random.new(seed)
+  model = random_model(edit rng)
+  (region, total) = (model.region(), model.blends().size)
+  if total == 0 { return }
+
+  options = Options { no_repeats: true }
+  samples = mixtures.sample(region, total, edit rng, options)
+  expect (samples.shape is :single_point(_)) == (total == 1)
+  expect samples.points.map(point => model.in_units(point)).sorted() == model.blends()
+  expect mixtures.sample(region, total + 1, edit rng, options) fails Refusal.too_few_blends(total)
+}
 
 test "rounding draws the same blends evenly too" (seed: Int) {
   var rng = random.new(seed)
