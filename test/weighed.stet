@@ -1,7 +1,7 @@
 // Samples regions with steps that are too large for the ordinary tests, through the public
 // interface.
 
-import mixtures { Region }
+import mixtures { Options, Refusal, Region }
 import random
 
 data WrongResult { expected: Text }
@@ -11,13 +11,24 @@ fn confirm(is_true: Bool, expected: Str) {
 }
 
 // `thousandths` has each ingredient's step, or 0 if it has none.
-fn draw(take region: Region, thousandths: [Int], count: Size) -> List<List<F64>> {
+fn stepped(take region: Region, thousandths: [Int]) -> Region {
   for at, step in thousandths {
     if step > 0 { region.step(at, F64(step) / 1000.0) }
   }
 
+  region
+}
+
+fn draw(
+  conditions: Region,
+  thousandths: [Int],
+  count: Size,
+  no_repeats: Bool = false,
+) -> List<List<F64>> {
   var rng = random.new(1)
-  samples = mixtures.sample(region, count, edit rng)
+  region = stepped(conditions, thousandths)
+  samples = mixtures.sample(region, count, edit rng, Options { no_repeats })
+  confirm(not no_repeats or count_different(samples.points) == count, "no blend comes twice")
   confirm(samples.shape is :spread(spread) and spread.r_hat < 1.05, "the walks agree")
   confirm(samples.points.size == count, "the count is right")
   for point in samples.points {
@@ -31,6 +42,8 @@ fn draw(take region: Region, thousandths: [Int], count: Size) -> List<List<F64>>
 
   samples.points
 }
+
+fn count_different(points: [List<F64>]) -> Size { Set.of(points.map(point => "{point}")).size }
 
 fn mean(points: [List<F64>], value: fn([F64]) -> F64) -> F64 {
   points.sum(point => value(point)) / F64(points.size)
@@ -54,16 +67,19 @@ table Feed | least: F64 | most: F64 | grams: Int | price: F64 | protein: F64 | e
   lysine    | 0.0   | 3.0   | 100  | 1800.0 | 95.0 | 4000.0 | 0.0
 }
 
-fn check_broiler_feed() {
+fn broiler_feed(max_price: F64) -> Region {
   var region = Region.new(10)
   region.exactly(List.filled(10, 1.0), 1000.0)
   for at, feed in Feed.all { region.limit(at, feed.least, feed.most) }
   region.between(Feed.all.map(feed => feed.protein / 1000.0), 20.0, 22.0)
   region.between(Feed.all.map(feed => feed.energy / 1000.0), 2950.0, 3150.0)
   region.between(Feed.all.map(feed => feed.calcium / 1000.0), 0.85, 1.05)
-  region.at_most(Feed.all.map(feed => feed.price / 1000.0), 370.0)
+  region.at_most(Feed.all.map(feed => feed.price / 1000.0), max_price)
+  region
+}
 
-  feeds = draw(region, Feed.all.map(feed => feed.grams), 2000)
+fn check_broiler_feed() {
+  feeds = draw(broiler_feed(370.0), Feed.all.map(feed => feed.grams), 2000)
   confirm(475.0 <= mean(feeds, feed => feed[0]) <= 495.0, "the mean of maize")
   confirm(268.0 <= mean(feeds, feed => feed[2]) <= 278.0, "the mean of soy")
   confirm(60 <= feeds.count(feed => feed[3] == 0.0) <= 140, "the feeds with no canola")
@@ -117,9 +133,46 @@ fn check_giving_up() {
   confirm(false, "giving up")
 }
 
+fn refusal_of_no_repeats(region: Region, count: Size) -> Refusal? {
+  var rng = random.new(1)
+  _ = mixtures.sample(region, count, edit rng, Options { no_repeats: true }) catch reason {
+    return reason
+  }
+
+  none
+}
+
+fn check_trial_batches() {
+  grams = Feed.all.map(feed => feed.grams)
+  region = stepped(broiler_feed(303.5), grams)
+  var rng = random.new(1)
+  samples = mixtures.sample(region, 40, edit rng, Options { no_repeats: true })
+  confirm(samples.points.size == 40 and count_different(samples.points) == 40, "40 different feeds")
+  confirm(
+    samples.shape is :spread(spread) and spread.dimension == 9 and spread.r_hat < 1.05,
+    "the shape of the 40 feeds",
+  )
+
+  _ = draw(broiler_feed(303.5), grams, 57, no_repeats: true)
+  confirm(refusal_of_no_repeats(region, 58) == :too_few_blends(57), "there are 57 feeds")
+}
+
+// These regions have too many choices to list.
+fn check_no_repeats_by_rounding() {
+  eight = draw(blends(8, 1.0), List.filled(8, 40), 10_000, no_repeats: true)
+  confirm(0.213 <= mean(eight, share_of_zeros) <= 0.225, "the zeros among different blends")
+
+  // Two steps of 0.005 and a filler make 201 * 202 / 2 blends.
+  _ = draw(blends(3, 1.0), [5, 5], 20_301, no_repeats: true)
+  refusal = refusal_of_no_repeats(stepped(blends(3, 1.0), [5, 5]), Size.largest())
+  confirm(refusal == :too_few_found(20_301), "giving up on more different blends")
+}
+
 fn main() {
   check_broiler_feed()
   check_thirty_ingredients()
   check_a_million_combinations()
   check_giving_up()
+  check_trial_batches()
+  check_no_repeats_by_rounding()
 }
