@@ -14,7 +14,7 @@ must not panic
 import random
 import ./agreement
 import ./frame { Frame }
-import ./quota { Quota, first_different }
+import ./quota { Quota, are_different, first_different }
 import ./refusal
 import ./region as regions { has_steps, is_inside, is_on_steps, keeps_to_steps }
 import ./step as steps
@@ -70,6 +70,7 @@ pub fn sample(
   options: Options = Options {},
 ) -> Samples fails Refusal {
   claim if succeeds { result.points.size == count }
+  claim if succeeds and options.no_repeats { are_different(result.points) }
   claim if succeeds {
     every point in result.points { is_inside(point, region, options.tolerance) }
   }
@@ -170,6 +171,7 @@ fn sample_weighable(
   options: Options,
 ) -> Samples fails Refusal {
   claim if succeeds { result.points.size == count }
+  claim if succeeds and options.no_repeats { are_different(result.points) }
   claim if succeeds {
     every point in result.points { is_weighable(point, region, options.tolerance) }
   }
@@ -220,6 +222,15 @@ fn quota_for(count: Size, options: Options) -> Quota {
 
 // This works on the finished blends, so that nothing rests on how they were drawn.
 fn without_repeats(blends: [List<F64>], count: Size) -> List<List<F64>> fails Refusal {
+  claim if succeeds { result.size == count and are_different(result) }
+  claim if succeeds {
+    every kept in result {
+      any blend in blends { identical(blend, kept) }
+    }
+  }
+
+  claim if fails reason { reason is :too_few_found(found) and found < count }
+
   different = first_different(blends, count)
   if different.size < count { fail :too_few_found(different.size) }
   different
@@ -236,6 +247,7 @@ fn take_turns(
   require walks.size > 0
   proved require every walk in walks { walk.fits(frame) }
 
+  claim if fails reason { reason is :too_few_found(found) and found < quota.different }
   claim if succeeds { quota.allows(result.size) }
   claim if succeeds {
     every visit in result { visit.size == frame.axes.size }

@@ -31,6 +31,8 @@ pub fn Quota.fill(
 ) -> List<List<F64>> fails Refusal {
   var draws = List<List<F64>>(), seen = Set<List<u64>>()
   for found in 0..@different {
+    invariant found > 0 or draws.is_empty()
+
     for _ in 0..patience * (found + 1) {
       drawn = draw(draws.size)
       is_new = seen.put(key_of(blend_of(drawn)))
@@ -45,8 +47,19 @@ pub fn Quota.fill(
   draws
 }
 
+pub spec fn are_different(blends: [List<F64>]) -> Bool {
+  every later in 0..blends.size {
+    every earlier in 0..later { blends[earlier] != blends[later] }
+  }
+}
+
 // Returns the first `count` different blends, or all that there are if that's fewer.
 pub fn first_different(blends: [List<F64>], count: Size) -> List<List<F64>> {
+  claim are_different(result) and result.size <= count
+  claim every kept in result {
+    any blend in blends { identical(blend, kept) }
+  }
+
   var kept = List<List<F64>>(), seen = Set<List<u64>>()
   for blend in blends {
     if kept.size == count { break }

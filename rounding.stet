@@ -7,9 +7,11 @@ import ./cell { Cell }
 import ./chart { is_vector_of }
 import ./frame { Frame }
 import ./grid { Grid }
+import ./limits { held_within }
 import ./mixtures { Options }
 import ./quota { Quota }
 import ./refusal { Refusal }
+import ./step { Span }
 import ./walk { Walk, sweeps_to_forget }
 import ./warm_up { warm_up }
 
@@ -20,15 +22,17 @@ const trial_grace = 10
 const trial_blends = 100
 
 // Returns even draws, which the walks take turns to give. The frame is that of the grid's chart.
+// Blends only count as different if they still are once they're held within the limits.
 pub fn draw(
   grid: Grid,
   take frame: Frame,
+  limits: [(Size, Span)],
   quota: Quota,
   options: Options,
   edit rng: random.Rng,
-  blend_of: fn([F64]) -> List<F64>,
 ) -> List<List<F64>> fails Refusal {
   proved require is_vector_of(frame.origin, grid.tableau)
+  proved require every limit in limits { limit.0 < grid.tableau.ingredient_count }
 
   claim if succeeds {
     quota.allows(result.size)
@@ -48,20 +52,24 @@ pub fn draw(
   sweeps = (2.0 * success * F64(forgetting)).ceil().to_int_clamped(1, forgetting)
 
   // A walk lingers a little in a narrow part, and makes up for it by coming less often. Skipping
-  // its repeats would short the blends there by about 1%, unless every other blend is passed over
-  // too.
+  // its repeats would short the blends there by about 1%. Taking every other blend prevents that.
   stride = if quota.different > 1 { 2 * options.effort } else { options.effort }
 
-  quota.fill(turn => {
-    var blend = List<F64>()
-    for _ in 0..stride {
-      // After the trial, it would take a chance of about 1 in 10^40 to use these up.
-      var tries: Size = trial_blends * max_tries_per_blend
-      blend = ground.next_blend(edit walks[turn % walks.size], sweeps, edit tries, edit rng)
-    }
+  quota.fill(
+    turn => {
+      var blend = List<F64>()
+      for taken in 0..stride {
+        invariant taken == 0 or blend.size == grid.tableau.ingredient_count
 
-    blend
-  }, blend_of)
+        // After the trial, it would take a chance of about 1 in 10^40 to use these up.
+        var tries: Size = trial_blends * max_tries_per_blend
+        blend = ground.next_blend(edit walks[turn % walks.size], sweeps, edit tries, edit rng)
+      }
+
+      blend
+    },
+    blend => held_within(limits, blend),
+  )
 }
 
 // Estimates how much of the region lies between its center and each wall.

@@ -19,7 +19,7 @@ fn rounded_with(
   chart = Chart.new(region, 1e-9)
   spans = List.filled(region.ingredient_count, Span { low: 0.0, high: 1.0 })
   grid = Grid.new(region, spans, chart)
-  draw(grid, chart.frame(), quota, options, edit rng, blend => blend)
+  draw(grid, chart.frame(), [], quota, options, edit rng)
 }
 
 test "blends at a corner, on a side and inside are equally likely" {

@@ -7,6 +7,7 @@ import random
 import ./chart { Chart }
 import ./covariance { cholesky }
 import ./frame { Frame }
+import ./limits { held_within }
 import ./quota { Quota }
 import ./refusal { Refusal }
 import ./region { Region }
@@ -82,13 +83,18 @@ fn log_box_volume(chart: Chart) -> F64 fails Refusal {
   total
 }
 
-// Returns independent, even draws from all of the slices together.
+// Returns independent, even draws from all of the slices together. Blends only count as different
+// if they still are once they're held within the limits.
 pub fn draw(
   slices: [Slice],
+  limits: [(Size, Span)],
   quota: Quota,
   edit rng: random.Rng,
-  blend_of: fn([F64]) -> List<F64>,
 ) -> List<List<F64>> fails Refusal {
+  proved require every slice in slices {
+    every limit in limits { limit.0 < slice.frame.origin.amounts.size }
+  }
+
   claim if succeeds { quota.allows(result.size) }
   claim if succeeds {
     every blend in result {
@@ -103,7 +109,7 @@ pub fn draw(
     ends.push(total)
   }
 
-  quota.fill(_ => throw_until_inside(slices, ends, edit rng), blend_of)
+  quota.fill(_ => throw_until_inside(slices, ends, edit rng), blend => held_within(limits, blend))
 }
 
 // `ends` has the running total of the boxes' volumes.

@@ -4,14 +4,15 @@ import random
 import ./chart { Chart }
 import ./divisibility { rules_out }
 import ./grid { Grid }
+import ./limits { held_within, own_limits }
 import ./mixtures { Options }
 import ./quota { Quota }
 import ./refusal { Refusal }
-import ./region { Region, sole_ingredient }
+import ./region { Region }
 import ./rounding
 import ./search { Search }
 import ./slices
-import ./step { Room, Span }
+import ./step { Room }
 
 // Up to this many combinations of multiples are always searched in full.
 const max_combinations = 1_000_000
@@ -63,8 +64,7 @@ fn find(region: Region, quota: Quota, options: Options, edit rng: random.Rng) ->
     return :one(grid.blend_at(frame.origin) else fail :unsettled)
   }
 
-  limits = own_limits(region)
-  :several(rounding.draw(grid, frame, quota, options, edit rng, raw => held_within(limits, raw)))
+  :several(rounding.draw(grid, frame, own_limits(region), quota, options, edit rng))
 }
 
 // Returns none if there are too many choices to list, or they leave too many directions free.
@@ -94,9 +94,7 @@ fn draw_from_list(
   largest = try slices.largest(region, choices, tolerance)
   if largest is [only] and only.frame.dimension() == 0 { return :one(only.frame.origin.amounts) }
   if largest is [first, ..] and first.frame.dimension() == 0 { quota.check(largest.size) }
-
-  limits = own_limits(region)
-  :several(slices.draw(largest, quota, edit rng, raw => held_within(limits, raw)))
+  :several(slices.draw(largest, own_limits(region), quota, edit rng))
 }
 
 // Draws places in a list of `total` blends. Any that are needed to make up for repeats are taken
@@ -125,27 +123,4 @@ fn rooms_of(region: Region, tolerance: F64) -> List<Room> fails Refusal {
     multiples = step.multiples_in(rooms[at]) else fail Refusal.none_weighable
     Room { exact: multiples, touching: multiples }
   })
-}
-
-// Returns the limits that the caller put on each ingredient alone, if it has no step.
-fn own_limits(region: Region) -> List<(Size, Span)> {
-  claim every limit in result { limit.0 < region.ingredient_count }
-
-  region.conditions.filter_map(condition => {
-    at = try sole_ingredient(condition)
-    if region.steps[at] is not none { return none }
-    (first, second) =
-      (condition.low / condition.weights[at], condition.high / condition.weights[at])
-    (at, Span { low: min(first, second), high: max(first, second) })
-  })
-}
-
-// Steps often settle a filler right on its limit, and rounding can leave it just past, at -3e-17.
-fn held_within(limits: [(Size, Span)], take blend: List<F64>) -> List<F64> {
-  proved require every limit in limits { limit.0 < blend.size }
-
-  claim result.size == (old blend).size
-
-  for (at, limit) in limits { blend[at] = min(max(blend[at], limit.low), limit.high) }
-  blend
 }

@@ -138,6 +138,6 @@ test "rounding draws the same blends evenly too" (seed: Int) {
   chart = Chart.within(region, spans, 1e-9) else panic("it has weighable blends")
   grid = Grid.new(region, spans, chart)
   quota = Quota { turns: draws_per_blend * blends.size }
-  points = rounding.draw(grid, chart.frame(), quota, Options {}, edit rng, blend => blend)
+  points = rounding.draw(grid, chart.frame(), [], quota, Options {}, edit rng)
   model.expect_even(blends, points)
 }
