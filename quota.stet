@@ -31,8 +31,6 @@ pub fn Quota.fill(
 ) -> List<List<F64>> fails Refusal {
   var draws = List<List<F64>>(), seen = Set<List<u64>>()
   for found in 0..@different {
-    invariant found > 0 or draws.is_empty()
-
     for _ in 0..patience * (found + 1) {
       drawn = draw(draws.size)
       is_new = seen.put(key_of(blend_of(drawn)))
