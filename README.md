@@ -49,6 +49,7 @@ A fourth argument, such as `mixtures.Options { tolerance: 1e-6 }`, changes these
 | `tolerance` | 1e-9 | How far a sample may miss a condition, in that condition's own units |
 | `walks` | 4 | How many separate walks share the samples, which is at least 2 |
 | `effort` | 1 | Multiplies the jumps from one sample to the next |
+| `no_repeats` | false | Keeps any blend from coming twice |
 
 It fails with a `Refusal`, which prints as a sentence:
 
@@ -60,13 +61,15 @@ It fails with a `Refusal`, which prints as a sentence:
 | `:beyond_precision` | The numbers are too extreme for floats, as when a range overflows, or a stray weight is tiny beside its neighbors. |
 | `:none_weighable` | Some blends meet the conditions, but the steps rule them all out. |
 | `:unsettled` | It gave up on finding weighable blends. There may be none, one or many. |
+| `:too_few_blends(total)` | You asked for no repeats, and for more blends than the `total` that there are. |
+| `:too_few_found(found)` | You asked for no repeats, and it gave up after finding this many different blends. There may be more. |
 
 ## Steps
 `region.step(ingredient, 0.005)` keeps an amount to whole multiples of 0.005, counted from 0. Ingredients without a step take any amount. A later step replaces an earlier one, and steps take no condition numbers. The call fails with `InvalidCondition` if the ingredient is unknown, or the step isn't a finite number above 0.
 
 A blend is *weighable* if it's on the steps, and meets or touches every limit. A step means the decimal that it prints as, so three steps of 0.1 are 0.3. A larger tolerance admits no more blends to the samples, but `contains` lets a point of your own be that far from a multiple.
 
-- If the stepped amounts settle the whole blend, every weighable blend is equally likely, and samples may repeat. Otherwise each choice of stepped amounts is as likely as the length, area or volume that it leaves the other ingredients.
+- If the stepped amounts settle the whole blend, every weighable blend is equally likely, and samples may repeat unless you ask for `no_repeats`. Otherwise each choice of stepped amounts is as likely as the length, area or volume that it leaves the other ingredients.
 - The shape is a single point if just one blend is weighable. A spread has the dimension that the conditions alone give. Its `r_hat` is the worst of any ingredient or condition's sum that varies among the weighable blends that were drawn.
 
 ### When it gives up
@@ -76,6 +79,17 @@ Past that, it rounds the points that the walks visit, and keeps the weighable on
 - Turn an `exactly` into a `between` with a little room, or widen a narrow one.
 - Leave an ingredient with a wide range without a step, one for each `exactly`.
 - Use narrower limits or coarser steps, until there are at most a million combinations.
+
+## No repeats
+With `mixtures.Options { no_repeats: true }`, no blend comes twice among the samples of one call. Two blends are the same only if all of their amounts are equal, including those with no step. Separate calls know nothing of each other.
+
+- Each sample is an even draw from the blends that haven't come yet. So the first few are a fair draw too, and you can stop your trials early.
+- A spread has its usual dimension. Its `r_hat` is measured on all that was drawn, repeats included, so it means what it always does.
+- You get exactly `count` samples or a refusal, and never a short list. If there are too few blends, the refusal has a number that you can ask for instead. A single point is returned for a count of 0 or 1, and is otherwise refused as `:too_few_blends(1)`.
+
+Where the blends can be listed, as above, it knows how many there are and can give them all. Otherwise it draws until it has enough. If it has `n` different blends and then draws `20 * (n + 1)` repeats in a row, it refuses with `:too_few_found(n)`, and those are very likely all that there are. That can happen with no steps too, if the region is only a few floats wide.
+
+Blends that are too many to list take up to twice as long each with no repeats. Asking for nearly all of those takes 10 to 15 draws for each, and asking for too many about 30, all of which are kept in memory. Giving up on a broiler feed after finding 541 blends took 11 s.
 
 ## How it works
 A simplex method in 32-digit arithmetic removes the directions that equalities fix, including equalities that are hidden in inequalities, and works its numbers out afresh whenever they drift from yours. It then finds the corner furthest from each wall, and starts from their mean. In the warm-up, the walks measure the region's covariance and rescale it until it's round. After that, each hit-and-run jump lands evenly on a random line, which is either in any direction or along a rescaled axis.
@@ -91,8 +105,9 @@ On one core, 2,000 blends take about 0.02 s with 10 ingredients, 0.4 s with 30 a
 - `step` sets that ingredient's step and nothing else. It fails on a bad step or an unknown ingredient, and then changes nothing.
 - For a finite tolerance, `contains` accepts just the finite points of the right size that are past no limit and off no step by more than the tolerance, and at which no term of a limited sum overflows. `miss` is the smallest tolerance that would do for one condition.
 - `sample` gives exactly the requested number of points, or a refusal. If it reports a single point, every sample is that point.
+- With `no_repeats`, no two samples have all of their amounts equal.
 - `sample` passes on the refusal or the dimension that its search of the conditions finds, whatever the steps. That search always ends, and so does the one for weighable blends.
-- With no steps, it passes on a single point too, and the only other reason to refuse is a point that `contains` rejects.
+- With no steps, it passes on a single point too, and the only other reason to refuse is a point that `contains` rejects. With `no_repeats` it may also refuse to give a single point twice, or say that it found too few of a larger region's points.
 - With no steps, `sample` runs the warm-up, advances those same walks `effort` times for each point, and reports the `r_hat` that it measured on them. With steps, it reports the one that it measured on the blends that it drew.
 
 **Checked on every call:**
@@ -102,7 +117,7 @@ On one core, 2,000 blends take about 0.02 s with 10 ingredients, 0.4 s with 30 a
 - A region is called empty or flat only if the weights of the conditions to blame cancel each other, and unbounded only if some direction meets every condition, in each case to a millionth.
 - The solver's walls are still where you put them, to a millionth of their range, or else the call is refused.
 
-**Where the proofs stop:** they take Stet's own libraries on trust, including `math.ExactSum`. That rounds a miss once, to the nearest float, and may also round a term that's under 1e-291. Nothing proves that the search's verdict is right, so the proofs would still hold if it refused every region. Nor do they say what the solver's checks, advancing a walk, the warm-up or R-hat compute. With steps, they'd hold if it always gave up, and they take the function that finds the nearest multiple on trust.
+**Where the proofs stop:** they take Stet's own libraries on trust, including `math.ExactSum`. That rounds a miss once, to the nearest float, and may also round a term that's under 1e-291. Nothing proves that the search's verdict is right, so the proofs would still hold if it refused every region. Nor do they say what the solver's checks, advancing a walk, the warm-up or R-hat compute. With steps, they'd hold if it always gave up, and they take the function that finds the nearest multiple on trust. With `no_repeats`, they'd hold if it always said that it found too few.
 
 **Only tested:**
 - Telling empty, unbounded, single-point and larger regions apart, and the conditions or ingredient that a refusal names. These are compared with an exact model on random regions in wild units.
@@ -114,6 +129,7 @@ On one core, 2,000 blends take about 0.02 s with 10 ingredients, 0.4 s with 30 a
 - That every valid step is accepted, and that its multiples are exact. They're compared with big integers.
 - Telling no weighable blend, one and many apart, that weighable samples are even, and that a larger tolerance admits no more. These are compared with a model that tries every combination, with known shares and with rejection sampling.
 - When it gives up on steps, and that `effort` multiplies the jumps between rounded blends.
+- That `no_repeats` favors no blend in any place, that it can give every blend, and the number in a refusal for too few. These are compared with known shares, and with the model that tries every combination.
 - The default options.
 
 **A known weakness:** write 0 for a weight that should be 0, since a stray one such as 1e-17 is taken as it stands.
