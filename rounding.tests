@@ -65,7 +65,7 @@ test "where repeats are skipped, a walk doesn't linger in the narrow cluster" {
   is_narrow = rounded(two_clusters(), 10_000, 30).map(blend => blend[0] == 1.0)
   stays = List.filled_by(10_000 - 4, turn => is_narrow[turn] and is_narrow[turn + 4])
 
-  // A share of 0.24 stay if every blend is taken.
+  // A share of 0.21 stay if every blend is taken.
   share = F64(stays.count(stay => stay)) / F64(is_narrow.count(narrow => narrow))
   expect share.is_near(5.0 / 30.0, 0.035)
 }
