@@ -106,18 +106,23 @@ On one core, 2,000 blends take about 0.02 s with 10 ingredients, 0.4 s with 30 a
 - For a finite tolerance, `contains` accepts just the finite points of the right size that are past no limit and off no step by more than the tolerance, and at which no term of a limited sum overflows. `miss` is the smallest tolerance that would do for one condition.
 - `sample` gives exactly the requested number of points, or a refusal. If it reports a single point, every sample is that point.
 - With `no_repeats`, no two samples have all of their amounts equal.
-- `sample` passes on the refusal or the dimension that its search of the conditions finds, whatever the steps. That search always ends, and so does the one for weighable blends.
-- With no steps, it passes on a single point too, and the only other reason to refuse is a point that `contains` rejects. With `no_repeats` it may also refuse to give a single point twice, or say that it found too few of a larger region's points.
-- With no steps, `sample` runs the warm-up, advances those same walks `effort` times for each point, and reports the `r_hat` that it measured on them. With steps, it reports the one that it measured on the blends that it drew.
+- If the solver refuses your conditions, `sample` gives that same refusal, whatever the steps. A spread has the dimension that the solver found.
+- The solver always ends, and so does the search for weighable blends.
+- With no steps, `sample` reports a single point only if the solver found one. If the solver accepts the conditions, the call is refused only because `contains` rejects a point that was worked out, or because too few different ones were found for `no_repeats`.
+- With no steps, the walks are warmed up, and then advance `effort` times for each point. The `r_hat` that you get is the one that was measured on those points, or with steps, on the blends that were drawn.
 
 **Checked on every call:**
 - Every sample is within the tolerance of your own conditions, or else the call is refused. It's proved that no sample skips this check.
 - Every stepped amount of a sample is exactly a multiple, and with steps a spread is only reported if two different blends were drawn. It's proved that nothing skips these checks either.
-- Before each verdict, the solver's numbers are compared with yours, and are mended or else refused if they've drifted. It's proved that no verdict skips this check.
+- Before the solver says that your conditions are empty, unbounded, a single point or larger, its numbers are compared with yours. If they've drifted they're mended, or else the call is refused. It's proved that none of those four verdicts skips this check.
 - A region is called empty or flat only if the weights of the conditions to blame cancel each other, and unbounded only if some direction meets every condition, in each case to a millionth.
 - The solver's walls are still where you put them, to a millionth of their range, or else the call is refused.
 
-**Where the proofs stop:** they take Stet's own libraries on trust, including `math.ExactSum`. That rounds a miss once, to the nearest float, and may also round a term that's under 1e-291. Nothing proves that the search's verdict is right, so the proofs would still hold if it refused every region. Nor do they say what the solver's checks, advancing a walk, the warm-up or R-hat compute. With steps, they'd hold if it always gave up, and they take the function that finds the nearest multiple on trust. With `no_repeats`, they'd hold if it always said that it found too few.
+**Where the proofs stop:**
+- Nothing proves that a verdict or a refusal is right. The proofs would still hold if it refused every region, always gave up on steps, or always found too few blends for `no_repeats`.
+- In particular, `:tolerance_too_tight` only shows that the point which was worked out misses a condition. Another point may meet them all, or the region may be empty. REVIEWS.md has a case of each.
+- They don't say what the solver's checks, a walk's jumps, the warm-up or R-hat compute, or that your samples are among the points that `r_hat` was measured on.
+- They take on trust the function that finds a step's nearest multiple, and Stet's own libraries. One of those, `math.ExactSum`, rounds a miss once, to the nearest float, and may also round a term that's under 1e-291.
 
 **Only tested:**
 - Telling empty, unbounded, single-point and larger regions apart, and the conditions or ingredient that a refusal names. These are compared with an exact model on random regions in wild units.
