@@ -45,3 +45,111 @@ test "one blend that costs the least is a single point, at any margin" {
   region.at_most([320.0, 230.0], 230_000.0 + each(margins))
   expect draw(stepped(region, [50.0, each(50.0, 0.0)]), 1).shape == :single_point([0.0, 1000.0])
 }
+
+// The amounts are counted in steps, and sum to `total`. The first `cheap` ingredients share one
+// price and may together have `cap`, and the rest have others that are higher and often tied.
+data Feed { total: Int, cheap: Size, cap: Int, cents: List<Int>, most: List<Int>, step: F64 }
+
+fn random_feed(edit rng: random.Rng) -> Feed {
+  (total, cheap, dear) = (rng.between(4, 6), rng.between(1, 2), rng.between(1, 3))
+  (low, rise) = (rng.between(100, 30_000), rng.between(10, 10_000))
+  cents = List.filled(cheap, low) + List.filled_by(dear, _ => low + rise * rng.between(1, 2))
+  most = List.filled_by(cheap + dear, at => if at == cheap { total } else { rng.between(1, total) })
+  step = [0.05, 0.1, 10.0, 50.0][rng.below(4)]
+  Feed { total, cheap, cap: rng.between(1, total), cents, most, step }
+}
+
+fn Feed.cost(self, blend: [Int]) -> Int {
+  List.filled_by(blend.size, at => @cents[at] * blend[at]).sum()
+}
+
+fn Feed.cheapest(self) -> List<List<Int>> {
+  var blends: List<List<Int>> = [[]]
+  for most in @most {
+    blends = blends.flat_map(blend => List.filled_by(most + 1, amount => blend + [amount]))
+  }
+
+  blends.retain(blend => blend.sum() == @total and blend[..@cheap].sum() <= @cap)
+  least = blends.map(blend => @cost(blend)).min() else panic("one ingredient can fill the total")
+  blends.filter(blend => @cost(blend) == least)
+}
+
+// The cost may be above the least by this share. Any `spare` ingredients are in no condition.
+fn Feed.region(self, share: F64, spare: Size = 0, filler: Size? = none) -> Region {
+  (size, zeros) = (@cents.size, List.filled(spare, 0.0))
+  steps = List.filled_by(size, at => if filler == at { 0.0 } else { @step })
+  var region = stepped(Region.new(size + spare), steps)
+  region.exactly(List.filled(size, 1.0) + zeros, F64(@total) * @step)
+  for at, most in @most { region.limit(at, 0.0, F64(most) * @step) }
+
+  is_cheap = List.filled_by(size, at => if at < @cheap { 1.0 } else { 0.0 })
+  region.at_most(is_cheap + zeros, F64(@cap) * @step)
+  cost = F64(@cost(@cheapest()[0])) / 100.0 * @step
+  region.at_most(@cents.map(cents => F64(cents) / 100.0) + zeros, cost + share * cost)
+  region
+}
+
+// Returns the different blends among the points, in order.
+fn Feed.blends_in(self, points: [List<F64>]) -> List<List<Int>> {
+  blends = points.map(point => {
+    point[..@cents.size].map(amount => (amount / @step).round().to_int() else panic("it's small"))
+  })
+
+  Set.of(blends).keys().sorted()
+}
+
+// These run in small ratios from under a float's rounding to well over the solver's.
+fn shares() -> List<F64> { List.filled_by(24, at => 1e-16 * 1.6.powi(at)) }
+
+test "no margin changes which blends are the cheapest, with a filler or without" (seed: Int) {
+  set_time_limit(120s)
+  var rng = random.new(seed)
+  feed = random_feed(edit rng)
+  (blends, filler) = (feed.cheapest(), rng.below(2 * feed.cents.size))
+  for share in shares() {
+    region = feed.region(share, filler: filler)
+    expect draw(region, 1000, no_repeats: true) fails Refusal.too_few_blends(blends.size)
+  }
+}
+
+// The last ingredient gets so many multiples that no blends can be listed.
+fn unlistable(take region: Region) -> Region {
+  region.limit(region.ingredient_count - 1, 0.0, 1.0)
+  region.step(region.ingredient_count - 1, 1e-7)
+  region
+}
+
+test "nor where they're too many to list" {
+  set_time_limit(120s)
+  var rng = random.new(each(0..12))
+  feed = random_feed(edit rng)
+  region = unlistable(feed.region(shares()[rng.between(10, 16)], spare: 1))
+  expect feed.blends_in(draw(region, 400).points) == feed.cheapest()
+}
+
+// Each unit of the second ingredient costs 2^-36 more, and the margin pays for `units` of them on
+// top of its floor. All of these numbers are exact.
+fn nearly_tied(floor: F64, units: Int, spare: Size = 0) -> Region {
+  (extra, zeros) = (F64(2).powi(-36), List.filled(spare, 0.0))
+  var region = stepped(Region.new(2 + spare), [1.0, 1.0])
+  region.exactly([1.0, 1.0] + zeros, 1e6)
+  region.limit(0, 0.0, 1e6)
+  region.limit(1, floor, 1e6)
+  region.at_most([0.0625, 0.0625 + extra] + zeros, 62_500.0 + (floor + F64(units)) * extra)
+  region
+}
+
+test "a margin buys every step of a slightly dearer ingredient that it pays for" {
+  units = each(1, 2, 5, 20, 100, 1000)
+  region = nearly_tied(each(0.0, 500_000.0), units)
+  expect draw(region, units + 1, no_repeats: true).shape is :spread(spread)
+    and spread.dimension == 1
+  expect draw(region, units + 2, no_repeats: true) fails Refusal.too_few_blends(units + 1)
+}
+
+test "it does where they're too many to list too" {
+  set_time_limit(120s)
+  (floor, units) = each((0.0, 5), (500_000.0, 1), (500_000.0, 20))
+  points = draw(unlistable(nearly_tied(floor, units, spare: 1)), 400).points
+  expect tally(points.map(point => [point[1]])).size == units + 1
+}
