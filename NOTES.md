@@ -1,14 +1,14 @@
 # Notes
 
 ## Open questions about the spec
-- **What should happen when she asks for no repeats, and for more samples than there are blends?** The ticket doesn't say. A short list would break rule 2 and a repeat would break rule 7, so the call is refused as `:too_few_blends`, with the number that there are. That goes for a single point too: a count of 0 or 1 returns it as such, and a larger one is refused as `:too_few_blends(1)`, which still tells her that only one blend is possible.
+None.
 
 ## Rules that must always hold
 1. Every blend that I get is on my steps, and meets all of my conditions within my tolerance.
 2. I get exactly as many blends as I asked for.
 3. I'm told that my conditions are empty only if no blend meets them, and unbounded only if an ingredient can go on without end. Neither kind is ever sampled, whatever my steps.
 4. If only one blend is possible I'm told so, and if there are more I'm not. With steps, I'm told that nothing is weighable, that one blend is, or that more are, only when it's true. Otherwise I'm told that the matter couldn't be settled.
-5. The blends cover the whole region evenly, even if it's thin or my units differ wildly. No weighable blend is favored or left out for lying on a limit, or far from the others.
+5. The blends cover the whole region evenly, even if it's thin or my units differ wildly. No weighable blend is favored or left out for lying on a limit, or far from the others. If every ingredient has a step, no blend that's on my steps and meets my conditions is left out, however close a limit is.
 6. If the walks haven't covered the same ground, the measure of agreement shows it.
 7. When I ask for no repeats, I'm not handed the same blend twice. I'm told that there are too few blends for that only when it's true.
 8. Asking for no repeats favors no blend over another, wherever it comes among my samples.
@@ -27,7 +27,8 @@
 - The same region, options and state of the generator give the same samples. An empty, unbounded, unweighable or single-point region uses no random numbers.
 - A region with no ingredients is a single point, unless a condition rules out a sum of 0.
 - A weighable blend may touch a limit, by the rule above, so three steps of 1/3 meet a total of 1. It still has to meet the tolerance, or the call is refused as `:tolerance_too_tight`.
-- If a step is so fine that many multiples touch the same limit, only the nearest counts. Multiples that round to the same float are one amount.
+- If a step is so fine that many multiples are just past the same limit, and touch it, at most the nearest of those counts. Multiples that round to the same float are one amount.
+- A region that's sampled as flat with no steps may still hold several weighable blends across its thickness, and they all count. Where there are too many blends to list, that takes a step of more than 1 part in 10^14 of its ingredient's amount.
 - An amount with no step that rounding leaves just past its own limit is put on that limit, if the region has steps.
 - Near the point at which the package gives up, whether it does can depend on the generator.
 - Only the choices of stepped amounts that leave the other ingredients the most directions are drawn. So if none leaves an area they go by length, and if none leaves a length they're equally likely. Lengths that lie in different directions are compared in the amounts' own units.

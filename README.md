@@ -70,7 +70,7 @@ It fails with a `Refusal`, which prints as a sentence:
 A blend is *weighable* if it's on the steps, and meets or touches every limit. A step means the decimal that it prints as, so three steps of 0.1 are 0.3. A larger tolerance admits no more blends to the samples, but `contains` lets a point of your own be that far from a multiple.
 
 - If the stepped amounts settle the whole blend, every weighable blend is equally likely, and samples may repeat unless you ask for `no_repeats`. Otherwise each choice of stepped amounts is as likely as the length, area or volume that it leaves the other ingredients.
-- The shape is a single point if just one blend is weighable. A spread has the dimension that the conditions alone give. Its `r_hat` is the worst of any ingredient or condition's sum that varies among the weighable blends that were drawn.
+- The shape is a single point if just one blend is weighable. A spread has the dimension that the conditions alone give, or 1 if they leave so little room that they count as a single point. Its `r_hat` is the worst of any ingredient or condition's sum that varies among the weighable blends that were drawn.
 
 ### When it gives up
 It first tries to list the choices of stepped amounts, and stops after trying about two million multiples. That's always enough for a million combinations, counting each ingredient's multiples between the least and greatest amounts that the conditions allow. So it never gives up on those if every ingredient has a step. If some have none, it uses a list of up to 10,000 choices that each leave up to 6 directions free.
@@ -106,7 +106,7 @@ On one core, 2,000 blends take about 0.02 s with 10 ingredients, 0.4 s with 30 a
 - For a finite tolerance, `contains` accepts just the finite points of the right size that are past no limit and off no step by more than the tolerance, and at which no term of a limited sum overflows. `miss` is the smallest tolerance that would do for one condition.
 - `sample` gives exactly the requested number of points, or a refusal. If it reports a single point, every sample is that point.
 - With `no_repeats`, no two samples have all of their amounts equal.
-- If the solver refuses your conditions, `sample` gives that same refusal, whatever the steps. A spread has the dimension that the solver found.
+- If the solver refuses your conditions, `sample` gives that same refusal, whatever the steps. A spread has the dimension that the solver found, or 1 if that was 0.
 - The solver always ends, and so does the search for weighable blends.
 - With no steps, `sample` reports a single point only if the solver found one. If the solver accepts the conditions, the call is refused only because `contains` rejects a point that was worked out, or because too few different ones were found for `no_repeats`.
 - With no steps, the walks are warmed up, and then advance `effort` times for each point. The `r_hat` that you get is the one that was measured on those points, or with steps, on the blends that were drawn.
@@ -133,6 +133,7 @@ On one core, 2,000 blends take about 0.02 s with 10 ingredients, 0.4 s with 30 a
 - That the sums in `miss` are exact. They're compared with big integers.
 - That every valid step is accepted, and that its multiples are exact. They're compared with big integers.
 - Telling no weighable blend, one and many apart, that weighable samples are even, and that a larger tolerance admits no more. These are compared with a model that tries every combination, with known shares and with rejection sampling.
+- That a margin on a limit loses no weighable blend, however small it is. That's compared with every combination too, where prices are tied or nearly so.
 - When it gives up on steps, and that `effort` multiplies the jumps between rounded blends.
 - That `no_repeats` favors no blend in any place, that it can give every blend, and the number in a refusal for too few. These are compared with known shares, and with the model that tries every combination.
 - The default options.

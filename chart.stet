@@ -6,16 +6,18 @@ import ./region { Region, sole_ingredient }
 import ./simplex
 import ./step { Room, Span }
 import ./survey { Extent, frame_of, settle }
-import ./tableau { Tableau }
+import ./tableau { Tableau, resolution }
 
 pub type Chart { pub readonly tableau: Tableau, pub readonly extent: Extent }
   claim @extent.fits(@tableau) and @tableau.is_checked
 
-// This looks only at the conditions, and refuses them just as `survey` does.
+// This refuses the conditions just as `survey` does. The steps only keep it from flattening a part
+// that holds several of their multiples.
 pub fn Chart.new(region: Region, tolerance: F64) -> Chart fails Refusal {
   claim if succeeds { result.tableau.ingredient_count == region.ingredient_count }
 
   var tableau = simplex.first_corner(region, tolerance)
+  tableau.heed_steps(region)
   extent = settle(edit tableau, tolerance)
   Chart { tableau, extent }
 }
@@ -44,7 +46,11 @@ fn narrowed(region: Region, spans: [Span]) -> Region {
 
   var part = Region.new(region.ingredient_count)
   for at, span in spans {
-    if region.steps[at] is not none { part.limit(at, span.low, span.high) }
+    step = region.steps[at] else continue
+    part.limit(at, span.low, span.high)
+
+    // The multiples of a finer step only differ by rounding.
+    if step.size > resolution * max(-span.low, span.high) { part.step(at, step.size) }
   }
 
   for condition in region.conditions {
@@ -68,12 +74,13 @@ pub spec fn is_vector_of(vector: Vector, tableau: Tableau) -> Bool {
     and vector.slacks.size == tableau.is_wall.count_of(true)
 }
 
-// Returns the least and greatest amount of each ingredient.
-pub fn Chart.rooms(self) -> List<Room> fails Refusal {
-  claim if succeeds { result.size == @tableau.ingredient_count }
+// Returns the least and greatest amount of each ingredient. These don't come from a chart, since
+// that flattens a thin region onto one of its sides, and the multiples may be on the other.
+pub fn rooms(region: Region, tolerance: F64) -> List<Room> fails Refusal {
+  claim if succeeds { result.size == region.ingredient_count }
 
-  var tableau = copy @tableau, rooms = List<Room>()
-  for at in 0..@tableau.ingredient_count {
+  var tableau = simplex.first_corner(region, tolerance), found = List<Room>()
+  for at in 0..region.ingredient_count {
     simplex.minimize(edit tableau, at)
     low = tableau.corner[at].high
     below = tableau.leeway(tableau.corner, is_at_corner: true)[at]
@@ -83,8 +90,8 @@ pub fn Chart.rooms(self) -> List<Room> fails Refusal {
     above = tableau.leeway(tableau.corner, is_at_corner: true)[at]
 
     touching = Span { low: low - below, high: high + above }
-    rooms.push(Room { exact: Span { low, high }, touching })
+    found.push(Room { exact: Span { low, high }, touching })
   }
 
-  rooms
+  found
 }

@@ -93,7 +93,8 @@ pub fn sample(
   }
 
   claim if succeeds and result.shape is :spread(spread) {
-    survey(region, options.tolerance) returns found and spread.dimension == found.dimension() > 0
+    survey(region, options.tolerance) returns found
+      and spread.dimension == max(1, found.dimension())
   }
 
   claim if not has_steps(region) and survey(region, options.tolerance) returns found {
@@ -162,7 +163,8 @@ pub fn sample(
   Samples { points, shape: :spread(Spread { dimension: frame.dimension(), r_hat }) }
 }
 
-// `dimension` is the one that the conditions alone give.
+// `dimension` is the one that the conditions alone give. They count a region that's as thin as
+// their rounding as a single point, though it may hold several weighable blends.
 fn sample_weighable(
   region: Region,
   dimension: Size,
@@ -181,7 +183,7 @@ fn sample_weighable(
       and every point in result.points { identical(point, only) }
   }
 
-  claim if succeeds and result.shape is :spread(spread) { spread.dimension == dimension > 0 }
+  claim if succeeds and result.shape is :spread(spread) { spread.dimension == max(1, dimension) }
 
   // A spread's R-hat is the one that was measured on the blends drawn, and two of those differ.
   claim if succeeds and result.shape is :spread(spread) {
@@ -204,12 +206,12 @@ fn sample_weighable(
     }
     :several(blends) => {
       // It takes two different blends to show that there's more than one.
-      if dimension == 0 or blends.all(blend => blend == blends[0]) { fail :unsettled }
+      if blends.all(blend => blend == blends[0]) { fail :unsettled }
       r_hat = agreement.worst_r_hat_of_blends(region, blends, options.walks)
 
       points = if options.no_repeats { without_repeats(blends, count) } else { blends[..count] }
       for point in points { check_weighable(region, point, options.tolerance) }
-      Samples { points, shape: :spread(Spread { dimension, r_hat }) }
+      Samples { points, shape: :spread(Spread { dimension: max(1, dimension), r_hat }) }
     }
   }
 }

@@ -50,18 +50,19 @@ pub fn Search.new(region: Region, rooms: [Room]) -> Search fails Refusal {
 
   sides = sides_of(region)
   for side, (weights, limit) in sides {
-    var ceiling = Total {}.plus(limit)
+    var ceiling = Total {}.plus(1.0, limit)
     for at, room in rooms {
       if region.steps[at] is not none { continue }
-      least = least_term(weights[at], room.exact)
-      ceiling = ceiling.plus(-least)
-      ceiling.size += (least - least_term(weights[at], room.touching)) / resolution
+      weight = weights[at]
+      amount = lightest(weight, room.exact)
+      ceiling = ceiling.plus(-weight, amount)
+      ceiling.size += weight * (amount - lightest(weight, room.touching)) / resolution
     }
 
     for edit level in reverse levels {
       weight = weights[level.ingredient]
       if weight != 0.0 { level.terms.push(Term { side, weight, ceiling }) }
-      ceiling = ceiling.plus(-least_term(weight, level.span))
+      ceiling = ceiling.plus(-weight, lightest(weight, level.span))
     }
 
     if not ceiling.size.is_finite() { fail :beyond_precision }
@@ -85,10 +86,15 @@ fn sides_of(region: Region) -> List<(List<F64>, F64)> {
   sides
 }
 
-fn least_term(weight: F64, span: Span) -> F64 { min(weight * span.low, weight * span.high) }
+// Returns the amount in the span that gives the least term.
+fn lightest(weight: F64, span: Span) -> F64 {
+  if weight * span.low < weight * span.high { span.low } else { span.high }
+}
 
-inline fn Total.plus(self, term: F64) -> Total {
-  Total { sum: @sum.plus(Wide { high: term }), size: @size + term.abs() }
+// The product is exact, since its rounding could be worth several steps of another ingredient.
+inline fn Total.plus(self, weight: F64, amount: F64) -> Total {
+  term = Wide { high: weight }.times(Wide { high: amount })
+  Total { sum: @sum.plus(term), size: @size + term.high.abs() }
 }
 
 // Returns how many choices there are, or none if it gave up. It never gives up on as few as
@@ -177,7 +183,7 @@ fn Level.try_next(edit self, edit amounts: [F64], edit totals: [Total]) -> Bool 
 
   Span { low, high } = untried
   amounts[@ingredient] = low
-  for term in @terms { totals[term.side] = term.spent.plus(term.weight * low) }
+  for term in @terms { totals[term.side] = term.spent.plus(term.weight, low) }
   @untried = if low < high { Span { low: @step.round_up(low.nextafter(high)), high } } else { none }
   true
 }

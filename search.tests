@@ -48,3 +48,14 @@ test "a sum of many terms doesn't round its way out of an equality" {
   region.exactly(List.filled(3000, 1.0), 300.0)
   expect Search.new(region, List.filled(3000, room(0.1, 0.1))).count(1) == 1
 }
+
+test "rounding in one term doesn't cost another the last multiples that fit" {
+  // As a float, 0.3 times 10 rounds up to 3, by two steps of the second ingredient.
+  step = F64(2).powi(-54)
+  var region = stepped(Region.new(2), [10.0, step])
+  region.at_most([0.3, 1.0], 3.0)
+  expect region.contains([10.0, 2.0 * step], 0.0)
+
+  search = Search.new(region, [room(10.0, 10.0), room(0.0, 1.0)])
+  expect search.count(10) == 3
+}

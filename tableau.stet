@@ -33,12 +33,14 @@ const max_refinements = 30
 
 // A slack is `constant` plus the sum of its terms, each of which is an ingredient and its weight.
 // `reach` is how large the condition's limits let its sum be, and says nothing unless it's above 0.
+// If the slack is held at 0, `play` is how far from that it could really be.
 data Slack {
   condition: Size,
   is_equality: Bool,
   constant: F64,
   reach: F64,
   terms: List<(Size, F64)>,
+  play: F64 = 0.0,
 }
 
 // `rounding` is what the caller's numbers leave uncertain in a slack. `drift` is how far the pivots
@@ -66,6 +68,8 @@ pub type Tableau {
   // For each flattened wall, the conditions that together leave it no room.
   squeezed_by: Map<Size, List<Size>> = Map(),
   near_misses: List<NearMiss> = [],
+  // Moving one of these ingredients by its step is more than rounding.
+  steps: List<(Size, F64)> = [],
 }
   claim @corner.size == @ingredient_count + @slacks.size and @is_wall.size == @corner.size
   claim @edges.size == @ingredient_count
@@ -75,6 +79,7 @@ pub type Tableau {
   claim every row in 0..@ingredient_count { not @is_wall[row] }
   claim every slack in @slacks { slack.fits(@ingredient_count) }
   claim every miss in @near_misses { miss.row < @corner.size }
+  claim every step in @steps { step.0 < @ingredient_count }
 
 spec fn Slack.fits(self, size: Int) -> Bool {
   every term in @terms { term.0 < size }
@@ -162,6 +167,17 @@ fn terms_of(weights: [F64], sign: F64) -> List<(Size, F64)> {
   }
 
   terms
+}
+
+// From now on, no overlap is taken for rounding if it has room for another multiple of a step.
+pub fn Tableau.heed_steps(edit self, region: Region) {
+  proved require region.ingredient_count == @ingredient_count
+
+  claim @is_same_size(old self) and @is_checked == old @is_checked
+
+  for ingredient, step in region.steps {
+    if step is some(given) { @steps.push((ingredient, given.size)) }
+  }
 }
 
 pub fn Tableau.row_count(self) -> Size { @corner.size }
@@ -271,7 +287,17 @@ pub fn Tableau.firm_peak(self, row: Size) -> F64 fails Refusal {
     fail :beyond_precision
   }
 
-  if edges.any(edge => @is_far(edge, row, peak)) { peak } else { 0.0 }
+  is_real = edges.any(edge => @is_far(edge, row, peak) or @crosses_a_step(edge, row, peak))
+  if is_real { peak } else { 0.0 }
+}
+
+// Says whether using up this much of the row along the edge could lead to another multiple.
+fn Tableau.crosses_a_step(self, edge: Size, row: Size, room: F64) -> Bool {
+  proved require edge < @edges.size, row < @row_count()
+
+  rates = @edges[edge].rates
+  distance = room / rates[row].high.abs()
+  @steps.any(((ingredient, step)) => distance * rates[ingredient].high.abs() >= 0.5 * step)
 }
 
 // Says whether it takes a long move along the edge to change the row by this much. The measure is
@@ -308,16 +334,35 @@ fn Tableau.doubts(self, vector: [Wide], is_point: Bool) -> List<F64> fails Refus
   @doubts_passed_by(vector, is_point, edge => min(1.0, slight_blur / @blur(@edges[edge])))
 }
 
-// Returns the furthest that rounding in the caller's numbers could move each row of a point. The
-// walls that own edges only hold a point in place if it's at their corner.
+// Returns the furthest that each row of a point could be moved by rounding in the caller's numbers,
+// and by the room that was flattened as rounding. The walls that own edges only hold a point in
+// place if it's at their corner.
 pub fn Tableau.leeway(self, point: [Wide], is_at_corner: Bool) -> List<F64> fails Refusal {
   proved require point.size == @row_count()
 
   claim if succeeds { result.size == point.size }
 
-  @doubts_passed_by(point, true, edge => {
+  doubts = @doubts_passed_by(point, true, edge => {
     if is_at_corner or not @is_wall[@edges[edge].owner] { 1.0 } else { 0.0 }
   })
+
+  plays = @plays()
+  List.filled_by(doubts.size, row => doubts[row] + plays[row])
+}
+
+// Returns how far each row could move along the edges that are locked.
+fn Tableau.plays(self) -> List<F64> {
+  claim result.size == @row_count()
+
+  var plays = List.filled(@row_count(), 0.0)
+  for edge in @edges {
+    if edge.owner < @ingredient_count { continue }
+    play = @slack(edge.owner).play
+    if play == 0.0 { continue }
+    for row, rate in edge.rates { plays[row] += play * rate.high.abs() }
+  }
+
+  plays
 }
 
 // `share` says how much of its owner's doubt each edge passes on.
@@ -670,11 +715,13 @@ pub fn Tableau.flatten(edit self, row: Size) fails Refusal {
   claim @is_same_size(old self) and @is_checked
 
   conditions = @conflict(row)
+  room = max(0.0, @corner[row].high) + @plays()[row]
   for edge in @edges_that_move(row, @open_edges()) {
     if @is_far(edge, row, @corner[row].high) { continue }
     owner = @edges[edge].owner
     @is_wall[owner] = false
     @squeezed_by[owner] = conditions
+    @slacks[owner - @ingredient_count].play = room / @edges[edge].rates[row].high.abs()
   }
 
   @is_wall[row] = false

@@ -1,7 +1,7 @@
 // Decides whether a region has no weighable blend, one or several, and draws them evenly.
 
 import random
-import ./chart { Chart }
+import ./chart as charts { Chart }
 import ./divisibility { rules_out }
 import ./grid { Grid }
 import ./limits { held_within, own_limits }
@@ -117,7 +117,7 @@ fn rooms_of(region: Region, tolerance: F64) -> List<Room> fails Refusal {
   claim if succeeds { result.size == region.ingredient_count }
 
   // The survey has passed, so a climb that ends in any other verdict has lost its digits.
-  rooms = Chart.new(region, tolerance).rooms() catch _ { fail :beyond_precision }
+  rooms = charts.rooms(region, tolerance) catch _ { fail :beyond_precision }
   List.filled_by(rooms.size, at => {
     step = region.steps[at] else return rooms[at]
     multiples = step.multiples_in(rooms[at]) else fail Refusal.none_weighable
