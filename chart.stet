@@ -4,9 +4,10 @@ import ./frame { Frame, Vector }
 import ./refusal { Refusal }
 import ./region { Region, sole_ingredient }
 import ./simplex
+import ./slack { resolution }
 import ./step { Room, Span }
 import ./survey { Extent, frame_of, settle }
-import ./tableau { Tableau, resolution }
+import ./tableau { Tableau }
 
 pub type Chart { pub readonly tableau: Tableau, pub readonly extent: Extent }
   claim @extent.fits(@tableau) and @tableau.is_checked

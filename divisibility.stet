@@ -2,8 +2,8 @@
 // With many ingredients, a search would never get to the end of showing that.
 
 import ./region { Condition, Region }
+import ./slack { resolution }
 import ./step { Span, Step, step_of }
-import ./tableau { resolution }
 
 // A weight times a step is rounded to fewer digits than this has, which drops the floats' own
 // error.

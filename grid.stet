@@ -6,9 +6,10 @@ import ./chart { Chart, is_vector_of }
 import ./frame { Vector, have_same_sizes }
 import ./refusal { Refusal }
 import ./region { Condition, Region }
+import ./slack { resolution }
 import ./step { Span, Step }
 import ./survey { max_error, vector_of }
-import ./tableau { Tableau, resolution }
+import ./tableau { Tableau }
 import ./wide { Wide }
 
 // `direction` changes this ingredient, and leaves the earlier leaders alone.

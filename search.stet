@@ -4,8 +4,9 @@
 
 import ./refusal { Refusal }
 import ./region { Region }
+import ./slack { resolution }
 import ./step { Room, Span, Step }
-import ./tableau { far_share, resolution }
+import ./tableau { far_share }
 import ./wide { Wide }
 
 // A sum, and the total size of its terms, which says how much of it may be rounding.

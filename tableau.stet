@@ -1,15 +1,11 @@
 // A simplex tableau, kept as one corner of the region and the edges that leave it.
 //
-// Every vector here has a row for each ingredient's amount, and then a row for each slack, which is
-// how far a point is inside one side of a condition. An equality is a slack that has to stay at 0.
+// Every vector here has a row for each ingredient's amount, and then a row for each slack.
 
 import ./refusal { Refusal }
 import ./region { Region }
+import ./slack { Slack, resolution, slacks_of }
 import ./wide { Wide }
-
-// The caller's numbers are taken to be uncertain by this fraction, which is some tens of roundings.
-// That's why 0.1 + 0.2 counts as 0.3 here.
-pub const resolution = 1e-14
 
 // An edge with more blur than this passes on only a share of its owner's doubt. All of it could
 // slide the corner across the region, and real walls would then be taken for rounding.
@@ -30,22 +26,6 @@ pub const far_share = 1e-3
 
 // Each refinement wins back some 20 digits, so these cover the whole range of the floats.
 const max_refinements = 30
-
-// A slack is `constant` plus the sum of its terms, each of which is an ingredient and its weight.
-// `reach` is how large the condition's limits let its sum be, and says nothing unless it's above 0.
-// If the slack is held at 0, `play` is how far from that it could really be.
-data Slack {
-  condition: Size,
-  is_equality: Bool,
-  constant: F64,
-  reach: F64,
-  terms: List<(Size, F64)>,
-  play: F64 = 0.0,
-}
-
-// `rounding` is what the caller's numbers leave uncertain in a slack. `drift` is how far the pivots
-// have taken it from the value that the amounts give.
-data Errors { rounding: F64, drift: F64 }
 
 // A direction that raises the row `owner` by 1, and leaves the other edges' owners alone. The edge
 // is free if its owner is an amount, open if that's a wall, and otherwise locked.
@@ -80,10 +60,6 @@ pub type Tableau {
   claim every slack in @slacks { slack.fits(@ingredient_count) }
   claim every miss in @near_misses { miss.row < @corner.size }
   claim every step in @steps { step.0 < @ingredient_count }
-
-spec fn Slack.fits(self, size: Int) -> Bool {
-  every term in @terms { term.0 < size }
-}
 
 pub spec fn Tableau.has_slack(self, row: Int) -> Bool { @ingredient_count <= row < @corner.size }
 
@@ -130,43 +106,6 @@ fn edges_from_origin(count: Size, slacks: [Slack]) -> List<Edge> {
   }
 
   edges
-}
-
-fn slacks_of(region: Region) -> List<Slack> {
-  claim every slack in result { slack.fits(region.ingredient_count) }
-
-  var slacks = List<Slack>()
-  for number, condition in region.conditions {
-    is_equality = condition.low == condition.high
-    reach = if condition.low.is_finite() {
-      max(-condition.low, condition.high)
-    } else {
-      condition.high
-    }
-
-    if condition.low.is_finite() {
-      terms = terms_of(condition.weights, 1.0)
-      slacks.push(Slack { condition: number, is_equality, constant: -condition.low, reach, terms })
-    }
-
-    if condition.high.is_finite() and not is_equality {
-      terms = terms_of(condition.weights, -1.0)
-      slacks.push(Slack { condition: number, is_equality, constant: condition.high, reach, terms })
-    }
-  }
-
-  slacks
-}
-
-fn terms_of(weights: [F64], sign: F64) -> List<(Size, F64)> {
-  claim every term in result { term.0 < weights.size }
-
-  var terms = List<(Size, F64)>()
-  for ingredient, weight in weights {
-    if weight != 0.0 { terms.push((ingredient, sign * weight)) }
-  }
-
-  terms
 }
 
 // From now on, no overlap is taken for rounding if it has room for another multiple of a step.
@@ -402,28 +341,6 @@ fn Tableau.blur(self, edge: Edge) -> F64 {
   @slack(edge.owner).doubt(edge.rates, edge.owner, is_point: false)
 }
 
-// Without the drift, a speck of it would be trusted in a row whose true terms are all 0.
-fn Slack.doubt(self, vector: [Wide], row: Size, is_point: Bool) -> F64 {
-  proved require row < vector.size, @fits(vector.size)
-
-  errors = @errors(vector, row, is_point)
-  errors.rounding + 2.0 * errors.drift
-}
-
-fn Slack.errors(self, vector: [Wide], row: Size, is_point: Bool) -> Errors {
-  proved require row < vector.size, @fits(vector.size)
-
-  var afresh = if is_point { @constant } else { 0.0 }
-  var rounding = resolution * afresh.abs()
-  for (ingredient, weight) in @terms {
-    term = weight * vector[ingredient].high
-    afresh += term
-    rounding += resolution * term.abs()
-  }
-
-  Errors { rounding, drift: (afresh - vector[row].high).abs() }
-}
-
 // Returns how much of the row's drift is more than rounding. It's only large if a pivot on a tiny
 // rate has used up all of our digits.
 pub fn Tableau.error(self, vector: [Wide], row: Size, is_point: Bool) -> F64 {
@@ -615,12 +532,6 @@ pub fn Tableau.is_outside(self, tolerance: F64) -> Bool {
   }
 
   false
-}
-
-fn Slack.size_of_terms(self, vector: [Wide]) -> F64 {
-  proved require @fits(vector.size)
-
-  @terms.sum(((ingredient, weight)) => (weight * vector[ingredient].high).abs())
 }
 
 // Says whether the caller's own numbers let the amounts go on in this direction without end.

@@ -1,0 +1,94 @@
+// A slack is how far a point is inside one side of a condition. An equality has a single slack,
+// which has to stay at 0.
+
+import ./region { Region }
+import ./wide { Wide }
+
+// The caller's numbers are taken to be uncertain by this fraction, which is some tens of roundings.
+// That's why 0.1 + 0.2 counts as 0.3 here.
+pub const resolution = 1e-14
+
+// A slack is `constant` plus the sum of its terms, each of which is an ingredient and its weight.
+// `reach` is how large the condition's limits let its sum be, and says nothing unless it's above 0.
+// If the slack is held at 0, `play` is how far from that it could really be.
+pub data Slack {
+  condition: Size,
+  is_equality: Bool,
+  constant: F64,
+  reach: F64,
+  terms: List<(Size, F64)>,
+  play: F64 = 0.0,
+}
+
+// `rounding` is what the caller's numbers leave uncertain in a slack. `drift` is how far the pivots
+// have taken it from the value that the amounts give.
+pub data Errors { rounding: F64, drift: F64 }
+
+pub spec fn Slack.fits(self, size: Int) -> Bool {
+  every term in @terms { term.0 < size }
+}
+
+pub fn slacks_of(region: Region) -> List<Slack> {
+  claim every slack in result { slack.fits(region.ingredient_count) }
+
+  var slacks = List<Slack>()
+  for number, condition in region.conditions {
+    is_equality = condition.low == condition.high
+    reach = if condition.low.is_finite() {
+      max(-condition.low, condition.high)
+    } else {
+      condition.high
+    }
+
+    if condition.low.is_finite() {
+      terms = terms_of(condition.weights, 1.0)
+      slacks.push(Slack { condition: number, is_equality, constant: -condition.low, reach, terms })
+    }
+
+    if condition.high.is_finite() and not is_equality {
+      terms = terms_of(condition.weights, -1.0)
+      slacks.push(Slack { condition: number, is_equality, constant: condition.high, reach, terms })
+    }
+  }
+
+  slacks
+}
+
+fn terms_of(weights: [F64], sign: F64) -> List<(Size, F64)> {
+  claim every term in result { term.0 < weights.size }
+
+  var terms = List<(Size, F64)>()
+  for ingredient, weight in weights {
+    if weight != 0.0 { terms.push((ingredient, sign * weight)) }
+  }
+
+  terms
+}
+
+// Without the drift, a speck of it would be trusted in a row whose true terms are all 0.
+pub fn Slack.doubt(self, vector: [Wide], row: Size, is_point: Bool) -> F64 {
+  proved require row < vector.size, @fits(vector.size)
+
+  errors = @errors(vector, row, is_point)
+  errors.rounding + 2.0 * errors.drift
+}
+
+pub fn Slack.errors(self, vector: [Wide], row: Size, is_point: Bool) -> Errors {
+  proved require row < vector.size, @fits(vector.size)
+
+  var afresh = if is_point { @constant } else { 0.0 }
+  var rounding = resolution * afresh.abs()
+  for (ingredient, weight) in @terms {
+    term = weight * vector[ingredient].high
+    afresh += term
+    rounding += resolution * term.abs()
+  }
+
+  Errors { rounding, drift: (afresh - vector[row].high).abs() }
+}
+
+pub fn Slack.size_of_terms(self, vector: [Wide]) -> F64 {
+  proved require @fits(vector.size)
+
+  @terms.sum(((ingredient, weight)) => (weight * vector[ingredient].high).abs())
+}
