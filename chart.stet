@@ -4,7 +4,7 @@ import ./frame { Frame, Vector }
 import ./refusal { Refusal }
 import ./region { Region, sole_ingredient }
 import ./simplex
-import ./slack { resolution }
+import ./slack { Slack, resolution }
 import ./step { Room, Span }
 import ./survey { Extent, frame_of, settle }
 import ./tableau { Tableau }
@@ -20,6 +20,25 @@ pub fn Chart.new(region: Region, tolerance: F64) -> Chart fails Refusal {
   var tableau = simplex.first_corner(region, tolerance)
   tableau.heed_steps(region)
   extent = settle(edit tableau, tolerance)
+  Chart { tableau, extent }
+}
+
+// Charts what these slacks leave of a surveyed region with `count` ingredients, unless that's
+// empty.
+pub fn Chart.of(count: Size, take slacks: List<Slack>, tolerance: F64) -> Chart? fails Refusal {
+  proved require every slack in slacks { slack.fits(count) }
+
+  claim if succeeds and result is some(chart) { chart.tableau.ingredient_count == count }
+
+  var tableau = Tableau.of(count, slacks)
+  extent = {
+    simplex.find_corner(edit tableau, tolerance)
+    settle(edit tableau, tolerance)
+  } catch reason {
+    if reason is :empty(_) { return none }
+    fail :beyond_precision
+  }
+
   Chart { tableau, extent }
 }
 

@@ -24,6 +24,17 @@ pub fn first_corner(region: Region, tolerance: F64) -> Tableau fails Refusal {
   }
 
   var tableau = Tableau.new(region)
+  find_corner(edit tableau, tolerance)
+  tableau
+}
+
+// Does the same for a tableau that's still at the origin.
+pub fn find_corner(edit tableau: Tableau, tolerance: F64) fails Refusal {
+  proved require tableau.is_checked
+
+  claim tableau.is_same_size(old tableau)
+  claim if succeeds { tableau.is_checked }
+
   tableau.remove_equalities()
   for edge in tableau.free_edges() { move_to_nearest_wall(edit tableau, edge) }
   for row in 0..tableau.row_count() {
@@ -34,8 +45,6 @@ pub fn first_corner(region: Region, tolerance: F64) -> Tableau fails Refusal {
 
   // This comes last, because a region with no points is empty even if nothing limits an edge.
   if tableau.free_edges().first() is some(edge) { fail unbounded_along(tableau, edge) }
-
-  tableau
 }
 
 // Moves to a corner where the row is as high as it can be.

@@ -8,7 +8,8 @@ import ./wide { Wide }
 // That's why 0.1 + 0.2 counts as 0.3 here.
 pub const resolution = 1e-14
 
-// A slack is `constant` plus the sum of its terms, each of which is an ingredient and its weight.
+// A slack is `constant` and `offset` plus the sum of its terms, each of which is an ingredient and
+// its weight. The offset holds the terms of any pinned amounts, and `pinned` is their total size.
 // `reach` is how large the condition's limits let its sum be, and says nothing unless it's above 0.
 // If the slack is held at 0, `play` is how far from that it could really be.
 pub data Slack {
@@ -17,6 +18,8 @@ pub data Slack {
   constant: F64,
   reach: F64,
   terms: List<(Size, F64)>,
+  offset: Wide = wide.zero,
+  pinned: F64 = 0.0,
   play: F64 = 0.0,
 }
 
@@ -65,6 +68,29 @@ fn terms_of(weights: [F64], sign: F64) -> List<(Size, F64)> {
   terms
 }
 
+// Returns the slack as it's seen by the amounts that have a place, which becomes their number. The
+// others are pinned at what they are in the blend.
+pub fn Slack.pin(self, blend: [F64], places: [Size?]) -> Slack {
+  proved require @fits(blend.size), places.size == blend.size
+
+  claim every term in result.terms { places.has(term.0) }
+
+  var terms = List<(Size, F64)>(), offset = @offset, pinned = @pinned
+  for (ingredient, weight) in @terms {
+    if places[ingredient] is some(place) {
+      terms.push((place, weight))
+    } else if blend[ingredient] != 0.0 {
+      term = Wide { high: weight }.times(Wide { high: blend[ingredient] })
+      (offset, pinned) = (offset.plus(term), pinned + term.high.abs())
+    }
+  }
+
+  Slack { ..self, terms, offset, pinned }
+}
+
+// Returns the slack's value where all of the amounts are 0.
+pub fn Slack.at_origin(self) -> Wide { Wide { high: @constant }.plus(@offset) }
+
 // Without the drift, a speck of it would be trusted in a row whose true terms are all 0.
 pub fn Slack.doubt(self, vector: [Wide], row: Size, is_point: Bool) -> F64 {
   proved require row < vector.size, @fits(vector.size)
@@ -76,8 +102,8 @@ pub fn Slack.doubt(self, vector: [Wide], row: Size, is_point: Bool) -> F64 {
 pub fn Slack.errors(self, vector: [Wide], row: Size, is_point: Bool) -> Errors {
   proved require row < vector.size, @fits(vector.size)
 
-  var afresh = if is_point { @constant } else { 0.0 }
-  var rounding = resolution * afresh.abs()
+  var afresh = if is_point { @constant + @offset.high } else { 0.0 }
+  var rounding = if is_point { resolution * @constant.abs() + resolution * @pinned } else { 0.0 }
   for (ingredient, weight) in @terms {
     term = weight * vector[ingredient].high
     afresh += term

@@ -6,11 +6,12 @@ import math
 import random
 import ./chart { Chart }
 import ./covariance { cholesky }
-import ./frame { Frame }
+import ./frame { Frame, Vector }
 import ./limits { held_within }
 import ./quota { Quota }
 import ./refusal { Refusal }
 import ./region { Region }
+import ./slack { slacks_of }
 import ./step { Span }
 
 // A slice of this dimension fills about 1/720 of its box, and the share falls fast after that.
@@ -31,31 +32,71 @@ pub fn largest(region: Region, choices: [List<F64>], tolerance: F64) -> List<Sli
     every slice in found { slice.frame.origin.amounts.size == region.ingredient_count }
   }
 
+  // Only the ingredients with no step are charted. The search has tried the conditions on the rest.
+  (places, count) = places_without_step(region)
+  slacks = slacks_of(region).filter(slack => slack.terms.any(term => places[term.0] is not none))
+
   var slices = List<Slice>(), highest = 0
   for choice in choices {
-    pins = choice.map(amount => Span { low: amount, high: amount })
-    chart = Chart.within(region, pins, tolerance) else continue
+    chart = Chart.of(count, slacks.map(slack => slack.pin(choice, places)), tolerance) else continue
     highest = max(highest, chart.tableau.open_edges().size)
     if highest > max_dimension { return none }
-    slices.push(slice_of(chart))
+    slices.push(slice_of(chart, choice, places))
   }
 
   slices.retain(slice => slice.frame.dimension() == highest)
   slices
 }
 
-// Each axis takes one wall's slack through its whole range, so together they enclose the region.
-fn slice_of(chart: Chart) -> Slice fails Refusal {
-  claim if succeeds {
-    result.frame.origin.amounts.size == chart.tableau.ingredient_count
+// Numbers the ingredients that have no step, and says how many they are.
+fn places_without_step(region: Region) -> (List<Size?>, Size) {
+  claim result.0.size == region.ingredient_count and are_under(result.0, result.1)
+
+  var places = List<Size?>(), count: Size = 0
+  for step in region.steps {
+    invariant count <= places.size and are_under(places, count)
+
+    places.push(if step is none { count } else { none })
+    if step is none { count += 1 }
   }
+
+  (places, count)
+}
+
+spec fn are_under(places: [Size?], count: Int) -> Bool {
+  every place in places {
+    if place is some(number) { number < count }
+  }
+}
+
+// Each axis takes one wall's slack through its whole range, so together they enclose the region.
+fn slice_of(chart: Chart, choice: [F64], places: [Size?]) -> Slice fails Refusal {
+  proved require places.size == choice.size, are_under(places, chart.tableau.ingredient_count)
+
+  claim if succeeds { result.frame.origin.amounts.size == choice.size }
 
   corner = chart.tableau.open_edges().map(edge => {
     wall = chart.tableau.edges[edge].owner
     -chart.extent.center[wall].high / chart.extent.peaks[wall]
   })
 
-  Slice { frame: chart.frame(), corner, log_box_volume: log_box_volume(chart) }
+  part = chart.frame()
+  axes = part.axes.map(axis => placed(axis, places, choice.map(_ => 0.0)))
+  frame = Frame.new(placed(part.origin, places, choice), axes)
+  Slice { frame, corner, log_box_volume: log_box_volume(chart) }
+}
+
+// Puts a vector of the ingredients that have no step among the amounts of the others.
+fn placed(vector: Vector, places: [Size?], others: [F64]) -> Vector {
+  proved require places.size == others.size, are_under(places, vector.amounts.size)
+
+  claim result.amounts.size == others.size and result.slacks.size == vector.slacks.size
+
+  amounts = List.filled_by(others.size, at => {
+    if places[at] is some(place) { vector.amounts[place] } else { others[at] }
+  })
+
+  Vector { slacks: vector.slacks, amounts }
 }
 
 // The pivots shear the box, which keeps its volume. They leave its sides far from parallel,

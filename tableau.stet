@@ -75,8 +75,15 @@ pub spec fn Tableau.is_same_size(self, other: Tableau) -> Bool {
 pub fn Tableau.new(region: Region) -> Tableau {
   claim result.ingredient_count == region.ingredient_count and result.is_checked
 
-  count = region.ingredient_count
-  slacks = slacks_of(region)
+  Tableau.of(region.ingredient_count, slacks_of(region))
+}
+
+// `count` is the number of ingredients.
+pub fn Tableau.of(count: Size, take slacks: List<Slack>) -> Tableau {
+  proved require every slack in slacks { slack.fits(count) }
+
+  claim result.ingredient_count == count and result.is_checked
+
   is_wall = List.filled(count, false) + slacks.map(slack => not slack.is_equality)
   (corner, edges) = (origin(count, slacks), edges_from_origin(count, slacks))
   Tableau { ingredient_count: count, corner, edges, is_wall, slacks }
@@ -85,7 +92,7 @@ pub fn Tableau.new(region: Region) -> Tableau {
 fn origin(count: Size, slacks: [Slack]) -> List<Wide> {
   claim result.size == count + slacks.size
 
-  List.filled(count, wide.zero) + slacks.map(slack => Wide { high: slack.constant })
+  List.filled(count, wide.zero) + slacks.map(slack => slack.at_origin())
 }
 
 fn edges_from_origin(count: Size, slacks: [Slack]) -> List<Edge> {
@@ -247,7 +254,7 @@ fn Tableau.is_far(self, edge: Size, row: Size, change: F64) -> Bool {
   rates = @edges[edge].rates
   distance = (change / rates[row].high).abs()
   @slacks.any(slack => {
-    full_size = slack.reach + slack.size_of_terms(@corner)
+    full_size = slack.reach + slack.pinned + slack.size_of_terms(@corner)
     slack.reach > 0.0 and distance * slack.size_of_terms(rates) > far_share * full_size
   })
 }
@@ -453,7 +460,7 @@ fn work_out_slacks(edit vector: [Wide], slacks: [Slack], is_point: Bool) {
 
   first = vector.size - slacks.size
   for at, slack in slacks {
-    var sum = Wide { high: if is_point { slack.constant } else { 0.0 } }
+    var sum = if is_point { slack.at_origin() } else { wide.zero }
     for (ingredient, weight) in slack.terms {
       sum = sum.plus(vector[ingredient].times(Wide { high: weight }))
     }
@@ -527,7 +534,7 @@ fn Tableau.is_explained(self, row: Size, holding: [Size]) -> Bool {
 pub fn Tableau.is_outside(self, tolerance: F64) -> Bool {
   for at, slack in @slacks {
     row = @ingredient_count + at
-    allowed = max(tolerance, max_unexplained * slack.size_of_terms(@corner))
+    allowed = max(tolerance, max_unexplained * (slack.pinned + slack.size_of_terms(@corner)))
     if @is_wall[row] and @corner[row].high < -allowed { return true }
   }
 
