@@ -73,7 +73,7 @@ A blend is *weighable* if it's on the steps, and meets or touches every limit. A
 - The shape is a single point if just one blend is weighable. A spread has the dimension that the conditions alone give, or 1 if they leave so little room that they count as a single point. Its `r_hat` is the worst of any ingredient or condition's sum that varies among the weighable blends that were drawn.
 
 ### When it gives up
-It first tries to list the choices of stepped amounts, and stops after trying about two million multiples. That's always enough for a million combinations, counting each ingredient's multiples between the least and greatest amounts that the conditions allow. So it never gives up on those if every ingredient has a step. If some have none, it uses a list of up to 10,000 choices that each leave up to 6 directions free.
+It first tries to list the choices of stepped amounts, and stops after trying about two million multiples. That's always enough for a million combinations, counting each ingredient's multiples between the least and greatest amounts that the conditions allow. So it never gives up on those if every ingredient has a step. Nor does it if the stepped amounts settle the whole blend, and only one ingredient with no step can vary. Leaving out that filler's step costs little time. Otherwise, it uses a list of up to 10,000 choices that each leave up to 6 directions free.
 
 Past that, it rounds the points that the walks visit, and keeps the weighable ones. It refuses with `:unsettled` if fewer than about 1 in 20,000 are, or if they're all the same blend. That takes a second or so with 10 ingredients, and about a minute with 100. Then try one of these:
 - Turn an `exactly` into a `between` with a little room, or widen a narrow one.
@@ -134,6 +134,7 @@ On one core, 2,000 blends take about 0.02 s with 10 ingredients, 0.4 s with 30 a
 - That every valid step is accepted, and that its multiples are exact. They're compared with big integers.
 - Telling no weighable blend, one and many apart, that weighable samples are even, and that a larger tolerance admits no more. These are compared with a model that tries every combination, with known shares and with rejection sampling.
 - That a margin on a limit loses no weighable blend, however small it is. That's compared with every combination too, where prices are tied or nearly so.
+- That leaving out a filler's step gives the same number of blends, in little more time.
 - When it gives up on steps, and that `effort` multiplies the jumps between rounded blends.
 - That `no_repeats` favors no blend in any place, that it can give every blend, and the number in a refusal for too few. These are compared with known shares, and with the model that tries every combination.
 - The default options.

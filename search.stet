@@ -1,6 +1,7 @@
 // Lists the choices of stepped amounts, by trying one ingredient after another at each multiple
 // that could still meet the conditions. If every ingredient has a step, the choices are just the
-// weighable blends. Otherwise each condition is weighed alone, so some choices may leave no blend.
+// weighable blends. With one filler, they're just those that leave it some amount. With more, each
+// condition is weighed alone, so some choices may leave no blend.
 
 import ./refusal { Refusal }
 import ./region { Region }
@@ -26,8 +27,17 @@ data Level {
   untried: Span? = none,
 }
 
-pub type Search { pub readonly ingredient_count: Size, side_count: Size, levels: List<Level> }
+// A filler has no step, and more than one possible amount. `filler_terms` is empty unless there's
+// just one.
+pub type Search {
+  pub readonly ingredient_count: Size,
+  pub readonly filler_count: Size,
+  side_count: Size,
+  levels: List<Level>,
+  filler_terms: List<Term>,
+}
   claim every level in @levels { level.fits(@ingredient_count, @side_count) }
+  claim every term in @filler_terms { term.side < @side_count }
 
 spec fn Level.fits(self, ingredient_count: Int, side_count: Int) -> Bool {
   @ingredient < ingredient_count and every term in @terms { term.side < side_count }
@@ -39,22 +49,31 @@ pub fn Search.new(region: Region, rooms: [Room]) -> Search fails Refusal {
 
   claim if succeeds { result.ingredient_count == region.ingredient_count }
 
-  var levels = List<Level>()
+  var levels = List<Level>(), fixed = List<Size>(), fillers = List<Size>()
   for ingredient, room in rooms {
-    step = region.steps[ingredient] else continue
-    levels.push(Level { ingredient, step, span: room.exact })
+    if region.steps[ingredient] is some(step) {
+      levels.push(Level { ingredient, step, span: room.exact })
+    } else if room.exact.low < room.exact.high {
+      fillers.push(ingredient)
+    } else {
+      fixed.push(ingredient)
+    }
   }
 
   // With those that have one multiple out of the way, each level at least doubles the combinations.
   // The rest then take under two tries for each combination.
   levels.sort_by(level => (level.span.high - level.span.low) / level.step.size)
 
-  sides = sides_of(region)
+  (sides, unstepped) = (sides_of(region), fixed + fillers)
+  var filler_terms = List<Term>()
   for side, (weights, limit) in sides {
     var ceiling = Total {}.plus(1.0, limit)
-    for at, room in rooms {
-      if region.steps[at] is not none { continue }
-      weight = weights[at]
+    for at in unstepped {
+      (weight, room) = (weights[at], rooms[at])
+      if fillers is [only] and only == at and weight != 0.0 {
+        filler_terms.push(Term { side, weight, ceiling })
+      }
+
       amount = lightest(weight, room.exact)
       ceiling = ceiling.plus(-weight, amount)
       ceiling.size += weight * (amount - lightest(weight, room.touching)) / resolution
@@ -69,7 +88,13 @@ pub fn Search.new(region: Region, rooms: [Room]) -> Search fails Refusal {
     if not ceiling.size.is_finite() { fail :beyond_precision }
   }
 
-  Search { ingredient_count: region.ingredient_count, side_count: sides.size, levels }
+  Search {
+    ingredient_count: region.ingredient_count,
+    filler_count: fillers.size,
+    side_count: sides.size,
+    levels,
+    filler_terms,
+  }
 }
 
 // Returns the weights and the ceiling of each side that has a limit.
@@ -131,7 +156,7 @@ fn Search.run(self, max_tries: Size, visit: fn(Size, [F64])) -> Size? {
     if depth < levels.size {
       levels[depth].enter(totals)
       depth += 1
-    } else {
+    } else if @leaves_an_amount(totals) {
       visit(count, amounts)
       count += 1
     }
@@ -143,6 +168,26 @@ fn Search.run(self, max_tries: Size, visit: fn(Size, [F64])) -> Size? {
   none
 }
 
+// Says whether some one amount of the filler meets or touches all of its conditions.
+fn Search.leaves_an_amount(self, totals: [Total]) -> Bool {
+  proved require totals.size == @side_count
+
+  var low = -F64.infinity(), high = F64.infinity()
+  for term in @filler_terms {
+    (slack, rounding) = term.left_by(totals[term.side])
+    touching = (slack + rounding) / term.weight
+    if term.weight > 0.0 { high = min(high, touching) } else { low = max(low, touching) }
+  }
+
+  low <= high
+}
+
+// Returns how large the term may be after the earlier ones, and the rounding in that.
+inline fn Term.left_by(self, spent: Total) -> (F64, F64) {
+  slack = @ceiling.sum.minus(spent.sum).high
+  (slack, resolution * (@ceiling.size + spent.size + slack.abs()))
+}
+
 // Finds the multiples that the earlier ingredients leave room for.
 fn Level.enter(edit self, totals: [Total]) {
   proved require every term in @terms { term.side < totals.size }
@@ -152,8 +197,7 @@ fn Level.enter(edit self, totals: [Total]) {
   var room = Room { exact: @span, touching: @span }
   for edit term in @terms {
     term.spent = totals[term.side]
-    slack = term.ceiling.sum.minus(term.spent.sum).high
-    rounding = resolution * (term.ceiling.size + term.spent.size + slack.abs())
+    (slack, rounding) = term.left_by(term.spent)
     touching = (slack + rounding) / term.weight
 
     // If rounding hides a long move, as with a stray weight, the multiples along it really differ.

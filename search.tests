@@ -59,3 +59,10 @@ test "rounding in one term doesn't cost another the last multiples that fit" {
   search = Search.new(region, [room(10.0, 10.0), room(0.0, 1.0)])
   expect search.count(10) == 3
 }
+
+test "a choice is dropped if no one amount of the only filler meets all of its conditions" {
+  // The total leaves 1 - x - z for the filler, and the floor needs at least x of it.
+  var region = stepped(blends(3), [0.5, 0.0, 0.5])
+  region.at_least([-1.0, 1.0, 0.0], 0.0)
+  expect search_of(region).count(9) == 4
+}

@@ -6,12 +6,12 @@ import math
 import random
 import ./chart { Chart }
 import ./covariance { cholesky }
-import ./frame { Frame, Vector }
+import ./frame { Frame }
 import ./limits { held_within }
 import ./quota { Quota }
 import ./refusal { Refusal }
 import ./region { Region }
-import ./slack { slacks_of }
+import ./slicer { Slicer }
 import ./step { Span }
 
 // A slice of this dimension fills about 1/720 of its box, and the share falls fast after that.
@@ -32,46 +32,37 @@ pub fn largest(region: Region, choices: [List<F64>], tolerance: F64) -> List<Sli
     every slice in found { slice.frame.origin.amounts.size == region.ingredient_count }
   }
 
-  // Only the ingredients with no step are charted. The search has tried the conditions on the rest.
-  (places, count) = places_without_step(region)
-  slacks = slacks_of(region).filter(slack => slack.terms.any(term => places[term.0] is not none))
-
+  slicer = Slicer.new(region)
   var slices = List<Slice>(), highest = 0
   for choice in choices {
-    chart = Chart.of(count, slacks.map(slack => slack.pin(choice, places)), tolerance) else continue
+    chart = slicer.chart(choice, tolerance) else continue
     highest = max(highest, chart.tableau.open_edges().size)
     if highest > max_dimension { return none }
-    slices.push(slice_of(chart, choice, places))
+    slices.push(slice_of(slicer, chart, choice))
   }
 
   slices.retain(slice => slice.frame.dimension() == highest)
   slices
 }
 
-// Numbers the ingredients that have no step, and says how many they are.
-fn places_without_step(region: Region) -> (List<Size?>, Size) {
-  claim result.0.size == region.ingredient_count and are_under(result.0, result.1)
+// Returns the one blend that each choice leaves, or none if some choice doesn't leave just one.
+pub fn points(region: Region, choices: [List<F64>], tolerance: F64) -> List<List<F64>>?
+    fails Refusal {
+  proved require every choice in choices { choice.size == region.ingredient_count }
 
-  var places = List<Size?>(), count: Size = 0
-  for step in region.steps {
-    invariant count <= places.size and are_under(places, count)
-
-    places.push(if step is none { count } else { none })
-    if step is none { count += 1 }
+  claim if succeeds and result is some(blends) {
+    blends.size == choices.size and every blend in blends { blend.size == region.ingredient_count }
   }
 
-  (places, count)
-}
-
-spec fn are_under(places: [Size?], count: Int) -> Bool {
-  every place in places {
-    if place is some(number) { number < count }
-  }
+  slicer = Slicer.new(region)
+  var blends = List<List<F64>>()
+  for choice in choices { blends.push(try slicer.point(choice, tolerance)) }
+  blends
 }
 
 // Each axis takes one wall's slack through its whole range, so together they enclose the region.
-fn slice_of(chart: Chart, choice: [F64], places: [Size?]) -> Slice fails Refusal {
-  proved require places.size == choice.size, are_under(places, chart.tableau.ingredient_count)
+fn slice_of(slicer: Slicer, chart: Chart, choice: [F64]) -> Slice fails Refusal {
+  proved require choice.size == slicer.places.size, chart.tableau.ingredient_count == slicer.count
 
   claim if succeeds { result.frame.origin.amounts.size == choice.size }
 
@@ -80,23 +71,7 @@ fn slice_of(chart: Chart, choice: [F64], places: [Size?]) -> Slice fails Refusal
     -chart.extent.center[wall].high / chart.extent.peaks[wall]
   })
 
-  part = chart.frame()
-  axes = part.axes.map(axis => placed(axis, places, choice.map(_ => 0.0)))
-  frame = Frame.new(placed(part.origin, places, choice), axes)
-  Slice { frame, corner, log_box_volume: log_box_volume(chart) }
-}
-
-// Puts a vector of the ingredients that have no step among the amounts of the others.
-fn placed(vector: Vector, places: [Size?], others: [F64]) -> Vector {
-  proved require places.size == others.size, are_under(places, vector.amounts.size)
-
-  claim result.amounts.size == others.size and result.slacks.size == vector.slacks.size
-
-  amounts = List.filled_by(others.size, at => {
-    if places[at] is some(place) { vector.amounts[place] } else { others[at] }
-  })
-
-  Vector { slacks: vector.slacks, amounts }
+  Slice { frame: slicer.frame(chart, choice), corner, log_box_volume: log_box_volume(chart) }
 }
 
 // The pivots shear the box, which keeps its volume. They leave its sides far from parallel,

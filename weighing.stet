@@ -17,7 +17,7 @@ import ./step { Room }
 // Up to this many combinations of multiples are always searched in full.
 const max_combinations = 1_000_000
 
-// Each choice of stepped amounts costs a survey, if there are other ingredients.
+// Each choice of stepped amounts costs a small survey, if there are other ingredients.
 const max_slices = 10_000
 
 // With several, the blends that were drawn are in the order that the walks take turns.
@@ -89,12 +89,28 @@ fn draw_from_list(
     return :several(search.choices_at(draw_places(total, quota, edit rng)))
   }
 
-  if total > max_slices { return none }
+  if total > max_slices {
+    // If each choice is known to leave just one blend, only those that are drawn need a survey.
+    if search.filler_count > 1 or not is_settled(region, rooms, tolerance) { return none }
+    quota.check(total)
+    drawn = search.choices_at(draw_places(total, quota, edit rng))
+    return :several(try slices.points(region, drawn, tolerance))
+  }
+
   choices = search.choices_at(List<Size>.filled_by(total, place => place))
   largest = try slices.largest(region, choices, tolerance)
   if largest is [only] and only.frame.dimension() == 0 { return :one(only.frame.origin.amounts) }
   if largest is [first, ..] and first.frame.dimension() == 0 { quota.check(largest.size) }
   :several(slices.draw(largest, own_limits(region), quota, edit rng))
+}
+
+// Says whether the stepped amounts settle the whole blend.
+fn is_settled(region: Region, rooms: [Room], tolerance: F64) -> Bool fails Refusal {
+  proved require rooms.size == region.ingredient_count
+
+  spans = rooms.map(room => room.touching)
+  chart = Chart.within(region, spans, tolerance) else return false
+  Grid.new(region, spans, chart).slides.is_empty()
 }
 
 // Draws places in a list of `total` blends. Any that are needed to make up for repeats are taken

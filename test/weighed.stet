@@ -162,10 +162,26 @@ fn check_no_repeats_by_rounding() {
   eight = draw(blends(8, 1.0), List.filled(8, 40), 10_000, no_repeats: true)
   confirm(0.213 <= mean(eight, share_of_zeros) <= 0.225, "the zeros among different blends")
 
-  // Two steps of 0.005 and a filler make 201 * 202 / 2 blends.
+  // Two steps of 0.005 and two equal fillers make 201 * 202 / 2 blends.
+  var region = blends(4, 1.0)
+  region.exactly([0.0, 0.0, 1.0, -1.0], 0.0)
+  _ = draw(region, [5, 5], 20_301, no_repeats: true)
+  refusal = refusal_of_no_repeats(stepped(region, [5, 5]), Size.largest())
+  confirm(refusal == :too_few_found(20_301), "giving up on more different blends")
+}
+
+// With one filler, the same blends are listed.
+fn check_a_long_list_with_a_filler() {
   _ = draw(blends(3, 1.0), [5, 5], 20_301, no_repeats: true)
   refusal = refusal_of_no_repeats(stepped(blends(3, 1.0), [5, 5]), Size.largest())
-  confirm(refusal == :too_few_found(20_301), "giving up on more different blends")
+  confirm(refusal == :too_few_blends(20_301), "there are 20,301 blends")
+
+  // Of those, 201 have none of any one ingredient, and 5,151 have at least half.
+  points = draw(blends(3, 1.0), [5, 5], 50_000)
+  for at in 0..3 {
+    confirm(420 <= points.count(point => point[at] < 1e-9) <= 570, "the blends with none")
+    confirm(12_350 <= points.count(point => point[at] > 0.499) <= 13_030, "those with half")
+  }
 }
 
 fn main() {
@@ -175,4 +191,5 @@ fn main() {
   check_giving_up()
   check_trial_batches()
   check_no_repeats_by_rounding()
+  check_a_long_list_with_a_filler()
 }
