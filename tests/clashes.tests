@@ -62,3 +62,105 @@ test "a floor above a ceiling is empty, whatever the order, the tolerance and th
   named = named_as_empty(conditions, region, each(1e-9, 1e-6, 1.0))
   expect named.count(given => given.weights == second) == clash.size
 }
+
+// The amounts are in thousandths. As decimals, the blend meets all of the conditions exactly.
+data Planted { blend: List<Int>, conditions: List<Condition> }
+
+// The weights are in thousandths too, and are as unlike as a feed's calcium and its energy.
+fn random_weights(edit rng: random.Rng, size: Size) -> List<Int> {
+  usual = [1, 20, 300, 650, 1000, 18_500, 1_400_000, 3_350_000, 8_800_000, 31_200_000]
+  List.filled_by(size, _ => if rng.chance(0.45) { 0 } else { usual[rng.below(usual.size)] })
+}
+
+fn thousandths(wholes: [Int]) -> List<F64> { wholes.map(whole => F64.from_decimal(whole, -3)) }
+
+fn level(weights: [Int], blend: [Int]) -> F64 {
+  F64.from_decimal(List.filled_by(blend.size, at => weights[at] * blend[at]).sum(), -6)
+}
+
+// Returns an equality, a floor or a ceiling that the blend is right on.
+fn through(edit rng: random.Rng, weights: [Int], blend: [Int]) -> Condition {
+  sum = level(weights, blend)
+  (low, high) = [(sum, sum), (sum, open), (-open, sum)][rng.below(3)]
+  between(thousandths(weights), low, high)
+}
+
+fn plant(edit rng: random.Rng) -> Planted {
+  size = rng.between(2, 5)
+  blend = List.filled_by(size, _ => 100 * rng.below(10))
+  total = F64.from_decimal(blend.sum(), -3)
+  var conditions: List<Condition> = [between(List.filled(size, 1.0), total, total)]
+  for at, amount in thousandths(blend) {
+    (low, high) = [(0.0, 1.0), (amount, amount), (amount, 1.0), (0.0, amount)][rng.below(4)]
+    conditions.push(limit(size, at, low, high))
+  }
+
+  for _ in 0..rng.between(1, 4) {
+    conditions.push(through(edit rng, random_weights(edit rng, size), blend))
+  }
+
+  Planted { blend, conditions }
+}
+
+// The clash is from 1 part in 10^12 to 1 in 10^6.
+fn check_clash(seed: Int) {
+  var rng = random.new(seed)
+  Planted { blend, conditions } = plant(edit rng)
+  wholes = random_weights(edit rng, blend.size)
+  (weights, sum) = (thousandths(wholes), level(wholes, blend))
+  if sum == 0.0 { return }
+
+  gap = sum * F64(10).pow(-6.0 - 6.0 * rng.float())
+  low = sum + gap * F64(rng.below(3)) / 2.0
+  var all = conditions + match rng.below(3) {
+    0 => [between(weights, low, low - gap)]
+    1 => [between(weights, low, open), between(weights, -open, low - gap)]
+    else => [between(weights, low, low), between(weights, low - gap, low - gap)]
+  }
+
+  // Nothing limits any spare ingredient.
+  spare = List.filled(rng.below(2), 0.0)
+  for edit condition in all { condition.weights += spare }
+  rng.shuffle(edit all)
+
+  region = stepped(region_of(all), blend.map(_ => if rng.chance(0.3) { 0.1 } else { 0.0 }))
+  named = named_as_empty(all, region, [1e-9, 1e-6, 1.0][rng.below(3)])
+
+  // The other conditions are all met by the blend, so they can't be the only ones to blame.
+  expect named.any(condition => condition.miss(thousandths(blend) + spare) > 0.25 * gap)
+  expect draw(region_of(named), 0) fails Refusal.empty(_)
+}
+
+test "a slight clash is empty whatever the other conditions, and those that are named do clash" {
+  set_time_limit(120s)
+  check_clash(each(0..1500))
+}
+
+test "so is one from any seed" (seed: Int) { check_clash(seed) }
+
+test "a clash isn't excused by another condition's large terms at a far corner" {
+  // The first condition holds the second amount at 0.1, and its terms are 0 at one end.
+  conditions = [
+    between([8800.0, 0.02, -8800.0, 0.0], 0.002, 0.002),
+    between([1.0, 0.0, -1.0, 0.0], 0.0, 0.0),
+    limit(4, 0, 0.0, 1.0),
+    limit(4, 3, 0.0, 1.0),
+    between(second, 335.000001, open),
+    between(second, -open, 335.0),
+  ]
+
+  expect draw(region_of(conditions), 2, each(1e-9, 1.0)) fails Refusal.empty([4, 5])
+}
+
+test "nor by large terms that the other conditions rule out" {
+  conditions = [
+    between([1.0, 0.0], -1e12, open),
+    between([1.0, -1.0], 1e-6, open),
+    between([1.0, -1.0], -open, 0.0),
+    between([0.0, 1.0], -1e13, open),
+    between([1.0, 1.0], 0.0, 1.0),
+  ]
+
+  region = region_of(conditions)
+  expect draw(region, 2, each(1e-9, 1.0)) fails Refusal.empty([1, 2])
+}
