@@ -6,7 +6,7 @@ None.
 ## Rules that must always hold
 1. Every blend that I get is on my steps, and meets all of my conditions within my tolerance.
 2. I get exactly as many blends as I asked for.
-3. I'm told that my conditions are empty only if no blend meets them, and unbounded only if an ingredient can go on without end. Neither kind is ever sampled, whatever my steps.
+3. I'm told that my conditions are empty only if no blend meets them, and unbounded only if an ingredient can go on without end. Neither kind is ever sampled, whatever my steps. Conditions that clash by more than touching are refused as empty, whatever my other conditions, their order and my tolerance.
 4. If only one blend is possible I'm told so, and if there are more I'm not. With steps, I'm told that nothing is weighable, that one blend is, or that more are, only when it's true. Otherwise I'm told that the matter couldn't be settled.
 5. The blends cover the whole region evenly, even if it's thin or my units differ wildly. No weighable blend is favored or left out for lying on a limit, or far from the others. If every ingredient has a step, no blend that's on my steps and meets my conditions is left out, however close a limit is.
 6. If the walks haven't covered the same ground, the measure of agreement shows it.
@@ -16,6 +16,7 @@ None.
 ## Other rules that a user would notice
 - The tolerance doesn't widen the region. It only bounds the rounding in the samples, so a large one neither fills an empty region, flattens a thin one nor makes another blend weighable.
 - The caller's numbers are taken to be uncertain by 1 part in 10^14 of a condition's terms. A gap or an overlap that's smaller than that counts as touching, so floors of 0.1 and 0.2 under a total of 0.3 give a single point. Such a region is sampled as flat, and sides that are that close to parallel count as parallel.
+- Conditions only touch if there's one point that misses none of them by more than that. So rounding in one condition can't excuse two others that clash. The terms may be measured wherever in the region they're largest, if the gap is within the tolerance or is slight beside the limits themselves.
 - A condition that only just touches doesn't fix an ingredient if closing its gap or overlap would take a long move, which is one that changes some condition's terms by a thousandth of their full size. Only a condition with a ceiling has a full size. So floors that add up to the total, but for rounding, may leave a trace ingredient free, and not give a single point.
 - If working with a tiny weight uses up the solver's 32 digits, the region is refused as `:beyond_precision`.
 - A point at which a weight times an amount overflows is taken to miss that condition by infinity, unless the condition has no limits. `contains` rejects it, and `sample` refuses it as `:beyond_precision`.

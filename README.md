@@ -126,6 +126,7 @@ On one core, 2,000 blends take about 0.02 s with 10 ingredients, 0.4 s with 30 a
 
 **Only tested:**
 - Telling empty, unbounded, single-point and larger regions apart, and the conditions or ingredient that a refusal names. These are compared with an exact model on random regions in wild units.
+- That a slight clash is refused as empty, down to 1 part in 10^12, whatever the other conditions, their order, the tolerance and the steps.
 - That good regions are sampled and not refused, including thin ones with hidden equalities, and ones with stray weights, long chains of ratios, or conditions that nearly repeat each other or only just hold.
 - That the samples are even. They're compared with known distributions and with rejection sampling.
 - That the warm-up makes a thin region round, and that more effort brings slow walks together.

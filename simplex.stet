@@ -1,5 +1,6 @@
 // The simplex method, which finds a corner of the region and how high each slack can go.
 
+import ./reconcile { reconcile }
 import ./refusal { Refusal }
 import ./tableau { Tableau }
 import ./region { Region }
@@ -42,6 +43,7 @@ pub fn find_corner(edit tableau: Tableau, tolerance: F64) fails Refusal {
   }
 
   tableau.check_equalities(tolerance)
+  reconcile(tableau)
 
   // This comes last, because a region with no points is empty even if nothing limits an edge.
   if tableau.free_edges().first() is some(edge) { fail unbounded_along(tableau, edge) }
@@ -55,7 +57,6 @@ pub fn maximize(edit tableau: Tableau, row: Size) fails Refusal {
   claim if succeeds { tableau.is_checked }
 
   climb(edit tableau, row, :peak)
-  tableau.excuse_near_misses()
 }
 
 // Moves to a corner where the row is as low as it can be.
@@ -66,6 +67,16 @@ pub fn minimize(edit tableau: Tableau, row: Size) fails Refusal {
   claim if succeeds { tableau.is_checked }
 
   climb(edit tableau, row, :trough)
+}
+
+// Raises the row to 0, or as near as the walls before it allow. Those have to be met already.
+pub fn meet(edit tableau: Tableau, row: Size) fails Refusal {
+  proved require row < tableau.row_count()
+
+  claim tableau.is_same_size(old tableau)
+  claim if succeeds { tableau.is_checked }
+
+  climb(edit tableau, row, :meet)
 }
 
 // The nearest wall is chosen so that a huge, idle limit never swamps the other numbers.
@@ -92,9 +103,9 @@ fn meet_wall(edit tableau: Tableau, row: Size, tolerance: F64) fails Refusal {
   claim tableau.is_same_size(old tableau)
   claim if succeeds { tableau.is_checked }
 
-  climb(edit tableau, row, :meet)
+  meet(edit tableau, row)
   if tableau.corner[row].high >= 0.0 { return }
-  if tableau.firm_peak(row) < 0.0 { tableau.note_miss(row, tolerance) }
+  if tableau.firm_peak(row) < 0.0 { tableau.check_miss(row, tolerance) }
 
   // If the region has any points, they touch this wall.
   tableau.flatten(row)
@@ -170,7 +181,6 @@ fn distance_to_zero(value: Wide, rate: Wide) -> Wide {
 fn unbounded_along(tableau: Tableau, edge: Size) -> Refusal fails Refusal {
   proved require edge < tableau.edges.size, tableau.is_checked
 
-  tableau.check_near_misses()
   amounts = tableau.firm_rates(edge)[..tableau.ingredient_count]
   ingredient = amounts.find_where(rate => rate != 0.0) else return :beyond_precision
   if tableau.is_endless(amounts) { :unbounded(ingredient) } else { :beyond_precision }

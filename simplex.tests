@@ -31,7 +31,7 @@ test "a miss by rounding isn't empty, but a slightly larger one is" {
 
   region.at_most([1.0, 1.0], 0.3 - 1e-13)
   expect first_corner(region, 1e-14) fails Refusal.empty(_)
-  expect first_corner(region, 1e-9).check_near_misses() fails Refusal.empty(_)
+  expect first_corner(region, 1e-9) fails Refusal.empty(_)
 }
 
 test "a clash with a squeezed ingredient names the conditions that squeeze it" {

@@ -9,7 +9,8 @@ import ./wide { Wide }
 pub const resolution = 1e-14
 
 // A slack is `constant` and `offset` plus the sum of its terms, each of which is an ingredient and
-// its weight. The offset holds the terms of any pinned amounts, and `pinned` is their total size.
+// its weight. The offset holds any loosening and the terms of any pinned amounts. `pinned` is the
+// total size of those terms.
 // `reach` is how large the condition's limits let its sum be, and says nothing unless it's above 0.
 // If the slack is held at 0, `play` is how far from that it could really be.
 pub data Slack {
@@ -86,6 +87,15 @@ pub fn Slack.pin(self, blend: [F64], places: [Size?]) -> Slack {
   }
 
   Slack { ..self, terms, offset, pinned }
+}
+
+pub fn Slack.negated(self) -> Slack {
+  claim every size: Size {
+    if @fits(size) { result.fits(size) }
+  }
+
+  terms = @terms.map(((ingredient, weight)) => (ingredient, -weight))
+  Slack { ..self, constant: -@constant, offset: @offset.negated(), terms }
 }
 
 // Returns the slack's value where all of the amounts are 0.

@@ -45,7 +45,6 @@ pub fn settle(edit tableau: Tableau, tolerance: F64) -> Extent fails Refusal {
     dimension = tableau.open_edges().size
     extent = measure(edit tableau, tolerance)
     if tableau.open_edges().size >= dimension {
-      tableau.check_near_misses()
       choose_narrow_edges(edit tableau, extent.peaks)
       check_walls(tableau, extent)
       return extent

@@ -24,15 +24,15 @@ const own_doubt_share = wide.cancellation / resolution
 // A move is more than rounding if it changes a condition's terms by this share of their full size.
 pub const far_share = 1e-3
 
+// A miss that's this many times its leeway is a clash, whatever has been forgiven before it.
+const clear_margin = 1e6
+
 // Each refinement wins back some 20 digits, so these cover the whole range of the floats.
 const max_refinements = 30
 
 // A direction that raises the row `owner` by 1, and leaves the other edges' owners alone. The edge
 // is free if its owner is an amount, open if that's a wall, and otherwise locked.
 pub data Edge { owner: Size, rates: List<Wide> }
-
-// A row that can't be met at the corner where it was tried, and the conditions that are to blame.
-data NearMiss { row: Size, conflict: List<Size> }
 
 pub type Tableau {
   pub readonly ingredient_count: Size,
@@ -47,7 +47,6 @@ pub type Tableau {
   slacks: List<Slack>,
   // For each flattened wall, the conditions that together leave it no room.
   squeezed_by: Map<Size, List<Size>> = Map(),
-  near_misses: List<NearMiss> = [],
   // Moving one of these ingredients by its step is more than rounding.
   steps: List<(Size, F64)> = [],
 }
@@ -58,7 +57,6 @@ pub type Tableau {
   }
   claim every row in 0..@ingredient_count { not @is_wall[row] }
   claim every slack in @slacks { slack.fits(@ingredient_count) }
-  claim every miss in @near_misses { miss.row < @corner.size }
   claim every step in @steps { step.0 < @ingredient_count }
 
 pub spec fn Tableau.has_slack(self, row: Int) -> Bool { @ingredient_count <= row < @corner.size }
@@ -322,11 +320,7 @@ fn Tableau.doubts_passed_by(
 
   claim if succeeds { result.size == vector.size }
 
-  var own_doubts = List.filled(@ingredient_count, 0.0)
-  for at, slack in @slacks {
-    own_doubts.push(slack.doubt(vector, @ingredient_count + at, is_point))
-  }
-
+  own_doubts = @own_doubts(vector, is_point)
   var doubts = copy own_doubts
   for at, edge in @edges {
     if own_doubts[edge.owner] == 0.0 { continue }
@@ -335,6 +329,19 @@ fn Tableau.doubts_passed_by(
   }
 
   if not doubts.all(doubt => doubt.is_finite()) { fail :beyond_precision }
+  doubts
+}
+
+fn Tableau.own_doubts(self, vector: [Wide], is_point: Bool) -> List<F64> {
+  proved require vector.size == @row_count()
+
+  claim result.size == vector.size
+
+  var doubts = List.filled(@ingredient_count, 0.0)
+  for at, slack in @slacks {
+    doubts.push(slack.doubt(vector, @ingredient_count + at, is_point))
+  }
+
   doubts
 }
 
@@ -488,7 +495,7 @@ pub fn Tableau.moves(self, edge: Size, row: Size) -> Bool fails Refusal {
 }
 
 // Returns the numbers of the row's own condition and of those that hold the row where it is.
-fn Tableau.conflict(self, row: Size) -> List<Size> fails Refusal {
+pub fn Tableau.conflict(self, row: Size) -> List<Size> fails Refusal {
   proved require @has_slack(row)
 
   holding = @edges_that_move(row, @edges_where(owner => owner >= @ingredient_count))
@@ -583,45 +590,74 @@ pub fn Tableau.remove_equalities(edit self) fails Refusal {
 }
 
 // Tests the equalities that the others decide.
-pub fn Tableau.check_equalities(edit self, tolerance: F64) fails Refusal {
+pub fn Tableau.check_equalities(self, tolerance: F64) fails Refusal {
   proved require @is_checked
 
-  claim @is_checked
-
   for row, value in @firm_corner() {
-    if @is_equality(row) and value != 0.0 { @note_miss(row, tolerance) }
+    if @is_equality(row) and value != 0.0 { @check_miss(row, tolerance) }
   }
 }
 
-// Refuses the region because the row can't be brought to 0, unless it's within the tolerance. Such
-// a miss may yet turn out to be rounding, at a corner where the row's terms are larger than here.
-pub fn Tableau.note_miss(edit self, row: Size, tolerance: F64) fails Refusal {
+// Refuses the region if a row that can't be brought to 0 clearly misses it. Any other miss may yet
+// turn out to be rounding, and has to be judged along with all of the rest.
+pub fn Tableau.check_miss(self, row: Size, tolerance: F64) fails Refusal {
   proved require @has_slack(row), @is_checked
 
-  claim @is_same_size(old self) and @is_checked
-
-  conflict = @conflict(row)
-  if @corner[row].high.abs() > tolerance { fail :empty(conflict) }
-  @near_misses.push(NearMiss { row, conflict })
+  leeway = @leeway(@corner, is_at_corner: true)[row]
+  if @corner[row].high.abs() > max(tolerance, clear_margin * leeway) { fail :empty(@conflict(row)) }
 }
 
-// Forgets the near misses that are no more than rounding at this corner.
-pub fn Tableau.excuse_near_misses(edit self) fails Refusal {
-  proved require @is_checked
+// Returns how far the corner is outside a row's side of its condition.
+pub fn Tableau.miss(self, row: Size) -> F64 {
+  proved require @has_slack(row)
 
-  claim @is_same_size(old self) and @is_checked
-
-  if @near_misses.is_empty() { return }
-  values = @firm_corner()
-  @near_misses.retain(miss => values[miss.row] != 0.0)
+  if @slack(row).is_equality { @corner[row].high.abs() } else { -@corner[row].high }
 }
 
-// Refuses the region if no corner has excused a near miss. This has to come before any other
-// verdict.
-pub fn Tableau.check_near_misses(self) fails Refusal {
-  proved require @is_checked
+// Returns the rounding in each row's own terms at the corner.
+pub fn Tableau.roundings(self) -> List<F64> {
+  claim result.size == @row_count()
 
-  if @near_misses.first() is some(miss) { fail :empty(miss.conflict) }
+  @own_doubts(@corner, is_point: true)
+}
+
+// Returns this corner with no edges locked and every slack a wall. Each equality gets a second row
+// at the end, which faces the other way. For each row, it also returns the one that it came from.
+pub fn Tableau.unlocked(self) -> (Tableau, List<Size>) {
+  claim result.0.ingredient_count == @ingredient_count and result.0.is_checked == @is_checked
+  claim result.1.size == result.0.row_count() and every row in result.1 { row < @row_count() }
+
+  rows = List<Size>.filled_by(@row_count(), row => row)
+  turned = rows.filter(row => @is_equality(row))
+  slacks = @slacks + turned.map(row => @slack(row).negated())
+  corner = @corner + turned.map(row => @corner[row].negated())
+  edges = @edges.map(edge => {
+    Edge { owner: edge.owner, rates: edge.rates + turned.map(row => edge.rates[row].negated()) }
+  })
+
+  is_wall = List.filled(@ingredient_count, false) + slacks.map(_ => true)
+  walls = slacks.map(slack => Slack { ..slack, is_equality: false })
+  (ingredient_count, is_checked) = (@ingredient_count, @is_checked)
+  (Tableau { ingredient_count, corner, edges, is_wall, is_checked, slacks: walls }, rows + turned)
+}
+
+// Moves a row's limit so that its slack grows by this much. If it owns an edge, the corner follows.
+pub fn Tableau.loosen(edit self, row: Size, amount: Wide) fails Refusal {
+  proved require @has_slack(row)
+
+  claim @is_same_size(old self)
+  claim if succeeds { @is_checked }
+
+  edit slack = @slacks[row - @ingredient_count]
+  slack.offset = slack.offset.plus(amount)
+  @corner[row] = @corner[row].plus(amount)
+  if @edges.first_where(edge => edge.owner == row) is some(edge) {
+    wide.subtract_multiple(edit @corner, amount, edge.rates)
+  }
+
+  if not is_finite(@corner) { fail :beyond_precision }
+  @is_checked = false
+  @check()
 }
 
 // Records that a wall's slack is at its peak here, and that the peak is 0. Every edge that would
