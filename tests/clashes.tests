@@ -63,6 +63,56 @@ test "a floor above a ceiling is empty, whatever the order, the tolerance and th
   expect named.count(given => given.weights == second) == clash.size
 }
 
+test "a floor that's equal to a ceiling leaves the others their room" {
+  conditions =
+    held_by_a_small_weight() + [between(second, 335.0, open), between(second, -open, 335.0)]
+  samples = draw(region_of(conditions), 2000)
+  expect samples.shape is :spread(spread) and spread.dimension == 1
+  expect samples.points.all(point => point[0].is_near(0.8, 1e-8) and point[1].is_near(0.1, 1e-8))
+  expect 900 <= samples.points.count(point => point[2] < 0.05) <= 1100
+}
+
+fn orders(conditions: [Condition]) -> List<List<Condition>> {
+  var found: List<List<Condition>> = [[]]
+  for condition in conditions {
+    found = found.flat_map(order => {
+      List.filled_by(order.size + 1, at => order[..at] + [condition] + order[at..])
+    })
+  }
+
+  found
+}
+
+fn expect_in_any_order(conditions: [Condition], blend: [F64]) {
+  for order in orders(conditions) {
+    :single_point(only) = draw(region_of(order), 1).shape else panic("{order} is a spread")
+    for at, amount in blend { expect only[at].is_near(amount, 1e-8) }
+  }
+}
+
+test "a blend that four conditions meet at is found in all 24 orders" {
+  conditions = [
+    between([8800.0, 0.02], 3520.012, 3520.012),
+    limit(2, 0, 0.4, 0.4),
+    between([1.0, 1.0], 1.0, 1.0),
+    between([0.65, 1400.0], 840.26, open),
+  ]
+
+  expect_in_any_order(conditions, [0.4, 0.6])
+}
+
+test "a small amount that a large total settles is found in all 120 orders" {
+  conditions = [
+    between([1.0, 1.0, 1.0], 1000.0, 1000.0),
+    limit(3, 0, 939.2, 939.2),
+    limit(3, 1, 0.72, 0.8),
+    limit(3, 2, 60.0, 60.0),
+    between([18.5, 31_200.0, 0.0], 42_335.2, open),
+  ]
+
+  expect_in_any_order(conditions, [939.2, 0.8, 60.0])
+}
+
 // The amounts are in thousandths. As decimals, the blend meets all of the conditions exactly.
 data Planted { blend: List<Int>, conditions: List<Condition> }
 
