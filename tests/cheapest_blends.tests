@@ -3,7 +3,7 @@
 
 import mixtures { Options, Refusal, Region, Samples }
 import random
-import ../shapes { stepped, tally }
+import ../shapes { box, stepped, tally }
 
 const margins = [0.0, 1e-12, 1e-11, 1e-10, 1e-9, 1e-8, 1e-7, 1e-6]
 
@@ -152,4 +152,14 @@ test "it does where they're too many to list too" {
   (floor, units) = each((0.0, 5), (500_000.0, 1), (500_000.0, 20))
   points = draw(unlistable(nearly_tied(floor, units, spare: 1)), 400).points
   expect tally(points.map(point => [point[1]])).size == units + 1
+}
+
+test "a filler in too many blends to list doesn't take up the margin, and miss the tolerance" {
+  var region = stepped(box([(0.0, 250.0), (0.0, 50.0), (0.0, 250.0), (0.0, 1.0)]), [50.0, 50.0])
+  region.exactly([1.0, 1.0, 1.0, 0.0], 250.0)
+  region.at_most([1.0, 1.0, 0.0, 0.0], 50.0)
+  region.at_most([107.4, 107.4, 190.88, 0.0], 43_546.0 + each(5e-10, 1e-9, 1.5e-9, 2e-9))
+  points = draw(unlistable(region), 100).points
+  expect tally(points.map(point => point[..2])).keys().sorted() == ["[0, 50]", "[50, 0]"]
+  expect points.all(point => point[2].is_near(200.0, 1e-11))
 }

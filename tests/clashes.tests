@@ -214,3 +214,52 @@ test "nor by large terms that the other conditions rule out" {
   region = region_of(conditions)
   expect draw(region, 2, each(1e-9, 1.0)) fails Refusal.empty([1, 2])
 }
+
+// No terms here are large enough for rounding an amount to miss the default tolerance.
+fn check_sampled(edit rng: random.Rng, take conditions: List<Condition>, steps: [F64]) {
+  rng.shuffle(edit conditions)
+  region = stepped(region_of(conditions), steps)
+  points = draw(region, 20).points
+  expect points.all(point => region.contains(point, 1e-9))
+}
+
+fn check_good(seed: Int) {
+  var rng = random.new(seed)
+  Planted { blend, conditions } = plant(edit rng)
+  has_steps = rng.chance(0.5)
+  steps = blend.map(_ => if has_steps and rng.chance(0.6) { 0.1 } else { 0.0 })
+  check_sampled(edit rng, conditions, steps)
+}
+
+test "conditions that meet at a blend are sampled at the default tolerance, in any order" {
+  set_time_limit(120s)
+  check_good(each(0..600))
+}
+
+test "so are those from any seed" (seed: Int) { check_good(seed) }
+
+test "so are conditions that nearly repeat the total, along with their difference" {
+  set_time_limit(120s)
+  var rng = random.new(each(0..150))
+  size = rng.between(3, 5)
+  (blend, ones) = (List.filled_by(size, _ => 100 * rng.between(1, 9)), List.filled(size, 1000))
+  var conditions = List.filled_by(size, at => limit(size, at, 0.0, 1.0))
+
+  grades = blend.map(_ => rng.below(10))
+  for weights in [ones, grades.map(grade => 3_350_000 + 20 * grade)] {
+    conditions.push(between(thousandths(weights), level(weights, blend), level(weights, blend)))
+  }
+
+  conditions.push(through(edit rng, grades.map(grade => 140_000 * grade), blend))
+  check_sampled(edit rng, conditions, [])
+}
+
+test "a trace ingredient doesn't carry a magnified miss past the tolerance" {
+  // As decimals, only a trace of 0 meets the ceiling.
+  var conditions = held_by_a_small_weight() + [between(second, 335.0, open)]
+  conditions.push(limit(4, 2, 0.0, F64(10).powi(-each(2..9))))
+  conditions.push(between([0.0, 3350.0, 0.02, 0.0], -open, 335.0))
+
+  var rng = random.new(each(0..4))
+  check_sampled(edit rng, conditions, [])
+}
