@@ -8,66 +8,113 @@ import ./simplex
 import ./tableau { Tableau }
 import ./wide { Wide }
 
-// Refuses the region as empty unless some point touches all of its conditions.
-pub fn reconcile(tableau: Tableau) fails Refusal {
+// Moves the region onto a point that touches all of its conditions, or else refuses it as empty.
+// Returns true if it moved, and the corner may then be just outside some walls.
+pub fn reconcile(edit tableau: Tableau, tolerance: F64) -> Bool fails Refusal {
   proved require tableau.is_checked
 
-  roundings = tableau.roundings()
-  if is_within(tableau, roundings) { return }
+  claim tableau.is_same_size(old tableau)
+  claim if succeeds { tableau.is_checked }
 
-  // The terms may be larger elsewhere in the region than at this corner.
-  _ = touching_point(tableau, roundings) catch :empty(_) {
-    touching_point(tableau, largest_roundings(tableau))
+  if is_sound(tableau, tolerance) { return false }
+
+  nearby = roughly_met(tableau)
+  var roundings = copy nearby.roundings(nearby.corner)[..tableau.row_count()]
+
+  // A miss that's within the tolerance may be rounding at some corner where the terms are larger.
+  point = touching_point(tableau, roundings, tolerance) catch :empty(_) {
+    largest = largest_roundings(nearby)
+    for row, edit rounding in roundings { rounding = max(rounding, min(largest[row], tolerance)) }
+    touching_point(tableau, roundings, tolerance)
   }
+
+  tableau.pass_through(point, roundings.map(rounding => allowance(rounding, tolerance)))
+  true
 }
 
-fn is_within(tableau: Tableau, allowances: [F64]) -> Bool {
-  proved require allowances.size == tableau.row_count()
+// Returns the miss that's harmless in a row. Half of the tolerance is kept for rounding the
+// amounts.
+pub fn allowance(rounding: F64, tolerance: F64) -> F64 { min(rounding, 0.5 * tolerance) }
 
+// Says whether the corner's misses are harmless, and stay so all through the region.
+fn is_sound(tableau: Tableau, tolerance: F64) -> Bool fails Refusal {
+  roundings = tableau.roundings(tableau.corner)
   for row in tableau.ingredient_count..tableau.row_count() {
-    if tableau.miss(row) > allowances[row] { return false }
+    if tableau.miss(tableau.corner, row) > allowance(roundings[row], tolerance) { return false }
+    if tableau.is_adrift(row) { return false }
   }
 
   true
+}
+
+// Returns the region with each wall loosened by whatever it misses by. The sizes of the terms are
+// measured there, since a corner can wander far outside a wall that has been flattened.
+fn roughly_met(given: Tableau) -> Tableau fails Refusal {
+  claim if succeeds { result.row_count() >= given.row_count() }
+
+  var tableau = given.unlocked().0
+  for row in tableau.ingredient_count..tableau.row_count() {
+    simplex.meet(edit tableau, row)
+    if tableau.corner[row].high < 0.0 { tableau.loosen(row, tableau.corner[row].negated()) }
+  }
+
+  tableau
 }
 
 // Returns the most rounding that each row has at any corner where a wall's slack peaks.
 fn largest_roundings(given: Tableau) -> List<F64> {
   claim result.size == given.row_count()
 
-  var tableau = copy given, largest = given.roundings()
-  for row in 0..given.row_count() {
+  var tableau = copy given, largest = given.roundings(given.corner)
+  for row in given.ingredient_count..given.row_count() {
     invariant tableau.is_same_size(given) and largest.size == given.row_count()
-
-    if not tableau.is_wall[row] { continue }
 
     // A clash makes the region empty, even if a climb would go on without end.
     simplex.maximize(edit tableau, row) catch _ { break }
-    for at, rounding in tableau.roundings() { largest[at] = max(largest[at], rounding) }
+    for at, rounding in tableau.roundings(tableau.corner) {
+      largest[at] = max(largest[at], rounding)
+    }
   }
 
   largest
 }
 
-// Loosens the walls, each by no more than its rounding, until some corner meets them all. A wall is
-// never tightened again, so if there's too little rounding left, no point touches them all.
-fn touching_point(given: Tableau, roundings: [F64]) -> List<Wide> fails Refusal {
-  proved require roundings.size == given.row_count(), given.is_checked
+// Returns a point that touches every condition, with misses as harmless as can be.
+fn touching_point(tableau: Tableau, roundings: [F64], tolerance: F64) -> List<Wide> fails Refusal {
+  proved require roundings.size == tableau.row_count(), tableau.is_checked
 
-  claim if succeeds { result.size == given.ingredient_count }
+  claim if succeeds { result.size == tableau.row_count() }
+
+  harmless = roundings.map(rounding => allowance(rounding, tolerance))
+  tolerable = roundings.map(rounding => min(rounding, tolerance))
+  for allowances in [harmless, tolerable] {
+    if allowances == roundings { break }
+    return point_within(tableau, allowances) catch :empty(_) { continue }
+  }
+
+  point_within(tableau, roundings)
+}
+
+// Loosens the walls, each by no more than its allowance, until some corner meets them all. A wall
+// is never tightened again, so if the allowances run out, there's no such point.
+fn point_within(given: Tableau, allowances: [F64]) -> List<Wide> fails Refusal {
+  proved require allowances.size == given.row_count(), given.is_checked
+
+  claim if succeeds { result.size == given.row_count() }
 
   (unlocked, sources) = given.unlocked()
-  var tableau = unlocked, unspent = sources.map(row => roundings[row])
+  limits = sources.map(row => allowances[row])
+  var tableau = unlocked, spent = sources.map(_ => wide.zero)
   for _ in 0..simplex.max_pivots_per_row * tableau.row_count() {
     invariant tableau.ingredient_count == given.ingredient_count
-    invariant unspent.size == tableau.row_count()
+    invariant spent.size == tableau.row_count() and limits.size == spent.size
 
     count = tableau.ingredient_count
     missed = tableau.corner[count..].find_where(slack => slack.high < 0.0)
-      else return tableau.corner[..count]
+      else return List.filled_by(given.row_count(), row => tableau.corner[row].minus(spent[row]))
     simplex.meet(edit tableau, count + missed)
     if tableau.corner[count + missed].high < 0.0 {
-      give_way(edit tableau, count + missed, edit unspent)
+      give_way(edit tableau, count + missed, limits, edit spent)
     }
   }
 
@@ -76,8 +123,9 @@ fn touching_point(given: Tableau, roundings: [F64]) -> List<Wide> fails Refusal 
 
 // The row is at its peak, and below 0. Loosens whichever wall can make up the most of that, since
 // it has to move least for the size of its terms.
-fn give_way(edit tableau: Tableau, row: Size, edit unspent: [F64]) fails Refusal {
-  proved require tableau.has_slack(row), unspent.size == tableau.row_count(), tableau.is_checked
+fn give_way(edit tableau: Tableau, row: Size, allowances: [F64], edit spent: [Wide]) fails Refusal {
+  proved require tableau.has_slack(row), tableau.is_checked
+  proved require allowances.size == tableau.row_count(), spent.size == allowances.size
 
   claim tableau.is_same_size(old tableau)
 
@@ -89,12 +137,14 @@ fn give_way(edit tableau: Tableau, row: Size, edit unspent: [F64]) fails Refusal
   }
 
   gap = tableau.corner[row].negated()
+  unspent = List.filled_by(spent.size, wall => max(0.0, allowances[wall] - spent[wall].high))
   gains = helpers.map(((wall, rate)) => rate.high * unspent[wall])
   if not (gap.high <= gains.sum()) { fail :empty(tableau.conflict(row)) }
 
-  (wall, rate) = helpers[gains.find_max_by(gain => gain) else 0]
+  (wall, rate) = helpers[gains.find_max_by(gain => gain) else panic("the row itself is a helper")]
   needed = gap.over(rate)
   amount = if needed.high < unspent[wall] { needed } else { Wide { high: unspent[wall] } }
-  unspent[wall] -= amount.high
+  spent[wall] = spent[wall].plus(amount)
   tableau.loosen(wall, amount)
+  tableau.check()
 }

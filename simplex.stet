@@ -38,12 +38,9 @@ pub fn find_corner(edit tableau: Tableau, tolerance: F64) fails Refusal {
 
   tableau.remove_equalities()
   for edge in tableau.free_edges() { move_to_nearest_wall(edit tableau, edge) }
-  for row in 0..tableau.row_count() {
-    if tableau.is_wall[row] { meet_wall(edit tableau, row, tolerance) }
-  }
-
+  meet_walls(edit tableau, tolerance)
   tableau.check_equalities(tolerance)
-  reconcile(tableau)
+  if reconcile(edit tableau, tolerance) { meet_walls(edit tableau, tolerance) }
 
   // This comes last, because a region with no points is empty even if nothing limits an edge.
   if tableau.free_edges().first() is some(edge) { fail unbounded_along(tableau, edge) }
@@ -95,6 +92,17 @@ fn move_to_nearest_wall(edit tableau: Tableau, edge: Size) fails Refusal {
   nearest = crossed.min_by(row => (tableau.corner[row].high / rates[row]).abs()) else return
   tableau.pivot(edge, nearest)
   tableau.check()
+}
+
+fn meet_walls(edit tableau: Tableau, tolerance: F64) fails Refusal {
+  proved require tableau.is_checked
+
+  claim tableau.is_same_size(old tableau)
+  claim if succeeds { tableau.is_checked }
+
+  for row in 0..tableau.row_count() {
+    if tableau.is_wall[row] { meet_wall(edit tableau, row, tolerance) }
+  }
 }
 
 fn meet_wall(edit tableau: Tableau, row: Size, tolerance: F64) fails Refusal {

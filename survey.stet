@@ -1,6 +1,7 @@
 // Finds a region's true dimension and a point well inside it, by maximizing each slack in turn.
 
 import ./frame { Frame, Vector }
+import ./reconcile { allowance }
 import ./refusal { Refusal }
 import ./region { Region }
 import ./simplex
@@ -43,8 +44,9 @@ pub fn settle(edit tableau: Tableau, tolerance: F64) -> Extent fails Refusal {
     decreases tableau.open_edges().size
 
     dimension = tableau.open_edges().size
-    extent = measure(edit tableau, tolerance)
+    var extent = measure(edit tableau, tolerance)
     if tableau.open_edges().size >= dimension {
+      choose_sharp_locks(edit tableau, edit extent, tolerance)
       choose_narrow_edges(edit tableau, extent.peaks)
       check_walls(tableau, extent)
       return extent
@@ -78,6 +80,52 @@ fn measure(edit tableau: Tableau, tolerance: F64) -> Extent fails Refusal {
   }
 
   Extent { center, peaks }
+}
+
+// A condition that the others decide should stay put all through the region, but it strays if it
+// magnifies their rounding. It then takes the place of the one that it magnifies most, which is
+// left to stray by far less.
+fn choose_sharp_locks(edit tableau: Tableau, edit extent: Extent, tolerance: F64) fails Refusal {
+  proved require extent.fits(tableau), tableau.is_checked
+
+  claim tableau.is_same_size(old tableau) and extent.fits(tableau)
+  claim if succeeds { tableau.is_checked }
+
+  allowances = tableau.roundings(extent.center).map(rounding => allowance(rounding, tolerance))
+  for _ in 0..simplex.max_pivots_per_row * tableau.row_count() + 1 {
+    (edge, row) = blunt_lock(tableau, extent, allowances) else return
+    tableau.take_over(edge, row)
+    distance = extent.center[row]
+    wide.subtract_multiple(edit extent.center, distance, tableau.edges[edge].rates)
+  }
+
+  fail :beyond_precision
+}
+
+// Returns a locked edge, and a row that strays too far and would be over twice as sharp a lock.
+fn blunt_lock(tableau: Tableau, extent: Extent, allowances: [F64]) -> (Size, Size)? {
+  proved require extent.fits(tableau), allowances.size == tableau.row_count()
+
+  claim if result is some((edge, row)) { edge < tableau.edges.size and tableau.has_slack(row) }
+
+  for row in tableau.ingredient_count..tableau.row_count() {
+    if tableau.is_wall[row] { continue }
+
+    var miss = tableau.miss(extent.center, row), bluntest: Size? = none
+    var most = 2.0 * allowances[row]
+    for at, edge in tableau.edges {
+      rate = edge.rates[row].high.abs()
+      if tableau.is_wall[edge.owner] {
+        miss += rate * extent.peaks[edge.owner]
+      } else if rate * allowances[edge.owner] > most {
+        (bluntest, most) = (at, rate * allowances[edge.owner])
+      }
+    }
+
+    if allowances[row] < miss <= most and bluntest is some(edge) { return (edge, row) }
+  }
+
+  none
 }
 
 // Pivots until no edge crosses another wall's whole range more than twice while it crosses its

@@ -607,25 +607,28 @@ pub fn Tableau.check_miss(self, row: Size, tolerance: F64) fails Refusal {
   if @corner[row].high.abs() > max(tolerance, clear_margin * leeway) { fail :empty(@conflict(row)) }
 }
 
-// Returns how far the corner is outside a row's side of its condition.
-pub fn Tableau.miss(self, row: Size) -> F64 {
-  proved require @has_slack(row)
+// Returns how far a point is outside a row's side of its condition.
+pub fn Tableau.miss(self, point: [Wide], row: Size) -> F64 {
+  proved require point.size == @row_count(), @has_slack(row)
 
-  if @slack(row).is_equality { @corner[row].high.abs() } else { -@corner[row].high }
+  if @slack(row).is_equality { point[row].high.abs() } else { -point[row].high }
 }
 
-// Returns the rounding in each row's own terms at the corner.
-pub fn Tableau.roundings(self) -> List<F64> {
+// Returns the rounding in each row's own terms at a point.
+pub fn Tableau.roundings(self, point: [Wide]) -> List<F64> {
+  proved require point.size == @row_count()
+
   claim result.size == @row_count()
 
-  @own_doubts(@corner, is_point: true)
+  @own_doubts(point, is_point: true)
 }
 
 // Returns this corner with no edges locked and every slack a wall. Each equality gets a second row
 // at the end, which faces the other way. For each row, it also returns the one that it came from.
 pub fn Tableau.unlocked(self) -> (Tableau, List<Size>) {
   claim result.0.ingredient_count == @ingredient_count and result.0.is_checked == @is_checked
-  claim result.1.size == result.0.row_count() and every row in result.1 { row < @row_count() }
+  claim result.1.size == result.0.row_count() >= @row_count()
+  claim every row in result.1 { row < @row_count() }
 
   rows = List<Size>.filled_by(@row_count(), row => row)
   turned = rows.filter(row => @is_equality(row))
@@ -646,7 +649,6 @@ pub fn Tableau.loosen(edit self, row: Size, amount: Wide) fails Refusal {
   proved require @has_slack(row)
 
   claim @is_same_size(old self)
-  claim if succeeds { @is_checked }
 
   edit slack = @slacks[row - @ingredient_count]
   slack.offset = slack.offset.plus(amount)
@@ -657,6 +659,53 @@ pub fn Tableau.loosen(edit self, row: Size, amount: Wide) fails Refusal {
 
   if not is_finite(@corner) { fail :beyond_precision }
   @is_checked = false
+}
+
+// Says whether a wall was flattened with some edge left open, which could take it ever further out.
+pub fn Tableau.is_adrift(self, row: Size) -> Bool fails Refusal {
+  proved require row < @row_count()
+
+  not @is_wall[row] and not @is_equality(row) and @open_edges().any(edge => @moves(edge, row))
+}
+
+// Moves the limits just far enough for the region to hold a point, whose slacks are measured from
+// where they are now. Every wall that was flattened is restored, so the corner may be outside some.
+pub fn Tableau.pass_through(edit self, point: [Wide], allowances: [F64]) fails Refusal {
+  proved require point.size == @row_count(), allowances.size == @row_count()
+
+  claim @is_same_size(old self)
+  claim if succeeds { @is_checked }
+
+  before = copy self
+  for row in @ingredient_count..@row_count() {
+    invariant @is_same_size(before)
+
+    if @is_equality(row) {
+      if not @edges.any(edge => edge.owner == row) { continue }
+      @loosen(row, point[row].negated())
+      @slacks[row - @ingredient_count].play = point[row].high.abs()
+      continue
+    }
+
+    // A wall that only just touches mustn't fix an ingredient that it takes a long move to change.
+    spare = if before.is_adrift(row) { Wide { high: allowances[row] } } else { wide.zero }
+    @loosen(row, if spare.is_below(point[row].negated()) { point[row].negated() } else { spare })
+    @is_wall[row] = true
+  }
+
+  @squeezed_by = Map()
+  @check()
+}
+
+// Lets a row that's no wall own a locked edge in place of its present owner, and stay at 0.
+pub fn Tableau.take_over(edit self, edge: Size, row: Size) fails Refusal {
+  proved require edge < @edges.size, @has_slack(row)
+
+  claim @is_same_size(old self) and @is_wall == old @is_wall
+  claim if succeeds { @is_checked }
+
+  @slacks[row - @ingredient_count].play = @plays()[row] + @corner[row].high.abs()
+  @pivot(edge, row)
   @check()
 }
 

@@ -263,3 +263,42 @@ test "a trace ingredient doesn't carry a magnified miss past the tolerance" {
   var rng = random.new(each(0..4))
   check_sampled(edit rng, conditions, [])
 }
+
+test "a wall that's forgiven for a trace ingredient's sake still holds the others" {
+  conditions = [
+    limit(5, 4, 0.0, 0.2),
+    between([0.0, 0.0, 31_200.0, 18.5, -1400.0], 18_440.0, open),
+    limit(5, 2, 0.6, 0.6),
+    between([0.0, 8800.0, 31_200.0, 0.0, 2.0], 19_600.4, 19_600.4),
+    limit(5, 3, 0.0, 1.0),
+    between([1.0, 1.0, 1.0, 1.0, 1.0], 0.900000001, 0.900000001),
+    limit(5, 1, 0.09, 0.1),
+    limit(5, 0, 0.0, 1e-9),
+  ]
+
+  expect draw(region_of(conditions), 20).points.all(point => point[4].is_near(0.2, 1e-8))
+}
+
+test "a corner that wanders past a forgiven wall doesn't make a clash look like rounding" {
+  conditions = [
+    limit(3, 2, 0.0, 100.0),
+    between([0.001, 0.3, 18.5], 0.090003, open),
+    between([0.0, 0.02, 3350.0], 2e-7, 1.9999999999612836e-7),
+    between([0.0, -46.0, 3350.0], -0.00046, open),
+    limit(3, 0, 90.0, 100.0),
+    between([46.0, 0.02, 0.0], 4140.0000002, 4140.0000002),
+    limit(3, 1, 1e-5, 1e-4),
+    between([1.0, 1.0, 1.0], 90.00001, 90.00001),
+  ]
+
+  expect draw(region_of(conditions), 2, 1e-6) fails Refusal.empty([2])
+}
+
+test "large terms at a far corner don't excuse a gap that's over the tolerance" {
+  conditions = [
+    limit(2, 0, 0.0, 1e9),
+    limit(2, 1, 0.0, 1e9),
+    between([1.0, -1.0], 335.0, 334.999999),
+  ]
+  expect draw(region_of(conditions), 2) fails Refusal.empty([2])
+}
