@@ -9,7 +9,11 @@ import ./step { Room, Span }
 import ./survey { Extent, frame_of, settle }
 import ./tableau { Tableau }
 
-pub type Chart { pub readonly tableau: Tableau, pub readonly extent: Extent }
+pub type Chart {
+  pub readonly tableau: Tableau,
+  pub readonly extent: Extent,
+  pub readonly tolerance: F64,
+}
   claim @extent.fits(@tableau) and @tableau.is_checked
 
 // This refuses the conditions just as `survey` does. The steps only keep it from flattening a part
@@ -20,7 +24,7 @@ pub fn Chart.new(region: Region, tolerance: F64) -> Chart fails Refusal {
   var tableau = simplex.first_corner(region, tolerance)
   tableau.heed_steps(region)
   extent = settle(edit tableau, tolerance)
-  Chart { tableau, extent }
+  Chart { tableau, extent, tolerance }
 }
 
 // Charts what these slacks leave of a surveyed region with `count` ingredients, unless that's
@@ -39,7 +43,7 @@ pub fn Chart.of(count: Size, take slacks: List<Slack>, tolerance: F64) -> Chart?
     fail :beyond_precision
   }
 
-  Chart { tableau, extent }
+  Chart { tableau, extent, tolerance }
 }
 
 // Charts the part of the region in which each stepped amount is in its span, unless that's empty.

@@ -4,9 +4,11 @@
 import math
 import ./chart { Chart, is_vector_of }
 import ./frame { Vector, have_same_sizes }
+import ./reconcile { allowance }
 import ./refusal { Refusal }
 import ./region { Condition, Region }
 import ./slack { resolution }
+import ./slicer { Slicer }
 import ./step { Span, Step }
 import ./survey { max_error, vector_of }
 import ./tableau { Tableau }
@@ -28,9 +30,11 @@ pub type Grid {
   // Each leader owns a free edge, and each slide is an open one.
   pub readonly tableau: Tableau,
   peaks: List<F64>,
+  slicer: Slicer,
+  tolerance: F64,
 }
   claim @spans.size == @region.ingredient_count and @spans.size == @tableau.ingredient_count
-  claim @peaks.size == @tableau.row_count()
+  claim @peaks.size == @tableau.row_count() and @slicer.places.size == @spans.size
   claim every leader in @leaders {
     leader.ingredient < @spans.size and is_vector_of(leader.direction, @tableau)
   }
@@ -64,7 +68,8 @@ pub fn Grid.new(region: Region, spans: [Span], chart: Chart) -> Grid fails Refus
     vector_of(tableau, peaks, tableau.edges[at].rates, peaks[tableau.edges[at].owner])
   })
 
-  Grid { leaders, slides, region, spans, tableau, peaks }
+  (slicer, tolerance) = (Slicer.new(region), chart.tolerance)
+  Grid { leaders, slides, region, spans, tableau, peaks, slicer, tolerance }
 }
 
 // Returns the open edge that moves an ingredient furthest while it crosses the region, if any does.
@@ -131,7 +136,18 @@ pub fn Grid.blend_at(self, point: Vector) -> List<F64>? fails Refusal {
     }
   }
 
-  if @region.conditions.all(condition => touches(blend, doubts, condition)) { blend } else { none }
+  var is_strained = false
+  for condition in @region.conditions {
+    (miss, rounding) = (condition.miss(blend), rounding_in(condition, blend))
+    inherited =
+      math.sum_of_pairs(condition.weights, doubts, (weight, doubt) => weight.abs() * doubt)
+    if not (miss <= rounding + inherited) { return none }
+    if miss > allowance(rounding, @tolerance) { is_strained = true }
+  }
+
+  // The fillers were worked out before the followers were put on their steps.
+  has_fillers = @slicer.count > 0 and @slides.is_empty()
+  if is_strained and has_fillers { @slicer.point(blend, @tolerance) } else { blend }
 }
 
 fn Grid.rows_at(self, point: Vector) -> List<Wide> {
@@ -155,12 +171,11 @@ fn Grid.rows_at(self, point: Vector) -> List<Wide> {
   rows
 }
 
-// Says whether rounding, with that in the amounts themselves, can explain any miss.
-fn touches(blend: [F64], doubts: [F64], condition: Condition) -> Bool {
-  proved require blend.size == condition.weights.size, blend.size == doubts.size
+// Returns the miss that rounding in a condition's own terms can explain.
+fn rounding_in(condition: Condition, blend: [F64]) -> F64 {
+  proved require blend.size == condition.weights.size
 
   weights = condition.weights
   terms = math.sum_of_pairs(weights, blend, (weight, amount) => (weight * amount).abs())
-  inherited = math.sum_of_pairs(weights, doubts, (weight, doubt) => weight.abs() * doubt)
-  condition.miss(blend) <= resolution * (terms + math.dot(weights, blend).abs()) + inherited
+  resolution * (terms + math.dot(weights, blend).abs())
 }

@@ -56,14 +56,14 @@ pub fn Slicer.frame(self, chart: Chart, choice: [F64]) -> Frame fails Refusal {
   Frame.new(@placed(part.origin, choice), axes)
 }
 
-// Returns the blend that a choice leaves, if it leaves just one.
+// Returns the middle of what a choice leaves, unless that's nothing. It's for choices that settle
+// the whole blend.
 pub fn Slicer.point(self, choice: [F64], tolerance: F64) -> List<F64>? fails Refusal {
   proved require choice.size == @places.size
 
   claim if succeeds and result is some(blend) { blend.size == choice.size }
 
-  frame = @frame(try @chart(choice, tolerance), choice)
-  if frame.dimension() == 0 { frame.origin.amounts } else { none }
+  @frame(try @chart(choice, tolerance), choice).origin.amounts
 }
 
 fn Slicer.placed(self, vector: Vector, stepped: [F64]) -> Vector {

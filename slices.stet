@@ -45,7 +45,7 @@ pub fn largest(region: Region, choices: [List<F64>], tolerance: F64) -> List<Sli
   slices
 }
 
-// Returns the one blend that each choice leaves, or none if some choice doesn't leave just one.
+// Returns the blend that each choice settles, or none if some choice leaves no blend.
 pub fn points(region: Region, choices: [List<F64>], tolerance: F64) -> List<List<F64>>?
     fails Refusal {
   proved require every choice in choices { choice.size == region.ingredient_count }
