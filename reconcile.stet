@@ -132,6 +132,8 @@ fn give_way(edit tableau: Tableau, row: Size, allowances: [F64], edit spent: [Wi
   // Each of these walls raises the row at this rate as it's loosened.
   var helpers: List<(Size, Wide)> = [(row, wide.one)]
   for at in tableau.open_edges() {
+    invariant helpers.size > 0 and every helper in helpers { tableau.has_slack(helper.0) }
+
     edge = tableau.edges[at]
     if tableau.moves(at, row) { helpers.push((edge.owner, edge.rates[row].negated())) }
   }
