@@ -139,6 +139,7 @@ On one core, 2,000 blends take about 0.02 s with 10 ingredients, 0.4 s with 30 a
 - When it gives up on steps, and that `effort` multiplies the jumps between rounded blends.
 - That `no_repeats` favors no blend in any place, that it can give every blend, and the number in a refusal for too few. These are compared with known shares, and with the model that tries every combination.
 - The default options.
+- That the command above adds the package with no errors, and that the example then runs and can be released. slow/install.sh tests that, and takes too long for `stet test` to run it.
 
 **A known weakness:** write 0 for a weight that should be 0, since a stray one such as 1e-17 is taken as it stands.
 - It counts in full in a condition that has no other room. If `x` is fixed at 1 and `y` can't be negative, then `x + 1e-17 y <= 1` holds `y` at 0, with no warning.

@@ -25,7 +25,7 @@ pub fn Frame.dimension(self) -> Size { @axes.size }
 
 // Returns the point that has these coordinates.
 pub fn Frame.point(self, coordinates: [F64]) -> Vector {
-  require coordinates.size == @axes.size
+  proved require coordinates.size == @axes.size
 
   claim have_same_sizes(result, @origin)
 

@@ -24,6 +24,8 @@ pub fn Quota.check(self, total: Size) fails Refusal {
 
 // Returns all of the draws, since the walks' agreement has to be measured with the repeats in.
 // `blend_of` gives a draw as the caller would get it, since different draws can round to one blend.
+// `stet add` can't prove a guard in either closure from what earlier draws did, so leave any such
+// guard to a function with a `proved require`.
 pub fn Quota.fill(
   self,
   draw: fn(Turns) -> List<F64> fails Refusal,

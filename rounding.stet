@@ -3,6 +3,7 @@
 // between those blends, so none is out of reach.
 
 import random
+import ./agreement { Turns }
 import ./cell { Cell }
 import ./chart { is_vector_of }
 import ./frame { Frame }
@@ -63,7 +64,7 @@ pub fn draw(
 
         // After the trial, it would take a chance of about 1 in 10^40 to use these up.
         var tries: Size = trial_blends * max_tries_per_blend
-        blend = ground.next_blend(edit walks[turn % walks.size], sweeps, edit tries, edit rng)
+        blend = ground.next_blend(edit walks, turn, sweeps, edit tries, edit rng)
       }
 
       blend
@@ -104,7 +105,7 @@ fn trial(ground: Ground, edit walks: [Walk], edit rng: random.Rng) -> F64 fails 
   for turn in 0..blends {
     tries = min(tries + max_tries_per_blend, trial_blends * max_tries_per_blend)
     before = tries
-    _ = ground.next_blend(edit walks[turn % walks.size], 1, edit tries, edit rng)
+    _ = ground.next_blend(edit walks, turn, 1, edit tries, edit rng)
     used += F64(before - tries)
   }
 
@@ -117,16 +118,18 @@ type Ground { frame: Frame, cell: Cell, grid: Grid }
 
 fn Ground.next_blend(
   self,
-  edit walk: Walk,
+  edit walks: [Walk],
+  turn: Turns,
   sweeps: Int,
   edit tries: Size,
   edit rng: random.Rng,
 ) -> List<F64> fails Refusal {
-  proved require walk.fits(@frame)
+  proved require walks.size > 0, every walk in walks { walk.fits(@frame) }
 
-  claim walk.fits(@frame)
+  claim every walk in walks { walk.fits(@frame) }
   claim if succeeds { result.size == @grid.tableau.ingredient_count }
 
+  edit walk = walks[turn % walks.size]
   while tries > 0 {
     tries -= 1
     walk.advance(@frame, sweeps, edit rng)
