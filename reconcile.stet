@@ -22,7 +22,9 @@ pub fn reconcile(edit tableau: Tableau, tolerance: F64) -> Bool fails Refusal {
   var roundings = copy nearby.roundings(nearby.corner)[..tableau.row_count()]
 
   // A miss that's within the tolerance may be rounding at some corner where the terms are larger.
+  // Visiting the corners is slow, so any clash that none of them could excuse is refused first.
   point = touching_point(tableau, roundings, tolerance) catch :empty(_) {
+    _ = point_within(tableau, roundings.map(rounding => max(rounding, tolerance)))
     largest = largest_roundings(nearby)
     for row, edit rounding in roundings { rounding = max(rounding, min(largest[row], tolerance)) }
     touching_point(tableau, roundings, tolerance)
