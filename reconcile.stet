@@ -114,9 +114,15 @@ fn point_within(given: Tableau, allowances: [F64]) -> List<Wide> fails Refusal {
     count = tableau.ingredient_count
     missed = tableau.corner[count..].find_where(slack => slack.high < 0.0)
       else return List.filled_by(given.row_count(), row => tableau.corner[row].minus(spent[row]))
-    simplex.meet(edit tableau, count + missed)
-    if tableau.corner[count + missed].high < 0.0 {
-      give_way(edit tableau, count + missed, limits, edit spent)
+    row = count + missed
+
+    // Climbing out of a harmless miss could only trade it for another, and so on without end.
+    gap = tableau.corner[row].negated()
+    if gap.high + spent[row].high <= limits[row] {
+      spend(edit tableau, row, gap, edit spent)
+    } else {
+      simplex.meet(edit tableau, row)
+      if tableau.corner[row].high < 0.0 { give_way(edit tableau, row, limits, edit spent) }
     }
   }
 
@@ -148,6 +154,14 @@ fn give_way(edit tableau: Tableau, row: Size, allowances: [F64], edit spent: [Wi
   (wall, rate) = helpers[gains.find_max_by(gain => gain) else panic("the row itself is a helper")]
   needed = gap.over(rate)
   amount = if needed.high < unspent[wall] { needed } else { Wide { high: unspent[wall] } }
+  spend(edit tableau, wall, amount, edit spent)
+}
+
+fn spend(edit tableau: Tableau, wall: Size, amount: Wide, edit spent: [Wide]) fails Refusal {
+  proved require tableau.has_slack(wall), spent.size == tableau.row_count()
+
+  claim tableau.is_same_size(old tableau)
+
   spent[wall] = spent[wall].plus(amount)
   tableau.loosen(wall, amount)
   tableau.check()

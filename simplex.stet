@@ -38,9 +38,17 @@ pub fn find_corner(edit tableau: Tableau, tolerance: F64) fails Refusal {
 
   tableau.remove_equalities()
   for edge in tableau.free_edges() { move_to_nearest_wall(edit tableau, edge) }
-  meet_walls(edit tableau, tolerance)
-  tableau.check_equalities(tolerance)
-  if reconcile(edit tableau, tolerance) { meet_walls(edit tableau, tolerance) }
+
+  // If the digits run out before a miss has been excused, then it stands.
+  has_moved = {
+    meet_walls(edit tableau, tolerance)
+    tableau.check_equalities(tolerance)
+    reconcile(edit tableau, tolerance)
+  } catch :beyond_precision {
+    fail if tableau.suspects is some(clash) { Refusal.empty(clash) } else { :beyond_precision }
+  }
+
+  if has_moved { meet_walls(edit tableau, tolerance) }
 
   // This comes last, because a region with no points is empty even if nothing limits an edge.
   if tableau.free_edges().first() is some(edge) { fail unbounded_along(tableau, edge) }

@@ -113,7 +113,13 @@ pub fn Slack.errors(self, vector: [Wide], row: Size, is_point: Bool) -> Errors {
   proved require row < vector.size, @fits(vector.size)
 
   var afresh = if is_point { @constant + @offset.high } else { 0.0 }
-  var rounding = if is_point { resolution * @constant.abs() + resolution * @pinned } else { 0.0 }
+  offset_size = max(@pinned, @offset.high.abs())
+  var rounding = if is_point {
+    resolution * @constant.abs() + resolution * offset_size
+  } else {
+    0.0
+  }
+
   for (ingredient, weight) in @terms {
     term = weight * vector[ingredient].high
     afresh += term

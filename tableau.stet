@@ -44,6 +44,8 @@ pub type Tableau {
   // Nothing has drifted from the caller's numbers. A pivot puts that in doubt, since a single one
   // can use up all of our digits, so `check` has to come between a pivot and any verdict.
   pub readonly is_checked: Bool = true,
+  // The conditions to blame for the first miss that rounding couldn't explain where it was found.
+  pub readonly suspects: List<Size>? = none,
   slacks: List<Slack>,
   // For each flattened wall, the conditions that together leave it no room.
   squeezed_by: Map<Size, List<Size>> = Map(),
@@ -590,8 +592,10 @@ pub fn Tableau.remove_equalities(edit self) fails Refusal {
 }
 
 // Tests the equalities that the others decide.
-pub fn Tableau.check_equalities(self, tolerance: F64) fails Refusal {
+pub fn Tableau.check_equalities(edit self, tolerance: F64) fails Refusal {
   proved require @is_checked
+
+  claim @is_same_size(old self) and @is_checked
 
   for row, value in @firm_corner() {
     if @is_equality(row) and value != 0.0 { @check_miss(row, tolerance) }
@@ -600,11 +604,14 @@ pub fn Tableau.check_equalities(self, tolerance: F64) fails Refusal {
 
 // Refuses the region if a row that can't be brought to 0 clearly misses it. Any other miss may yet
 // turn out to be rounding, and has to be judged along with all of the rest.
-pub fn Tableau.check_miss(self, row: Size, tolerance: F64) fails Refusal {
+pub fn Tableau.check_miss(edit self, row: Size, tolerance: F64) fails Refusal {
   proved require @has_slack(row), @is_checked
 
-  leeway = @leeway(@corner, is_at_corner: true)[row]
-  if @corner[row].high.abs() > max(tolerance, clear_margin * leeway) { fail :empty(@conflict(row)) }
+  claim @is_same_size(old self) and @is_checked
+
+  (miss, leeway) = (@corner[row].high.abs(), @leeway(@corner, is_at_corner: true)[row])
+  if miss > max(tolerance, clear_margin * leeway) { fail :empty(@conflict(row)) }
+  if miss > leeway and @suspects is none { @suspects = @conflict(row) }
 }
 
 // Returns how far a point is outside a row's side of its condition.

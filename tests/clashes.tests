@@ -302,3 +302,30 @@ test "large terms at a far corner don't excuse a gap that's over the tolerance" 
   ]
   expect draw(region_of(conditions), 2) fails Refusal.empty([2])
 }
+
+test "a stray weight doesn't keep a clash from being called empty" {
+  conditions = [
+    limit(3, 1, 0.0, 1.0),
+    between([1400.0, 0.0, 0.0], -open, 420.0),
+    between([46.0, 0.001, 6.042292718657194e-18], 13.8005, 13.8005),
+    between([46.0, 0.001, 0.0], -open, 13.8004995243905),
+    limit(3, 0, 0.3, 1.0),
+    limit(3, 2, 0.18, 0.2),
+    between([1.0, 1.0, 1.0], 1.0, 1.0),
+  ]
+
+  expect draw(region_of(conditions), 2, 1e-6) fails Refusal.empty(_)
+}
+
+test "nor does it get a good region refused, by trading one harmless miss for another" {
+  conditions = [
+    between([0.0, 0.65], -open, 0.455),
+    between([1.0, 1.9710274181175183e-19], 0.0, 0.3),
+    between([0.65, 0.0], 0.195, 0.195),
+    limit(2, 1, 0.0, 1.0),
+    between([8800.0, 1.0], 2640.7, 2640.7),
+    between([1.0, 1.0], 1.0, 1.0),
+  ]
+
+  expect draw(region_of(conditions), 1).shape is :single_point(only) and only[1].is_near(0.7, 1e-8)
+}
