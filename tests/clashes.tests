@@ -329,3 +329,18 @@ test "nor does it get a good region refused, by trading one harmless miss for an
 
   expect draw(region_of(conditions), 1).shape is :single_point(only) and only[1].is_near(0.7, 1e-8)
 }
+
+test "nor does it carry the corner so far that a clash looks like rounding" {
+  conditions = [
+    between([8800.0, 31_200.0, 1.8734239055559558e-17], -open, 12_399.999999969834),
+    limit(3, 1, 0.2, 0.2),
+    between([0.3, 0.0, 0.0], 0.21, 0.21),
+    between([1.0, -9.985601766455182e-20, 0.0], 0.0, 0.7),
+    limit(3, 2, 0.0, 1.0),
+    between([46.0, 1400.0, -8.080515034955701e-17], 312.2, 312.2),
+    between([8800.0, 31_200.0, 0.0], 12_400.0, open),
+    between([1.0, 1.0, 1.0], 1.0, 1.0),
+  ]
+
+  expect draw(region_of(conditions), 2, 1e-6) fails Refusal.empty(_)
+}
