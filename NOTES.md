@@ -1,7 +1,7 @@
 # Notes
 
 ## Open questions about the spec
-None.
+- **What if a stray weight such as 1e-17 keeps the solver from confirming a clash?** Rule 3 asks for `:empty` whatever the other conditions, but also for `:empty` only when it's true. Such a region is refused as `:beyond_precision`, and is never sampled. README.md says how often.
 
 ## Rules that must always hold
 1. Every blend that I get is on my steps, and meets all of my conditions within my tolerance.
@@ -17,7 +17,8 @@ None.
 - The tolerance doesn't widen the region. It only bounds the rounding in the samples, so a large one neither fills an empty region, flattens a thin one nor makes another blend weighable.
 - The caller's numbers are taken to be uncertain by 1 part in 10^14 of a condition's terms. A gap or an overlap that's smaller than that counts as touching, so floors of 0.1 and 0.2 under a total of 0.3 give a single point. Such a region is sampled as flat, and sides that are that close to parallel count as parallel.
 - Conditions only touch if there's one point that misses none of them by more than that. So rounding in one condition can't excuse two others that clash. For a gap that's within the tolerance, the terms are measured wherever in the region they're largest.
-- A condition that only just touches doesn't fix an ingredient if closing its gap or overlap would take a long move, which is one that changes some condition's terms by a thousandth of their full size. Only a condition with a ceiling has a full size. So floors that add up to the total, but for rounding, may leave a trace ingredient free, and not give a single point.
+- Where conditions only touch, the gap is put on whichever of them it's smallest beside, and is kept within half the tolerance if it can be.
+- A condition that only just touches doesn't fix an ingredient if closing its gap or overlap would take a long move, which is one that changes some condition's terms by a thousandth of their full size. Only a condition with a ceiling has a full size. So floors that add up to the total, but for rounding, may leave a trace ingredient free, and not give a single point. The ingredient is only free as far as that condition still touches.
 - If working with a tiny weight uses up the solver's 32 digits, the region is refused as `:beyond_precision`.
 - A point at which a weight times an amount overflows is taken to miss that condition by infinity, unless the condition has no limits. `contains` rejects it, and `sample` refuses it as `:beyond_precision`.
 - A region with no points is empty, even if nothing limits some ingredient. Limits that are the wrong way round make it empty, and aren't an invalid condition.

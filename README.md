@@ -57,12 +57,20 @@ It fails with a `Refusal`, which prints as a sentence:
 |-|-|
 | `:empty(conditions)` | No point meets all of these conditions. |
 | `:unbounded(ingredient)` | There are points, but this amount can rise or fall without end. |
-| `:tolerance_too_tight(Miss { condition, amount })` | Rounding to floats misses a condition by this much. An equality whose terms are in the millions may need a larger tolerance than the default. |
+| `:tolerance_too_tight(Miss { condition, amount })` | Rounding to floats misses a condition by this much. An equality whose terms are in the millions may need a larger tolerance than the default. See below. |
 | `:beyond_precision` | The numbers are too extreme for floats, as when a range overflows, or a stray weight is tiny beside its neighbors. |
 | `:none_weighable` | Some blends meet the conditions, but the steps rule them all out. |
 | `:unsettled` | It gave up on finding weighable blends. There may be none, one or many. |
 | `:too_few_blends(total)` | You asked for no repeats, and for more blends than the `total` that there are. |
 | `:too_few_found(found)` | You asked for no repeats, and it gave up after finding this many different blends. There may be more. |
+
+### Good regions that are still refused
+Conditions that only touch aren't empty, and whatever they miss each other by is put where it does least harm. So the order of your conditions shouldn't matter, and nor should a small weight beside a large one. These regions can still be refused as `:tolerance_too_tight`:
+- A condition that has no room, and whose terms are so large that rounding a blend's own amounts can miss it. At the default tolerance, that takes terms in the millions.
+- Conditions that touch, or a weighable blend that touches a limit, but with a gap of more than the tolerance. That takes terms of over 50,000 at the default.
+- Rarely, a region with too many blends to list, in which the ingredients with no step still have room to move, and a nearly tied price or a small weight settles a stepped amount.
+
+A region can also be refused as `:beyond_precision` if it rests on the 14th digit of its weights, as with prices that differ only there, or if a chain of unlike weights magnifies rounding by about 10^12. For stray weights, see the end of this page.
 
 ## Steps
 `region.step(ingredient, 0.005)` keeps an amount to whole multiples of 0.005, counted from 0. Ingredients without a step take any amount. A later step replaces an earlier one, and steps take no condition numbers. The call fails with `InvalidCondition` if the ingredient is unknown, or the step isn't a finite number above 0.
@@ -92,7 +100,7 @@ Where the blends can be listed, as above, it knows how many there are and can gi
 Blends that are too many to list take up to twice as long each with no repeats. Asking for nearly all of those takes 10 to 15 draws for each, and asking for too many about 30, all of which are kept in memory. Giving up on a broiler feed after finding 541 blends took 11 s.
 
 ## How it works
-A simplex method in 32-digit arithmetic removes the directions that equalities fix, including equalities that are hidden in inequalities, and works its numbers out afresh whenever they drift from yours. It then finds the corner furthest from each wall, and starts from their mean. In the warm-up, the walks measure the region's covariance and rescale it until it's round. After that, each hit-and-run jump lands evenly on a random line, which is either in any direction or along a rescaled axis.
+A simplex method in 32-digit arithmetic removes the directions that equalities fix, including equalities that are hidden in inequalities, and works its numbers out afresh whenever they drift from yours. If conditions miss each other by a hair, it looks for one point that's within the rounding of them all. It then finds the corner furthest from each wall, and starts from their mean. In the warm-up, the walks measure the region's covariance and rescale it until it's round. After that, each hit-and-run jump lands evenly on a random line, which is either in any direction or along a rescaled axis.
 
 With steps, blends are drawn independently from their list if there is one, and `effort` then changes nothing. Otherwise the walks roam a region that's widened so that the same volume rounds to every weighable blend, even one that's on a limit or far from the rest.
 
@@ -116,11 +124,11 @@ On one core, 2,000 blends take about 0.02 s with 10 ingredients, 0.4 s with 30 a
 - Every stepped amount of a sample is exactly a multiple, and with steps a spread is only reported if two different blends were drawn. It's proved that nothing skips these checks either.
 - Before the solver says that your conditions are empty, unbounded, a single point or larger, its numbers are compared with yours. If they've drifted they're mended, or else the call is refused. It's proved that none of those four verdicts skips this check.
 - A region is called empty or flat only if the weights of the conditions to blame cancel each other, and unbounded only if some direction meets every condition, in each case to a millionth.
-- The solver's walls are still where you put them, to a millionth of their range, or else the call is refused.
+- The solver's walls are still where you put them, to a millionth of their range, or else the call is refused. That leaves out any move that was made for conditions which only touch.
 
 **Where the proofs stop:**
 - Nothing proves that a verdict or a refusal is right. The proofs would still hold if it refused every region, always gave up on steps, or always found too few blends for `no_repeats`.
-- In particular, `:tolerance_too_tight` only shows that the point which was worked out misses a condition. Another point may meet them all, or the region may be empty. REVIEWS.md has a case of each.
+- In particular, `:tolerance_too_tight` only shows that the point which was worked out misses a condition. That no other point would do, and that the region isn't empty, is only tested.
 - They don't say what the solver's checks, a walk's jumps, the warm-up or R-hat compute, or that your samples are among the points that `r_hat` was measured on.
 - They take on trust the function that finds a step's nearest multiple, and Stet's own libraries. One of those, `math.ExactSum`, rounds a miss once, to the nearest float, and may also round a term that's under 1e-291.
 
@@ -128,6 +136,7 @@ On one core, 2,000 blends take about 0.02 s with 10 ingredients, 0.4 s with 30 a
 - Telling empty, unbounded, single-point and larger regions apart, and the conditions or ingredient that a refusal names. These are compared with an exact model on random regions in wild units.
 - That a slight clash is refused as empty, down to 1 part in 10^12, whatever the other conditions, their order, the tolerance and the steps.
 - That good regions are sampled and not refused, including thin ones with hidden equalities, and ones with stray weights, long chains of ratios, or conditions that nearly repeat each other or only just hold.
+- That conditions which meet at a known blend are sampled at the default tolerance, in any order, though their weights differ by a factor of 30 million.
 - That the samples are even. They're compared with known distributions and with rejection sampling.
 - That the warm-up makes a thin region round, and that more effort brings slow walks together.
 - R-hat, on a worked case, on walks that are stuck or drifting, and against a second version that works from the returned points.
@@ -144,4 +153,4 @@ On one core, 2,000 blends take about 0.02 s with 10 ingredients, 0.4 s with 30 a
 **A known weakness:** write 0 for a weight that should be 0, since a stray one such as 1e-17 is taken as it stands.
 - It counts in full in a condition that has no other room. If `x` is fixed at 1 and `y` can't be negative, then `x + 1e-17 y <= 1` holds `y` at 0, with no warning.
 - Where a step puts a blend right on a limit, it matters whether the stray weight's own ingredient has a step. Say that 1 is just one of `x`'s multiples in `x + 1e-17 y <= 1`. A `y` with a step may be positive there, since that blend touches the limit. A `y` with no step is treated as if `x` were fixed at 1, so it may lose those amounts, with no warning.
-- It can use up the solver's digits, and the region is then refused as `:beyond_precision`. In trials with many stray weights, under 1 region in 1,000 was refused if they went down to 1e-18, and about 1 in 100 if they went down to 1e-40. Where such weights were in a condition with no other room, it was up to 1 in 100 and 1 in 3. None of over a million regions with room to spare was misreported.
+- It can use up the solver's digits, and the region is then refused as `:beyond_precision`. In trials with many stray weights, under 1 region in 1,000 was refused if they went down to 1e-18, and about 1 in 100 if they went down to 1e-40. Where such weights were in a condition with no other room, it was up to 1 in 100 and 1 in 3. None of over a million regions with room to spare was misreported. A slight clash beside stray weights can be refused in this way too, and not as `:empty`: about 1 in 25 were, in trials where the two clashing conditions had different strays.
