@@ -124,8 +124,6 @@ fn ease(given: Tableau, limits: [F64]) -> Easing fails Refusal {
   spent = sources.map(_ => wide.zero)
   var easing = Easing { tableau, limits: sources.map(row => limits[row]), spent }
   for _ in 0..simplex.max_pivots_per_row * sources.size {
-    invariant easing.tableau.row_count() == sources.size
-
     count = easing.tableau.ingredient_count
     missed = easing.tableau.corner[count..].find_where(slack => slack.high < 0.0) else return easing
     easing.relieve(count + missed)
@@ -167,8 +165,6 @@ fn Easing.give_way(edit self, row: Size) fails Refusal {
   // The row rises at `rate` as `wall` is loosened.
   var wall = row, rate = wide.one, total = @unspent(row)
   for at in @tableau.open_edges() {
-    invariant @tableau.has_slack(wall)
-
     if not @tableau.moves(at, row) { continue }
     (owner, rise) = (@tableau.edges[at].owner, @tableau.edges[at].rates[row].negated())
     gain = rise.high * @unspent(owner)

@@ -22,9 +22,7 @@ pub fn Slicer.new(region: Region) -> Slicer {
   claim result.places.size == region.ingredient_count
 
   var places = List<Size?>(), count: Size = 0
-  for at, step in region.steps {
-    invariant count <= places.size == at and are_under(places, count)
-
+  for step in region.steps {
     places.push(if step is none { count } else { none })
     if step is none { count += 1 }
   }

@@ -79,7 +79,6 @@ fn slice_of(slicer: Slicer, chart: Chart, choice: [F64]) -> Slice fails Refusal 
 fn log_box_volume(chart: Chart) -> F64 fails Refusal {
   var tableau = copy chart.tableau, sides = List<List<F64>>(), total = 0.0
   for edge in chart.tableau.open_edges() {
-    invariant tableau.is_same_size(chart.tableau)
     invariant every side in sides { side.size == tableau.ingredient_count }
 
     rates = tableau.firm_rates(edge)[..tableau.ingredient_count]

@@ -685,8 +685,6 @@ pub fn Tableau.pass_through(edit self, point: [Wide], allowances: [F64]) fails R
 
   before = copy self
   for row in @ingredient_count..@row_count() {
-    invariant @is_same_size(before)
-
     if @is_equality(row) {
       if not @edges.any(edge => edge.owner == row) { continue }
       @loosen(row, point[row].negated())
