@@ -1,4 +1,4 @@
-import ./shapes { blends, box }
+import ./test/support/shapes { blends, box }
 
 test "an ingredient's room is what all of the conditions together leave it" {
   var region = blends(3)

@@ -1,4 +1,4 @@
-import ./shapes { stepped }
+import ./test/support/shapes { stepped }
 
 fn common(strides: [F64]) -> F64? { common_step(strides).map(step => step.size) }
 

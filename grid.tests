@@ -1,4 +1,4 @@
-import ./shapes { box, stepped, weighed_blends }
+import ./test/support/shapes { box, stepped, weighed_blends }
 
 fn grid_of(region: Region) -> Grid {
   spans = List.filled(region.ingredient_count, Span { low: 0.0, high: 1.0 })

@@ -4,7 +4,7 @@ import ./grid { Grid }
 import ./mixtures { Options, Refusal }
 import ./quota { Quota }
 import ./rounding
-import ./shapes { box, stepped }
+import ./test/support/shapes { box, stepped }
 import ./slices
 
 test "blends that are the same once they're held within their limits are repeats" {

@@ -1,4 +1,4 @@
-import ./shapes { blends, box }
+import ./test/support/shapes { blends, box }
 
 fn feed() -> Region {
   var region = box([(0.1, 0.6), (0.0, 0.5), (0.05, 0.3), (0.0, 0.02)])

@@ -2,7 +2,7 @@
 
 import ./chart { Chart }
 import ./region { Region }
-import ./shapes { box, stepped, tally, weighed_blends }
+import ./test/support/shapes { box, stepped, tally, weighed_blends }
 import ./step { Span }
 
 fn rounded(region: Region, turns: Size, different: Size = 0) -> List<List<F64>> {

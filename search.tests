@@ -1,4 +1,4 @@
-import ./shapes { blends, box, stepped }
+import ./test/support/shapes { blends, box, stepped }
 
 fn search_of(region: Region) -> Search {
   Search.new(region, List.filled(region.ingredient_count, room(0.0, 1.0)))

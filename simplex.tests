@@ -1,4 +1,4 @@
-import ./shapes { blends, box }
+import ./test/support/shapes { blends, box }
 
 fn amounts(tableau: Tableau) -> List<F64> {
   tableau.corner[..tableau.ingredient_count].map(amount => amount.high)

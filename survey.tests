@@ -1,5 +1,5 @@
 import random
-import ./shapes { blends, box }
+import ./test/support/shapes { blends, box }
 
 test "the origin is well inside, and the total removes one direction" {
   frame = survey(blends(4), 1e-9)

@@ -1,4 +1,4 @@
-import ./shapes { blends }
+import ./test/support/shapes { blends }
 import ./survey { survey }
 
 test "a jump spans the chord between the nearest walls" {

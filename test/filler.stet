@@ -3,6 +3,7 @@
 
 import mixtures { Options, Region }
 import random
+import ./support/shapes { blends }
 
 data WrongResult { expected: Text }
 
@@ -12,9 +13,7 @@ fn confirm(is_true: Bool, expected: Str) {
 
 // The last ingredient is the base, and the rest are additives in steps of 0.05.
 fn dosed(size: Size, least_base: F64) -> Region {
-  var region = Region.new(size)
-  region.exactly(List.filled(size, 1.0), 1.0)
-  for at in 0..size { region.limit(at, 0.0, 1.0) }
+  var region = blends(size, 1.0)
   region.limit(size - 1, least_base, 1.0)
   for k in 2..12 {
     region.between(List.filled_by(size, at => F64(k * at % 101)), 0.0, 100.0)

@@ -2,6 +2,7 @@
 
 import mixtures { Region }
 import random
+import ./support/shapes { blends }
 
 data WrongResult { region: Text }
 
@@ -16,13 +17,6 @@ fn check(name: Str, region: Region, dimension: Size, mean: F64) {
     drawn = samples.points.sum(point => point[at]) / 1000.0
     if not drawn.is_near(mean, 0.15 * mean) { fail WrongResult { region: name } }
   }
-}
-
-fn blends(size: Size) -> Region {
-  var region = Region.new(size)
-  region.exactly(List.filled(size, 1.0), 1.0)
-  for at in 0..size { region.limit(at, 0.0, 1.0) }
-  region
 }
 
 // Tables whose rows and columns each sum to one. Many walls meet at each corner of this region.
@@ -53,7 +47,7 @@ fn mostly_fixed(size: Size) -> Region {
 }
 
 fn main() {
-  check("blends", blends(60), 59, 1.0 / 60.0)
+  check("blends", blends(60, 1.0), 59, 1.0 / 60.0)
   check("tables", tables(7), 36, 1.0 / 7.0)
   check("mostly fixed", mostly_fixed(250), 2, 1.0 / 250.0)
 }

@@ -3,6 +3,7 @@
 
 import mixtures { Options, Refusal, Region }
 import random
+import ./support/shapes { blends, stepped }
 
 data WrongResult { expected: Text }
 
@@ -10,14 +11,8 @@ fn confirm(is_true: Bool, expected: Str) {
   if not is_true { fail WrongResult { expected } }
 }
 
-// `thousandths` has each ingredient's step, or 0 if it has none.
-fn stepped(take region: Region, thousandths: [Int]) -> Region {
-  for at, step in thousandths {
-    if step > 0 { region.step(at, F64(step) / 1000.0) }
-  }
-
-  region
-}
+// Turns each ingredient's step from thousandths into units. A step of 0 stands for none.
+fn in_units(thousandths: [Int]) -> List<F64> { thousandths.map(step => F64(step) / 1000.0) }
 
 fn draw(
   conditions: Region,
@@ -26,7 +21,7 @@ fn draw(
   no_repeats: Bool = false,
 ) -> List<List<F64>> {
   var rng = random.new(1)
-  region = stepped(conditions, thousandths)
+  region = stepped(conditions, in_units(thousandths))
   samples = mixtures.sample(region, count, edit rng, Options { no_repeats })
   confirm(not no_repeats or count_different(samples.points) == count, "no blend comes twice")
   confirm(samples.shape is :spread(spread) and spread.r_hat < 1.05, "the walks agree")
@@ -85,13 +80,6 @@ fn check_broiler_feed() {
   confirm(60 <= feeds.count(feed => feed[3] == 0.0) <= 140, "the feeds with no canola")
 }
 
-fn blends(size: Size, most: F64) -> Region {
-  var region = Region.new(size)
-  region.exactly(List.filled(size, 1.0), 1.0)
-  for at in 0..size { region.limit(at, 0.0, most) }
-  region
-}
-
 fn check_thirty_ingredients() {
   fine = draw(blends(30, 0.1), List.filled(30, 5), 1000)
   confirm(0.094 <= mean(fine, share_of_zeros) <= 0.114, "the zeros among 200 steps")
@@ -144,7 +132,7 @@ fn refusal_of_no_repeats(region: Region, count: Size) -> Refusal? {
 
 fn check_trial_batches() {
   grams = Feed.all.map(feed => feed.grams)
-  region = stepped(broiler_feed(303.5), grams)
+  region = stepped(broiler_feed(303.5), in_units(grams))
   var rng = random.new(1)
   samples = mixtures.sample(region, 40, edit rng, Options { no_repeats: true })
   confirm(samples.points.size == 40 and count_different(samples.points) == 40, "40 different feeds")
@@ -166,14 +154,14 @@ fn check_no_repeats_by_rounding() {
   var region = blends(4, 1.0)
   region.exactly([0.0, 0.0, 1.0, -1.0], 0.0)
   _ = draw(region, [5, 5], 20_301, no_repeats: true)
-  refusal = refusal_of_no_repeats(stepped(region, [5, 5]), Size.largest())
+  refusal = refusal_of_no_repeats(stepped(region, [0.005, 0.005]), Size.largest())
   confirm(refusal == :too_few_found(20_301), "giving up on more different blends")
 }
 
 // With one filler, the same blends are listed.
 fn check_a_long_list_with_a_filler() {
   _ = draw(blends(3, 1.0), [5, 5], 20_301, no_repeats: true)
-  refusal = refusal_of_no_repeats(stepped(blends(3, 1.0), [5, 5]), Size.largest())
+  refusal = refusal_of_no_repeats(stepped(blends(3, 1.0), [0.005, 0.005]), Size.largest())
   confirm(refusal == :too_few_blends(20_301), "there are 20,301 blends")
 
   // Of those, 201 have none of any one ingredient, and 5,151 have at least half.

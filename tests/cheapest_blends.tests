@@ -3,7 +3,7 @@
 
 import mixtures { Options, Refusal, Region, Samples }
 import random
-import ../shapes { box, stepped, tally }
+import ../test/support/shapes { box, stepped, tally }
 
 const margins = [0.0, 1e-12, 1e-11, 1e-10, 1e-9, 1e-8, 1e-7, 1e-6]
 

@@ -3,24 +3,7 @@
 
 import mixtures { Condition, Options, Refusal, Region, Samples }
 import random
-import ../shapes { stepped }
-
-const open = F64.infinity()
-
-fn between(weights: [F64], low: F64, high: F64) -> Condition { Condition { weights, low, high } }
-
-fn limit(size: Size, ingredient: Size, low: F64, high: F64) -> Condition {
-  between(List.filled_by(size, at => if at == ingredient { 1.0 } else { 0.0 }), low, high)
-}
-
-fn region_of(conditions: [Condition]) -> Region {
-  var region = Region.new(conditions[0].weights.size)
-  for condition in conditions {
-    region.between(condition.weights, condition.low, condition.high)
-  }
-
-  region
-}
+import ../test/support/shapes { between, limit, open, region_of, stepped }
 
 fn draw(region: Region, count: Size, tolerance: F64 = 1e-9) -> Samples {
   var rng = random.new(1)

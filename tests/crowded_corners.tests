@@ -4,7 +4,7 @@
 
 import random
 import ../region { Region }
-import ../shapes { box }
+import ../test/support/shapes { box }
 import ../survey { survey }
 
 // Returns either a box or a simplex.

@@ -3,7 +3,7 @@
 import math
 import mixtures { Region }
 import random
-import ../shapes { blends, box }
+import ../test/support/shapes { blends, box }
 
 const count = 2000
 

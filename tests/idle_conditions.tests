@@ -2,8 +2,9 @@
 // Each one here is a floor that the fixed ingredients just meet, and to which the others only add.
 
 import random
-import ../region { Condition, Region }
+import ../region { Condition }
 import ../survey { survey }
+import ../test/support/shapes { limit, region_of }
 
 // Returns false if the region is refused as beyond precision. The free ingredients' weights are
 // from 10^-least to 10^-most.
@@ -19,10 +20,9 @@ fn is_surveyed(seed: Int, least: Int, most: Int) -> Bool {
     Condition { weights: List.filled(size, 1.0), low: total, high: total },
   ]
   for at, amount in blend {
-    weights = List.filled_by(size, other => if other == at { 1.0 } else { 0.0 })
     ceiling = [2.0 * amount, total, F64.infinity()][rng.below(3)]
     (low, high) = if at < fixed { (amount, amount) } else { (0.0, ceiling) }
-    conditions.push(Condition { weights, low, high })
+    conditions.push(limit(size, at, low, high))
   }
 
   for _ in 0..rng.between(1, 2) {
@@ -41,12 +41,7 @@ fn is_surveyed(seed: Int, least: Int, most: Int) -> Bool {
   }
 
   rng.shuffle(edit conditions)
-  var region = Region.new(size)
-  for condition in conditions {
-    region.between(condition.weights, condition.low, condition.high)
-  }
-
-  frame = survey(region, 1e-9) catch refusal {
+  frame = survey(region_of(conditions), 1e-9) catch refusal {
     expect refusal is :beyond_precision
     return false
   }

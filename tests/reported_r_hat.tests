@@ -2,7 +2,7 @@
 
 import mixtures { Options, Region }
 import random
-import ../shapes { blends, box, stepped }
+import ../test/support/shapes { blends, box, stepped }
 
 fn mean(values: [F64]) -> F64 { values.sum() / F64(values.size) }
 

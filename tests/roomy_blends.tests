@@ -4,17 +4,11 @@
 
 import math
 import random
-import ../region { Condition, Region }
+import ../region { Condition }
 import ../survey { survey }
+import ../test/support/shapes { limit, open, region_of, weights_of }
 
 type Kind = rounded_zeros | tiny_strays | ratios
-
-const open = F64.infinity()
-
-// Returns the weights that give one ingredient's amount.
-fn only(ingredient: Size, size: Size) -> List<F64> {
-  List.filled_by(size, at => if at == ingredient { 1.0 } else { 0.0 })
-}
 
 // The total is either an equality, or a floor and a ceiling.
 fn totals(edit rng: random.Rng, size: Size, total: F64) -> List<Condition> {
@@ -29,7 +23,7 @@ fn with_stray_weights(edit rng: random.Rng, blend: [F64], most: Int) -> List<Con
   for at, amount in blend {
     low = if rng.chance(0.5) { 0.0 } else { amount / 2.0 }
     high = if rng.chance(0.5) { open } else { amount * 2.0 }
-    conditions.push(Condition { weights: only(at, blend.size), low, high })
+    conditions.push(limit(blend.size, at, low, high))
   }
 
   for _ in 0..rng.between(0, 3) {
@@ -54,9 +48,9 @@ fn with_stray_weights(edit rng: random.Rng, blend: [F64], most: Int) -> List<Con
 // Returns ratios that tie each ingredient to an earlier one. No weight in them is under 1e-12, but
 // the ratios multiply.
 fn with_ratios(edit rng: random.Rng, size: Size) -> List<Condition> {
-  var conditions: List<Condition> = [Condition { weights: only(0, size), low: 0.0, high: open }]
+  var conditions: List<Condition> = [limit(size, 0, 0.0, open)]
   for larger in 1..size {
-    var weights = only(rng.below(larger), size)
+    var weights = weights_of(size, rng.below(larger))
     weights[larger] = -F64(10).powi(-rng.between(0, 12))
     conditions.push(Condition { weights, low: -open, high: 0.0 })
   }
@@ -77,11 +71,7 @@ fn is_surveyed(seed: Int, kind: Kind) -> Bool {
   }
 
   rng.shuffle(edit conditions)
-  var region = Region.new(size)
-  for condition in conditions {
-    region.between(condition.weights, condition.low, condition.high)
-  }
-
+  region = region_of(conditions)
   frame = survey(region, F64(10).powi(-rng.between(0, 12))) catch refusal {
     expect refusal is :beyond_precision
     return false

@@ -3,7 +3,7 @@
 
 import mixtures { Region }
 import random
-import ../shapes { weighed_blends }
+import ../test/support/shapes { weighed_blends }
 
 const count = 3000
 

@@ -2,7 +2,7 @@
 
 import mixtures { Options, Refusal, Region, Samples }
 import random
-import ../shapes { box, stepped, tally, weighed_blends }
+import ../test/support/shapes { box, stepped, tally, weighed_blends }
 
 fn draw(region: Region, count: Size, options: Options = Options {}) -> Samples {
   var rng = random.new(1)

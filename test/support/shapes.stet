@@ -1,12 +1,37 @@
-// Regions that several modules' tests use.
+// Regions that several tests and scripts use, and the pieces that they're built from.
 
-import ./region { Region }
+import mixtures { Condition, Region }
 
-// The amounts are at least 0 and sum to one. The total is condition 0, and the limits follow.
-pub fn blends(count: Size) -> Region {
+pub const open = F64.infinity()
+
+// Returns the weights that give one ingredient's amount.
+pub fn weights_of(size: Size, ingredient: Size) -> List<F64> {
+  List.filled_by(size, at => if at == ingredient { 1.0 } else { 0.0 })
+}
+
+pub fn between(weights: [F64], low: F64, high: F64) -> Condition {
+  Condition { weights, low, high }
+}
+
+pub fn limit(size: Size, ingredient: Size, low: F64, high: F64) -> Condition {
+  between(weights_of(size, ingredient), low, high)
+}
+
+pub fn region_of(conditions: [Condition]) -> Region {
+  var region = Region.new(conditions[0].weights.size)
+  for condition in conditions {
+    region.between(condition.weights, condition.low, condition.high)
+  }
+
+  region
+}
+
+// The amounts are from 0 to `most`, and sum to one. The total is condition 0, and the limits
+// follow.
+pub fn blends(count: Size, most: F64 = open) -> Region {
   var region = Region.new(count)
   region.exactly(List.filled(count, 1.0), 1.0)
-  for ingredient in 0..count { region.limit(ingredient, 0.0, F64.infinity()) }
+  for ingredient in 0..count { region.limit(ingredient, 0.0, most) }
   region
 }
 
