@@ -1,3 +1,4 @@
+import ./test/support/drawing { numbers_used }
 import ./test/support/shapes { blends, box }
 
 fn feed() -> Region {
@@ -117,26 +118,21 @@ test "more effort brings walks together that were slow to meet" {
   expect r_hats[0] > 1.05 and r_hats[1] < 1.02
 }
 
-// Returns how many numbers a call takes from its generator.
-fn numbers_used(count: Size, options: Options) -> F64 {
-  var rng = random.new(1), replay = random.new(1), used = 0.0
-  _ = sample(feed(), count, edit rng, options)
-  next = rng.next()
-  while replay.next() != next { used += 1.0 }
-  used
+fn work(count: Size, options: Options) -> F64 {
+  numbers_used((edit rng) => { _ = sample(feed(), count, edit rng, options) })
 }
 
 // The walks forget so quickly that the samples can't show the effort, but the work that's done can.
 test "effort multiplies the jumps from one sample to the next" {
   effort = each(2, 5)
-  usual = numbers_used(800, Options {}) - numbers_used(400, Options {})
-  raised = numbers_used(800, Options { effort }) - numbers_used(400, Options { effort })
+  usual = work(800, Options {}) - work(400, Options {})
+  raised = work(800, Options { effort }) - work(400, Options { effort })
   expect usual > 0.0 and (raised / usual).is_near(F64(effort), 0.05)
 }
 
 test "the warm-up stops once the region is round, and costs less than 800 samples" {
-  per_400 = numbers_used(800, Options {}) - numbers_used(400, Options {})
-  expect numbers_used(400, Options {}) - per_400 < 2.0 * per_400
+  per_400 = work(800, Options {}) - work(400, Options {})
+  expect work(400, Options {}) - per_400 < 2.0 * per_400
 }
 
 data Pair { first: F64, second: F64 }

@@ -2,7 +2,8 @@
 
 import ./chart { Chart }
 import ./region { Region }
-import ./test/support/shapes { box, stepped, tally, weighed_blends }
+import ./test/support/drawing { numbers_used, tally }
+import ./test/support/shapes { box, stepped, weighed_blends }
 import ./step { Span }
 
 fn rounded(region: Region, turns: Size, different: Size = 0) -> List<List<F64>> {
@@ -88,18 +89,15 @@ test "the walks go on until they have every blend, and give up on one more" {
   expect rounded(weighed_blends(steps), 0, total + 1) fails Refusal.too_few_found(total)
 }
 
-// Returns how many numbers a draw takes from its generator.
-fn numbers_used(count: Size, effort: Size) -> F64 {
-  var rng = random.new(1), replay = random.new(1), used = 0.0
+fn work(count: Size, effort: Size) -> F64 {
   region = weighed_blends([0.25, 0.0, 0.0])
-  _ = rounded_with(region, Quota { turns: count }, Options { effort }, edit rng)
-  next = rng.next()
-  while replay.next() != next { used += 1.0 }
-  used
+  numbers_used((edit rng) => {
+    _ = rounded_with(region, Quota { turns: count }, Options { effort }, edit rng)
+  })
 }
 
 test "effort multiplies the jumps from one blend to the next" {
-  (usual, raised) = (numbers_used(500, 1), numbers_used(500, 3))
-  warming = numbers_used(0, 1)
+  (usual, raised) = (work(500, 1), work(500, 3))
+  warming = work(0, 1)
   expect ((raised - warming) / (usual - warming)).is_near(3.0, 0.3)
 }

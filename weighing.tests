@@ -1,4 +1,5 @@
-import ./test/support/shapes { tally, weighed_blends }
+import ./test/support/drawing { tally }
+import ./test/support/shapes { weighed_blends }
 
 test "a list gives all of its blends if it's asked to, and knows that it has no more" {
   (steps, total) = each(([0.25, 0.25, 0.25], 15), ([0.25, 0.3, 0.0], 11))

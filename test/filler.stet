@@ -1,15 +1,10 @@
 // Times regions whose stepped amounts settle the whole blend, with a step for each filler and
 // without. Leaving those steps out should give the same blends, in little more time.
 
-import mixtures { Options, Region }
-import random
+import mixtures { Region }
+import ./support/confirm { confirm }
+import ./support/drawing { draw, refusal_of_no_repeats }
 import ./support/shapes { blends }
-
-data WrongResult { expected: Text }
-
-fn confirm(is_true: Bool, expected: Str) {
-  if not is_true { fail WrongResult { expected } }
-}
 
 // The last ingredient is the base, and the rest are additives in steps of 0.05.
 fn dosed(size: Size, least_base: F64) -> Region {
@@ -23,25 +18,18 @@ fn dosed(size: Size, least_base: F64) -> Region {
   region
 }
 
-// Returns none unless the region is refused for having too few blends.
-fn count_blends(region: Region, count: Size) -> Size? {
-  var rng = random.new(1)
-  options = Options { no_repeats: true }
-  _ = mixtures.sample(region, count, edit rng, options) catch :too_few_blends(total) {
-    return total
-  }
-
-  none
+// Says whether asking for one more than `total` different blends is refused with that number.
+fn has_blends(region: Region, total: Size) -> Bool {
+  refusal_of_no_repeats(region, total + 1) == :too_few_blends(total)
 }
 
 fn check_two_doses_of_99() {
-  var rng = random.new(1)
   start = Clock.monotonic()
-  samples = mixtures.sample(dosed(100, 0.9), 20, edit rng)
+  samples = draw(dosed(100, 0.9), 20)
   confirm(Clock.monotonic() - start < 10s, "20 samples take under 10 seconds")
   confirm(samples.shape is :spread(spread) and spread.dimension == 99, "a spread of dimension 99")
   confirm(samples.points.all(point => point[..99].sum() <= 0.1), "at most two doses")
-  confirm(count_blends(dosed(100, 0.9), 5051) == 5050, "there are 5,050 blends")
+  confirm(has_blends(dosed(100, 0.9), 5050), "there are 5,050 blends")
 }
 
 // The ingredients with no step in `region` can have one of 0.05 without losing any blend.
@@ -50,12 +38,10 @@ fn compare(name: Str, region: Region, total: Size) {
   for at in 0..region.ingredient_count { stepped.step(at, 0.05) }
 
   start = Clock.monotonic()
-  confirm(count_blends(stepped, total + 1) == total, "{name}: the number with steps")
+  confirm(has_blends(stepped, total), "{name}: the number with steps")
   middle = Clock.monotonic()
-  confirm(count_blends(region, total + 1) == total, "{name}: the number without")
-
-  var rng = random.new(1)
-  _ = mixtures.sample(region, 20, edit rng)
+  confirm(has_blends(region, total), "{name}: the number without")
+  _ = draw(region, 20)
 
   // This is two calls against one, and other scripts may be running.
   confirm(Clock.monotonic() - middle < (middle - start) * 6 + 2s, "{name}: the time")

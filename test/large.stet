@@ -1,21 +1,20 @@
 // Samples regions that are too large for the ordinary tests, through the public interface.
 
 import mixtures { Region }
-import random
+import ./support/confirm { WrongResult, confirm }
+import ./support/drawing { draw }
 import ./support/shapes { blends }
 
-data WrongResult { region: Text }
-
 fn check(name: Str, region: Region, dimension: Size, mean: F64) {
-  var rng = random.new(1)
-  samples = mixtures.sample(region, 1000, edit rng)
-  :spread(spread) = samples.shape else fail WrongResult { region: name }
-  if spread.dimension != dimension or spread.r_hat > 1.05 { fail WrongResult { region: name } }
+  samples = draw(region, 1000)
+  :spread(spread) = samples.shape else fail WrongResult { expected: "{name}: a spread" }
+  confirm(spread.dimension == dimension, "{name}: the dimension")
+  confirm(spread.r_hat <= 1.05, "{name}: the walks agree")
 
   // Each region treats its ingredients alike, so they all have the same mean.
   for at in 0..region.ingredient_count {
     drawn = samples.points.sum(point => point[at]) / 1000.0
-    if not drawn.is_near(mean, 0.15 * mean) { fail WrongResult { region: name } }
+    confirm(drawn.is_near(mean, 0.15 * mean), "{name}: the mean of ingredient {at}")
   }
 }
 

@@ -1,29 +1,25 @@
 // Samples regions with steps that are too large for the ordinary tests, through the public
 // interface.
 
-import mixtures { Options, Refusal, Region }
+import mixtures { Options, Region }
 import random
+import ./support/confirm { confirm }
+import ./support/drawing { draw, draw_different, refusal_of_no_repeats, tally }
 import ./support/shapes { blends, stepped }
-
-data WrongResult { expected: Text }
-
-fn confirm(is_true: Bool, expected: Str) {
-  if not is_true { fail WrongResult { expected } }
-}
 
 // Turns each ingredient's step from thousandths into units. A step of 0 stands for none.
 fn in_units(thousandths: [Int]) -> List<F64> { thousandths.map(step => F64(step) / 1000.0) }
 
-fn draw(
+// Returns samples of the conditions with these steps, once it has confirmed that they're sound.
+fn confirmed_blends(
   conditions: Region,
   thousandths: [Int],
   count: Size,
   no_repeats: Bool = false,
 ) -> List<List<F64>> {
-  var rng = random.new(1)
   region = stepped(conditions, in_units(thousandths))
-  samples = mixtures.sample(region, count, edit rng, Options { no_repeats })
-  confirm(not no_repeats or count_different(samples.points) == count, "no blend comes twice")
+  samples = draw(region, count, Options { no_repeats })
+  confirm(not no_repeats or tally(samples.points).size == count, "no blend comes twice")
   confirm(samples.shape is :spread(spread) and spread.r_hat < 1.05, "the walks agree")
   confirm(samples.points.size == count, "the count is right")
   for point in samples.points {
@@ -37,8 +33,6 @@ fn draw(
 
   samples.points
 }
-
-fn count_different(points: [List<F64>]) -> Size { Set.of(points.map(point => "{point}")).size }
 
 fn mean(points: [List<F64>], value: fn([F64]) -> F64) -> F64 {
   points.sum(point => value(point)) / F64(points.size)
@@ -74,22 +68,22 @@ fn broiler_feed(max_price: F64) -> Region {
 }
 
 fn check_broiler_feed() {
-  feeds = draw(broiler_feed(370.0), Feed.all.map(feed => feed.grams), 2000)
+  feeds = confirmed_blends(broiler_feed(370.0), Feed.all.map(feed => feed.grams), 2000)
   confirm(475.0 <= mean(feeds, feed => feed[0]) <= 495.0, "the mean of maize")
   confirm(268.0 <= mean(feeds, feed => feed[2]) <= 278.0, "the mean of soy")
   confirm(60 <= feeds.count(feed => feed[3] == 0.0) <= 140, "the feeds with no canola")
 }
 
 fn check_thirty_ingredients() {
-  fine = draw(blends(30, 0.1), List.filled(30, 5), 1000)
+  fine = confirmed_blends(blends(30, 0.1), List.filled(30, 5), 1000)
   confirm(0.094 <= mean(fine, share_of_zeros) <= 0.114, "the zeros among 200 steps")
 
   // Of the ways to share out 20 steps, 29 in 49 give the first ingredient none.
-  coarse = draw(blends(30, 1.0), List.filled(30, 50), 1000)
+  coarse = confirmed_blends(blends(30, 1.0), List.filled(30, 50), 1000)
   confirm(mean(coarse, share_of_zeros).is_near(29.0 / 49.0, 0.006), "the zeros among 20 steps")
 
   // The volumes that are left to the other 29 go as 1, 0.9^28, 0.8^28 and so on.
-  mixed = draw(blends(30, 1.0), [100], 2000)
+  mixed = confirmed_blends(blends(30, 1.0), [100], 2000)
   confirm(mean(mixed, point => share_of_zeros(point[..1])).is_near(0.948, 0.02), "one stepped")
 }
 
@@ -98,7 +92,7 @@ fn check_a_million_combinations() {
   var region = Region.new(6)
   for at in 0..6 { region.limit(at, 0.0, 0.9) }
   region.at_most(List.filled(6, 1.0), 5.3)
-  points = draw(region, List.filled(6, 100), 5000)
+  points = confirmed_blends(region, List.filled(6, 100), 5000)
   confirm(mean(points, share_of_zeros).is_near(0.1, 0.007), "the zeros among a million")
 
   // No other combination of these roots has the same sum.
@@ -106,8 +100,7 @@ fn check_a_million_combinations() {
   region.exactly(roots, 0.4 * roots.sum())
   for at in 0..6 { region.step(at, 0.1) }
 
-  var rng = random.new(1)
-  shape = mixtures.sample(region, 0, edit rng).shape
+  shape = draw(region, 0).shape
   confirm(shape == :single_point(List.filled(6, 0.4)), "one blend in a million")
 }
 
@@ -121,51 +114,41 @@ fn check_giving_up() {
   confirm(false, "giving up")
 }
 
-fn refusal_of_no_repeats(region: Region, count: Size) -> Refusal? {
-  var rng = random.new(1)
-  _ = mixtures.sample(region, count, edit rng, Options { no_repeats: true }) catch reason {
-    return reason
-  }
-
-  none
-}
-
 fn check_trial_batches() {
   grams = Feed.all.map(feed => feed.grams)
   region = stepped(broiler_feed(303.5), in_units(grams))
-  var rng = random.new(1)
-  samples = mixtures.sample(region, 40, edit rng, Options { no_repeats: true })
-  confirm(samples.points.size == 40 and count_different(samples.points) == 40, "40 different feeds")
+  samples = draw_different(region, 40)
+  confirm(samples.points.size == 40 and tally(samples.points).size == 40, "40 different feeds")
   confirm(
     samples.shape is :spread(spread) and spread.dimension == 9 and spread.r_hat < 1.05,
     "the shape of the 40 feeds",
   )
 
-  _ = draw(broiler_feed(303.5), grams, 57, no_repeats: true)
+  _ = confirmed_blends(broiler_feed(303.5), grams, 57, no_repeats: true)
   confirm(refusal_of_no_repeats(region, 58) == :too_few_blends(57), "there are 57 feeds")
 }
 
 // These regions have too many choices to list.
 fn check_no_repeats_by_rounding() {
-  eight = draw(blends(8, 1.0), List.filled(8, 40), 10_000, no_repeats: true)
+  eight = confirmed_blends(blends(8, 1.0), List.filled(8, 40), 10_000, no_repeats: true)
   confirm(0.213 <= mean(eight, share_of_zeros) <= 0.225, "the zeros among different blends")
 
   // Two steps of 0.005 and two equal fillers make 201 * 202 / 2 blends.
   var region = blends(4, 1.0)
   region.exactly([0.0, 0.0, 1.0, -1.0], 0.0)
-  _ = draw(region, [5, 5], 20_301, no_repeats: true)
+  _ = confirmed_blends(region, [5, 5], 20_301, no_repeats: true)
   refusal = refusal_of_no_repeats(stepped(region, [0.005, 0.005]), Size.largest())
   confirm(refusal == :too_few_found(20_301), "giving up on more different blends")
 }
 
 // With one filler, the same blends are listed.
 fn check_a_long_list_with_a_filler() {
-  _ = draw(blends(3, 1.0), [5, 5], 20_301, no_repeats: true)
+  _ = confirmed_blends(blends(3, 1.0), [5, 5], 20_301, no_repeats: true)
   refusal = refusal_of_no_repeats(stepped(blends(3, 1.0), [0.005, 0.005]), Size.largest())
   confirm(refusal == :too_few_blends(20_301), "there are 20,301 blends")
 
   // Of those, 201 have none of any one ingredient, and 5,151 have at least half.
-  points = draw(blends(3, 1.0), [5, 5], 50_000)
+  points = confirmed_blends(blends(3, 1.0), [5, 5], 50_000)
   for at in 0..3 {
     confirm(420 <= points.count(point => point[at] < 1e-9) <= 570, "the blends with none")
     confirm(12_350 <= points.count(point => point[at] > 0.499) <= 13_030, "those with half")

@@ -1,16 +1,12 @@
 // A formulator who wants the cheapest blends adds a hair to their cost, to be safe from rounding.
 // That leaves the region about as thin as its own rounding, and mustn't lose any blend.
 
-import mixtures { Options, Refusal, Region, Samples }
+import mixtures { Refusal, Region }
 import random
-import ../test/support/shapes { box, stepped, tally }
+import ../test/support/drawing { draw, draw_different, tally }
+import ../test/support/shapes { box, stepped }
 
 const margins = [0.0, 1e-12, 1e-11, 1e-10, 1e-9, 1e-8, 1e-7, 1e-6]
-
-fn draw(region: Region, count: Size, no_repeats: Bool = false) -> Samples {
-  var rng = random.new(1)
-  mixtures.sample(region, count, edit rng, Options { no_repeats })
-}
 
 // The first two ingredients have the same price, and the second goes up to `most`.
 fn tied_prices(most: F64, margin: F64) -> Region {
@@ -27,7 +23,7 @@ test "two blends that cost the least are both drawn, at any margin" {
   counts = tally(samples.points)
   expect samples.shape is :spread(_) and counts.all((_, n) => 1380 <= n <= 1620)
   expect counts.keys().sorted() == ["[10, 10, 80]", "[20, 0, 80]"]
-  expect tally(draw(region, 2, no_repeats: true).points).size == 2
+  expect tally(draw_different(region, 2).points).size == 2
 }
 
 test "so are three, and they're counted as three" {
@@ -35,7 +31,7 @@ test "so are three, and they're counted as three" {
   counts = tally(draw(region, 3000).points)
   expect counts.keys().sorted() == ["[0, 20, 80]", "[10, 10, 80]", "[20, 0, 80]"]
   expect counts.all((_, n) => 870 <= n <= 1140)
-  expect draw(region, 4, no_repeats: true) fails Refusal.too_few_blends(3)
+  expect draw_different(region, 4) fails Refusal.too_few_blends(3)
 }
 
 test "one blend that costs the least is a single point, at any margin" {
@@ -108,7 +104,7 @@ test "no margin changes which blends are the cheapest, with a filler or without"
   (blends, filler) = (feed.cheapest(), rng.below(2 * feed.cents.size))
   for share in shares() {
     region = feed.region(share, filler: filler)
-    expect draw(region, 1000, no_repeats: true) fails Refusal.too_few_blends(blends.size)
+    expect draw_different(region, 1000) fails Refusal.too_few_blends(blends.size)
   }
 }
 
@@ -142,9 +138,8 @@ fn nearly_tied(floor: F64, units: Int, spare: Size = 0) -> Region {
 test "a margin buys every step of a slightly dearer ingredient that it pays for" {
   units = each(1, 2, 5, 20, 100, 1000)
   region = nearly_tied(each(0.0, 500_000.0), units)
-  expect draw(region, units + 1, no_repeats: true).shape is :spread(spread)
-    and spread.dimension == 1
-  expect draw(region, units + 2, no_repeats: true) fails Refusal.too_few_blends(units + 1)
+  expect draw_different(region, units + 1).shape is :spread(spread) and spread.dimension == 1
+  expect draw_different(region, units + 2) fails Refusal.too_few_blends(units + 1)
 }
 
 test "it does where they're too many to list too" {

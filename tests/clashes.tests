@@ -1,19 +1,18 @@
 // A weight that's small beside its neighbors lets rounding move an amount a long way. That mustn't
 // excuse conditions that clash with each other, or get those that agree refused.
 
-import mixtures { Condition, Options, Refusal, Region, Samples }
+import mixtures { Condition, Options, Refusal, Region }
 import random
+import ../test/support/drawing { draw }
 import ../test/support/shapes { between, limit, open, region_of, stepped }
-
-fn draw(region: Region, count: Size, tolerance: F64 = 1e-9) -> Samples {
-  var rng = random.new(1)
-  mixtures.sample(region, count, edit rng, Options { tolerance })
-}
 
 // Expects the region to be refused as empty, and returns the conditions that are blamed.
 fn named_as_empty(conditions: [Condition], region: Region, tolerance: F64) -> List<Condition> {
-  expect draw(region, 2, tolerance) fails Refusal.empty(_)
-  _ = draw(region, 2, tolerance) catch :empty(named) { return named.map(at => conditions[at]) }
+  expect draw(region, 2, Options { tolerance }) fails Refusal.empty(_)
+  _ = draw(region, 2, Options { tolerance }) catch :empty(named) {
+    return named.map(at => conditions[at])
+  }
+
   []
 }
 
@@ -182,7 +181,8 @@ test "a clash isn't excused by another condition's large terms at a far corner" 
     between(second, -open, 335.0),
   ]
 
-  expect draw(region_of(conditions), 2, each(1e-9, 1.0)) fails Refusal.empty([4, 5])
+  options = Options { tolerance: each(1e-9, 1.0) }
+  expect draw(region_of(conditions), 2, options) fails Refusal.empty([4, 5])
 }
 
 test "nor by large terms that the other conditions rule out" {
@@ -195,7 +195,7 @@ test "nor by large terms that the other conditions rule out" {
   ]
 
   region = region_of(conditions)
-  expect draw(region, 2, each(1e-9, 1.0)) fails Refusal.empty([1, 2])
+  expect draw(region, 2, Options { tolerance: each(1e-9, 1.0) }) fails Refusal.empty([1, 2])
 }
 
 // No terms here are large enough for rounding an amount to miss the default tolerance.
@@ -274,7 +274,7 @@ test "a corner that wanders past a forgiven wall doesn't make a clash look like 
     between([1.0, 1.0, 1.0], 90.00001, 90.00001),
   ]
 
-  expect draw(region_of(conditions), 2, 1e-6) fails Refusal.empty([2])
+  expect draw(region_of(conditions), 2, Options { tolerance: 1e-6 }) fails Refusal.empty([2])
 }
 
 test "large terms at a far corner don't excuse a gap that's over the tolerance" {
@@ -297,7 +297,7 @@ test "a stray weight doesn't keep a clash from being called empty" {
     between([1.0, 1.0, 1.0], 1.0, 1.0),
   ]
 
-  expect draw(region_of(conditions), 2, 1e-6) fails Refusal.empty(_)
+  expect draw(region_of(conditions), 2, Options { tolerance: 1e-6 }) fails Refusal.empty(_)
 }
 
 test "nor does it get a good region refused, by trading one harmless miss for another" {
@@ -325,5 +325,5 @@ test "nor does it carry the corner so far that a clash looks like rounding" {
     between([1.0, 1.0, 1.0], 1.0, 1.0),
   ]
 
-  expect draw(region_of(conditions), 2, 1e-6) fails Refusal.empty(_)
+  expect draw(region_of(conditions), 2, Options { tolerance: 1e-6 }) fails Refusal.empty(_)
 }

@@ -3,6 +3,7 @@
 import math
 import mixtures { Region }
 import random
+import ../test/support/drawing { draw }
 import ../test/support/shapes { blends, box }
 
 const count = 2000
@@ -10,9 +11,9 @@ const count = 2000
 // An even sample of this size is further than this from its distribution once in 50,000 tries.
 const max_gap = 2.4 / F64(count).sqrt()
 
-fn draw(region: Region) -> List<List<F64>> {
-  var rng = random.new(7)
-  samples = mixtures.sample(region, count, edit rng)
+// Returns samples of a spread, and expects the walks to agree.
+fn agreed_points(region: Region) -> List<List<F64>> {
+  samples = draw(region, count, seed: 7)
   expect samples.shape is :spread(spread) and spread.r_hat < 1.02
   samples.points
 }
@@ -33,14 +34,14 @@ test "the measure notices a slight lean" {
 
 test "each ingredient of a free blend follows its beta distribution" {
   size = each(2, 3, 8)
-  points = draw(blends(size))
+  points = agreed_points(blends(size))
   for at in 0..size {
     expect gap(points.map(point => 1.0 - (1.0 - point[at]).powi(size - 1))) < max_gap
   }
 }
 
 test "a walk's sample says next to nothing about its next one" {
-  offsets = draw(blends(8)).map(point => point[0] - 0.125)
+  offsets = agreed_points(blends(8)).map(point => point[0] - 0.125)
   expect math.dot(offsets[4..], offsets[..count - 4]).abs() < 0.1 * math.dot(offsets, offsets)
 }
 
@@ -63,13 +64,13 @@ test "the warm-up lets the walks move freely where no two amounts may be far apa
     }
   }
 
-  points = draw(region)
+  points = agreed_points(region)
   for at in 0..size { expect memory(points.map(point => point[at])).abs() < 0.1 }
 }
 
 test "a box is even on every side, however its units differ" {
   limits = [(0.0, 1e-30), (-1e20, 1e20), (1e6, 1e6 + 0.001), (5.0, 6.0)]
-  points = draw(box(limits))
+  points = agreed_points(box(limits))
   for at, (low, high) in limits {
     expect gap(points.map(point => (point[at] - low) / (high - low))) < max_gap
   }
@@ -82,7 +83,7 @@ test "a slanted needle is even along its length and across it" {
   region.between([0.0, 1.0, -1.0], 0.0, width)
   region.between([1.0, 1.0, 1.0], 0.0, 1.0)
 
-  points = draw(region)
+  points = agreed_points(region)
   expect gap(points.map(point => point.sum())) < max_gap
   expect gap(points.map(point => (point[0] - point[1]) / width)) < max_gap
   expect gap(points.map(point => (point[1] - point[2]) / width)) < max_gap
@@ -92,13 +93,13 @@ test "a thin wedge has more samples where it's wider" {
   var region = box([(0.0, 1.0), (0.0, 2.0)])
   region.at_least([-1.0, 1.0], 0.0)
   region.at_most([-1.0 - 1e-10, 1.0], 0.0)
-  expect gap(draw(region).map(point => point[0] * point[0])) < max_gap
+  expect gap(agreed_points(region).map(point => point[0] * point[0])) < max_gap
 }
 
 test "repeating a condition doesn't push samples away from it" {
   var region = box([(0.0, 1.0), (0.0, 1.0)])
   for _ in 0..50 { region.limit(0, 0.0, F64.infinity()) }
-  expect gap(draw(region).map(point => point[0])) < max_gap
+  expect gap(agreed_points(region).map(point => point[0])) < max_gap
 }
 
 // Draws from the box around the region, and keeps the blends that meet the other conditions.
@@ -119,7 +120,7 @@ test "blends under a cost are spread as rejection sampling spreads them" {
   var region = box([(0.1, 0.6), (0.0, 0.5), (0.05, 0.3), (0.0, 0.02)])
   region.exactly([1.0, 1.0, 1.0, 1.0], 1.0)
   region.at_most([2.0, 3.5, 6.0, 40.0], 3.6)
-  (points, reference) = (draw(region), feed_by_rejection())
+  (points, reference) = (agreed_points(region), feed_by_rejection())
 
   for weights in [
     [1.0, 0.0, 0.0, 0.0],

@@ -1,24 +1,19 @@
 // Asks for no repeats, through the public interface.
 
-import mixtures { Options, Refusal, Region, Samples }
-import random
-import ../test/support/shapes { box, stepped, tally, weighed_blends }
-
-fn draw(region: Region, count: Size, no_repeats: Bool = true) -> Samples {
-  var rng = random.new(1)
-  mixtures.sample(region, count, edit rng, Options { no_repeats })
-}
+import mixtures { Refusal, Region, Samples }
+import ../test/support/drawing { draw, draw_different, tally }
+import ../test/support/shapes { box, stepped, weighed_blends }
 
 test "blends of quarters are all different, and the same generator gives them again" {
   (region, count) = (weighed_blends([0.25, 0.25, 0.25]), each(0, 1, 10, 15))
-  samples = draw(region, count)
+  samples = draw_different(region, count)
   expect samples.points.size == count and tally(samples.points).size == count
   expect samples.shape is :spread(spread) and spread.dimension == 2 and 0.98 < spread.r_hat < 1.05
-  expect draw(region, count) == samples
+  expect draw_different(region, count) == samples
 }
 
 test "with the option off, the samples are those from before there was one" {
-  points = draw(weighed_blends([0.25, 0.25, 0.25]), 10, no_repeats: false).points
+  points = draw(weighed_blends([0.25, 0.25, 0.25]), 10).points
   quarters = points.map(point => point.map(amount => "{4.0 * amount}").join(""))
   expect quarters.join(" ") == "211 121 130 103 211 022 013 103 310 130"
 }
@@ -26,26 +21,27 @@ test "with the option off, the samples are those from before there was one" {
 test "asking for more blends than there are is refused, with their number" {
   (steps, total) = each(([0.25, 0.25, 0.25], 15), ([0.25, 0.3, 0.0], 11))
   region = weighed_blends(steps)
-  expect tally(draw(region, total).points).size == total
-  expect draw(region, each(total + 1, Size.largest())) fails Refusal.too_few_blends(total)
+  expect tally(draw_different(region, total).points).size == total
+  expect draw_different(region, each(total + 1, Size.largest())) fails Refusal.too_few_blends(total)
 }
 
 test "a single point is given at most once, with steps or without" {
   region = each(weighed_blends([0.3, 0.35]), box([(0.3, 0.3), (0.7, 0.7)]))
-  expect draw(region, 0) == Samples { points: [], shape: :single_point([0.3, 0.7]) }
-  expect draw(region, 1) == Samples { points: [[0.3, 0.7]], shape: :single_point([0.3, 0.7]) }
-  expect draw(region, 2) fails Refusal.too_few_blends(1)
+  expect draw_different(region, 0) == Samples { points: [], shape: :single_point([0.3, 0.7]) }
+  expect draw_different(region, 1)
+    == Samples { points: [[0.3, 0.7]], shape: :single_point([0.3, 0.7]) }
+  expect draw_different(region, 2) fails Refusal.too_few_blends(1)
 }
 
 test "regions with no blends to draw are refused as ever" {
   count = each(0, 5)
-  expect draw(weighed_blends([0.3, 0.3]), count) fails Refusal.none_weighable
-  expect draw(weighed_blends([0.3, 0.3], low: 0.6), count) fails Refusal.empty([0, 1, 2])
-  expect draw(box([(0.0, F64.infinity())]), count) fails Refusal.unbounded(0)
+  expect draw_different(weighed_blends([0.3, 0.3]), count) fails Refusal.none_weighable
+  expect draw_different(weighed_blends([0.3, 0.3], low: 0.6), count) fails Refusal.empty([0, 1, 2])
+  expect draw_different(box([(0.0, F64.infinity())]), count) fails Refusal.unbounded(0)
 }
 
 test "blends that differ only in an ingredient with no step are different, and keep their shares" {
-  points = draw(weighed_blends([0.25, 0.0, 0.0]), 10_000).points
+  points = draw_different(weighed_blends([0.25, 0.0, 0.0]), 10_000).points
   expect tally(points).size == 10_000
   for (amount, expected) in [(0.0, 4000), (0.25, 3000), (0.5, 2000), (0.75, 1000)] {
     expect (points.count(point => point[0] == amount) - expected).abs() <= 250
@@ -54,20 +50,20 @@ test "blends that differ only in an ingredient with no step are different, and k
 
 test "with no steps, the samples were all different already" {
   region = weighed_blends([0.0, 0.0, 0.0])
-  samples = draw(region, 10_000)
-  expect tally(samples.points).size == 10_000 and samples == draw(region, 10_000, no_repeats: false)
+  samples = draw_different(region, 10_000)
+  expect tally(samples.points).size == 10_000 and samples == draw(region, 10_000)
 }
 
 test "a region that's only 513 floats wide gives no repeats either" {
   region = stepped(box([(0.5, 0.5), (1.0, 1.0 + 512.0 * F64.epsilon())]), [each(0.0, 0.5)])
-  expect tally(draw(region, 500, no_repeats: false).points).size < 400
-  expect tally(draw(region, 500).points).size == 500
-  expect draw(region, 514) fails Refusal.too_few_found(513)
+  expect tally(draw(region, 500).points).size < 400
+  expect tally(draw_different(region, 500).points).size == 500
+  expect draw_different(region, 514) fails Refusal.too_few_found(513)
 }
 
 test "listed samples are the usual ones less their repeats, and R-hat still counts those" {
   region = weighed_blends(each([0.25, 0.25, 0.25], [0.25, 0.3, 0.0]))
-  (samples, usual) = (draw(region, 10), draw(region, 400, no_repeats: false))
+  (samples, usual) = (draw_different(region, 10), draw(region, 400))
   expect tally(samples.points).keys() == tally(usual.points).keys()[..10]
   expect samples.shape == usual.shape
 }
@@ -75,8 +71,7 @@ test "listed samples are the usual ones less their repeats, and R-hat still coun
 // Returns the samples of a call with each seed, none of which has a repeat.
 fn many_calls(region: Region, calls: Size, count: Size) -> List<List<List<F64>>> {
   List.filled_by(calls, seed => {
-    var rng = random.new(seed)
-    points = mixtures.sample(region, count, edit rng, Options { no_repeats: true }).points
+    points = draw_different(region, count, seed).points
     expect points.size == count and tally(points).size == count
     points
   })

@@ -1,7 +1,7 @@
 // Works out split R-hat afresh from the points that `sample` returns, as a caller could.
 
 import mixtures { Options, Region }
-import random
+import ../test/support/drawing { draw }
 import ../test/support/shapes { blends, box, stepped }
 
 fn mean(values: [F64]) -> F64 { values.sum() / F64(values.size) }
@@ -27,8 +27,7 @@ fn split_r_hat(values: [F64], walks: Size) -> F64 {
 data Compared { reported: F64, of_worst_ingredient: F64 }
 
 fn compare(region: Region, walks: Size, seed: Int) -> Compared {
-  var rng = random.new(seed)
-  samples = mixtures.sample(region, 100 * walks, edit rng, Options { walks })
+  samples = draw(region, 100 * walks, Options { walks }, seed)
   :spread(spread) = samples.shape else panic("the region has many points")
 
   var worst = 0.0
@@ -58,8 +57,7 @@ test "no ingredient agrees worse than the reported R-hat says" (seed: Int) {
 
 test "a small count gives the first points of the hundred that each walk draws, and their R-hat" {
   (walks, count) = (each(2, 5), each(0, 1, 7))
-  var for_few = random.new(1), for_all = random.new(1)
-  few = mixtures.sample(blends(3), count, edit for_few, Options { walks })
-  all = mixtures.sample(blends(3), 100 * walks, edit for_all, Options { walks })
+  few = draw(blends(3), count, Options { walks })
+  all = draw(blends(3), 100 * walks, Options { walks })
   expect few.shape == all.shape and few.points == all.points[..count]
 }

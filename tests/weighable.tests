@@ -1,13 +1,9 @@
 // Samples regions with steps whose weighable blends are known, through the public interface.
 
-import mixtures { Options, Refusal, Region, Samples }
+import mixtures { Options, Refusal, Region }
 import random
-import ../test/support/shapes { box, stepped, tally, weighed_blends }
-
-fn draw(region: Region, count: Size, options: Options = Options {}) -> Samples {
-  var rng = random.new(1)
-  mixtures.sample(region, count, edit rng, options)
-}
+import ../test/support/drawing { draw, tally }
+import ../test/support/shapes { box, stepped, weighed_blends }
 
 test "each of the 15 blends of quarters is equally likely, even at a corner" {
   region = weighed_blends([0.25, 0.25, 0.25])

@@ -7,7 +7,7 @@ import ../grid { Grid }
 import ../mixtures { Options, Refusal, Region }
 import ../quota { Quota }
 import ../rounding
-import ../test/support/shapes { tally }
+import ../test/support/drawing { tally }
 import ../step { Span }
 
 data Rule { weights: List<Int>, low: Int, high: Int }

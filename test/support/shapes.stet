@@ -57,10 +57,3 @@ pub fn weighed_blends(steps: [F64], low: F64 = 0.0, high: F64 = 1.0) -> Region {
   region.exactly(List.filled(steps.size, 1.0), 1.0)
   stepped(region, steps)
 }
-
-// Counts the points by how they print, so 0.30000000000000004 isn't 0.3.
-pub fn tally(points: [List<F64>]) -> Map<Text, Int> {
-  var counts = Map<Text, Int>()
-  for point in points { counts.increment("{point}") }
-  counts
-}
