@@ -1,7 +1,7 @@
 import random
 import ./frame { Vector }
 
-test "a case that was worked out by hand" {
+test "R-hat matches a case that was worked out by hand" {
   // The halves are [1, 3], [2, 4], [5, 7] and [4, 6], so `within` is 2 and `between` is 10/3.
   values = [1.0, 5.0, 3.0, 7.0, 2.0, 4.0, 4.0, 6.0]
   expect r_hat(values, 2).is_near((13.0 / 6.0).sqrt(), 1e-15)

@@ -64,7 +64,7 @@ test "a tolerance that floats can't meet is refused, and a looser one works" {
   expect sample(region, 20, edit rng, Options { tolerance: 1e-3 }).points.size == 20
 }
 
-test "a single point has to meet the tolerance too" {
+test "a single point that misses the tolerance is refused" {
   var region = Region.new(1), rng = random.new(1)
   region.exactly([3.0], 1.0)
   expect sample(region, 1, edit rng, Options { tolerance: 0.0 }) fails Refusal.tolerance_too_tight(

@@ -9,7 +9,7 @@ test "the drawing stops once it has both the turns and the different blends, and
   expect fill_from(amounts, Quota { turns, different }) == amounts[..taken]
 }
 
-test "it soon gives up when no new blend comes, however many were asked for" {
+test "the drawing soon gives up when no new blend comes, however many were asked for" {
   count = each(3, Size.largest())
   quota = Quota { turns: count, different: count }
   expect fill_from([1.0, 0.0, -0.0], quota) fails Refusal.too_few_found(2)

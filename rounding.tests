@@ -23,12 +23,12 @@ fn rounded_with(
   draw(grid, chart.frame(), [], quota, options, edit rng)
 }
 
-test "blends at a corner, on a side and inside are equally likely" {
+test "rounded blends at a corner, on a side and inside are equally likely" {
   counts = tally(rounded(weighed_blends([0.25, 0.25, 0.25]), 15_000))
   expect counts.size == 15 and counts.all((_, n) => 900 <= n <= 1100)
 }
 
-test "so are blends with wide gaps between them" {
+test "rounded blends with wide gaps between them are equally likely" {
   set_time_limit(120s)
   var region = weighed_blends([0.02, 0.02, 0.02, 0.02])
   region.exactly([9.0, 12.0, 46.0, 36.0], 21.0)
@@ -36,7 +36,7 @@ test "so are blends with wide gaps between them" {
   expect counts.size == 22 and counts.all((_, n) => 150 <= n <= 250)
 }
 
-test "so are blends whose last ingredient is settled, and it's the same float each time" {
+test "rounded blends with a filler are equally likely, and each has just one amount of it" {
   counts = tally(rounded(weighed_blends([0.25, 0.3, 0.0]), 11_000))
   expect counts.size == 11 and counts.all((_, n) => 900 <= n <= 1100)
 }

@@ -26,7 +26,7 @@ test "two blends that cost the least are both drawn, at any margin" {
   expect tally(draw_different(region, 2).points).size == 2
 }
 
-test "so are three, and they're counted as three" {
+test "three blends that cost the least are all drawn and counted, at any margin" {
   region = tied_prices(20.0, each(margins))
   counts = tally(draw(region, 3000).points)
   expect counts.keys().sorted() == ["[0, 20, 80]", "[10, 10, 80]", "[20, 0, 80]"]
@@ -115,7 +115,7 @@ fn unlistable(take region: Region) -> Region {
   region
 }
 
-test "nor where they're too many to list" {
+test "no margin changes which blends are the cheapest, where they're too many to list" {
   set_time_limit(120s)
   var rng = random.new(each(0..12))
   feed = random_feed(edit rng)
@@ -142,7 +142,7 @@ test "a margin buys every step of a slightly dearer ingredient that it pays for"
   expect draw_different(region, units + 2) fails Refusal.too_few_blends(units + 1)
 }
 
-test "it does where they're too many to list too" {
+test "a margin buys every step that it pays for, where the blends are too many to list" {
   set_time_limit(120s)
   (floor, units) = each((0.0, 5), (500_000.0, 1), (500_000.0, 20))
   points = draw(unlistable(nearly_tied(floor, units, spare: 1)), 400).points

@@ -168,7 +168,7 @@ test "a slight clash is empty whatever the other conditions, and those that are 
   check_clash(each(0..1500))
 }
 
-test "so is one from any seed" (seed: Int) { check_clash(seed) }
+test "a slight clash from any seed is empty" (seed: Int) { check_clash(seed) }
 
 test "a clash isn't excused by another condition's large terms at a far corner" {
   // The first condition holds the second amount at 0.1, and its terms are 0 at one end.
@@ -185,7 +185,7 @@ test "a clash isn't excused by another condition's large terms at a far corner" 
   expect draw(region_of(conditions), 2, options) fails Refusal.empty([4, 5])
 }
 
-test "nor by large terms that the other conditions rule out" {
+test "a clash isn't excused by large terms that the other conditions rule out" {
   conditions = [
     between([1.0, 0.0], -1e12, open),
     between([1.0, -1.0], 1e-6, open),
@@ -219,9 +219,9 @@ test "conditions that meet at a blend are sampled at the default tolerance, in a
   check_good(each(0..600))
 }
 
-test "so are those from any seed" (seed: Int) { check_good(seed) }
+test "conditions from any seed that meet at a blend are sampled" (seed: Int) { check_good(seed) }
 
-test "so are conditions that nearly repeat the total, along with their difference" {
+test "conditions that nearly repeat the total are sampled, along with their difference" {
   set_time_limit(120s)
   var rng = random.new(each(0..150))
   size = rng.between(3, 5)
@@ -300,7 +300,7 @@ test "a stray weight doesn't keep a clash from being called empty" {
   expect draw(region_of(conditions), 2, Options { tolerance: 1e-6 }) fails Refusal.empty(_)
 }
 
-test "nor does it get a good region refused, by trading one harmless miss for another" {
+test "a stray weight doesn't get a good region refused, by trading one harmless miss for another" {
   conditions = [
     between([0.0, 0.65], -open, 0.455),
     between([1.0, 1.9710274181175183e-19], 0.0, 0.3),
@@ -313,7 +313,7 @@ test "nor does it get a good region refused, by trading one harmless miss for an
   expect draw(region_of(conditions), 1).shape is :single_point(only) and only[1].is_near(0.7, 1e-8)
 }
 
-test "nor does it carry the corner so far that a clash looks like rounding" {
+test "a stray weight doesn't carry the corner so far that a clash looks like rounding" {
   conditions = [
     between([8800.0, 31_200.0, 1.8734239055559558e-17], -open, 12_399.999999969834),
     limit(3, 1, 0.2, 0.2),

@@ -44,12 +44,14 @@ test "a solid region with crowded corners is never called empty, unbounded or fl
   _ = is_surveyed(seed)
 }
 
-test "few such regions are refused" {
+test "few solid regions with crowded corners are refused" {
   set_time_limit(120s)
   expect List.filled_by(300, seed => seed).count(seed => not is_surveyed(seed)) <= 6
 }
 
-test "these were once misreported" { _ = is_surveyed(each(1111, 2005, 2555, 2872, 2990, 3017)) }
+test "six regions with crowded corners that were once misreported are solid or refused" {
+  _ = is_surveyed(each(1111, 2005, 2555, 2872, 2990, 3017))
+}
 
 test "a corner that's thrown far outside flattens no wall" {
   _ = is_surveyed(each(77_052, 395_267))

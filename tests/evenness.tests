@@ -28,7 +28,7 @@ fn gap(shares: [F64]) -> F64 {
   largest
 }
 
-test "the measure notices a slight lean" {
+test "the measure of evenness notices a slight lean" {
   expect gap(List.filled_by(count, i => (F64(i) / F64(count)).pow(1.2))) > max_gap
 }
 

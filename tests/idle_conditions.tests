@@ -52,6 +52,6 @@ fn is_surveyed(seed: Int, least: Int, most: Int) -> Bool {
 
 test "an idle condition never takes away a direction" (seed: Int) { _ = is_surveyed(seed, 0, 40) }
 
-test "nor is the region refused, if the weights are no smaller than rounding leaves" {
+test "an idle condition gets no region refused, if no weight is under what rounding leaves" {
   expect is_surveyed(each(0..300), 12, 18)
 }

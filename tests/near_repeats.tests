@@ -35,8 +35,10 @@ test "conditions that nearly repeat each other don't change a region's shape" {
 }
 
 // These were once called a single point, flat, unbounded and beyond precision.
-test "a corner where two such conditions meet doesn't put the other walls in doubt" {
+test "a corner where two nearly equal conditions meet doesn't put the other walls in doubt" {
   check_one(each(969, 536, 642, 313))
 }
 
-test "a climb doesn't stop short at such a corner" { check_one(each(120_993, 256_775)) }
+test "a climb doesn't stop short where two nearly equal conditions meet" {
+  check_one(each(120_993, 256_775))
+}

@@ -4,7 +4,7 @@ import mixtures { Refusal, Region, Samples }
 import ../test/support/drawing { draw, draw_different, tally }
 import ../test/support/shapes { box, stepped, weighed_blends }
 
-test "blends of quarters are all different, and the same generator gives them again" {
+test "with no repeats, blends of quarters all differ, and the same generator gives them again" {
   (region, count) = (weighed_blends([0.25, 0.25, 0.25]), each(0, 1, 10, 15))
   samples = draw_different(region, count)
   expect samples.points.size == count and tally(samples.points).size == count
@@ -12,20 +12,20 @@ test "blends of quarters are all different, and the same generator gives them ag
   expect draw_different(region, count) == samples
 }
 
-test "with the option off, the samples are those from before there was one" {
+test "with repeats allowed, a known generator gives ten known blends of quarters" {
   points = draw(weighed_blends([0.25, 0.25, 0.25]), 10).points
   quarters = points.map(point => point.map(amount => "{4.0 * amount}").join(""))
   expect quarters.join(" ") == "211 121 130 103 211 022 013 103 310 130"
 }
 
-test "asking for more blends than there are is refused, with their number" {
+test "asking for more different blends than there are is refused, with their number" {
   (steps, total) = each(([0.25, 0.25, 0.25], 15), ([0.25, 0.3, 0.0], 11))
   region = weighed_blends(steps)
   expect tally(draw_different(region, total).points).size == total
   expect draw_different(region, each(total + 1, Size.largest())) fails Refusal.too_few_blends(total)
 }
 
-test "a single point is given at most once, with steps or without" {
+test "with no repeats, a single point is given at most once, with steps or without" {
   region = each(weighed_blends([0.3, 0.35]), box([(0.3, 0.3), (0.7, 0.7)]))
   expect draw_different(region, 0) == Samples { points: [], shape: :single_point([0.3, 0.7]) }
   expect draw_different(region, 1)
@@ -33,7 +33,7 @@ test "a single point is given at most once, with steps or without" {
   expect draw_different(region, 2) fails Refusal.too_few_blends(1)
 }
 
-test "regions with no blends to draw are refused as ever" {
+test "no repeats doesn't change why an unweighable, empty or unbounded region is refused" {
   count = each(0, 5)
   expect draw_different(weighed_blends([0.3, 0.3]), count) fails Refusal.none_weighable
   expect draw_different(weighed_blends([0.3, 0.3], low: 0.6), count) fails Refusal.empty([0, 1, 2])
@@ -48,13 +48,13 @@ test "blends that differ only in an ingredient with no step are different, and k
   }
 }
 
-test "with no steps, the samples were all different already" {
+test "with no steps, asking for no repeats doesn't change the samples" {
   region = weighed_blends([0.0, 0.0, 0.0])
   samples = draw_different(region, 10_000)
   expect tally(samples.points).size == 10_000 and samples == draw(region, 10_000)
 }
 
-test "a region that's only 513 floats wide gives no repeats either" {
+test "no repeats holds in a region that's only 513 floats wide" {
   region = stepped(box([(0.5, 0.5), (1.0, 1.0 + 512.0 * F64.epsilon())]), [each(0.0, 0.5)])
   expect tally(draw(region, 500).points).size < 400
   expect tally(draw_different(region, 500).points).size == 500

@@ -58,7 +58,7 @@ test "stray weights of the size that rounding leaves make no difference" {
   expect not outcomes.has(:refused) and outcomes.count(outcome => outcome is :sampled) >= 90
 }
 
-test "far smaller ones make no difference either" {
+test "stray weights from 1e-19 to 1e-40 make no difference" {
   outcomes = List.filled_by(200, seed => compare(seed, 19, 40))
   expect not outcomes.has(:refused) and outcomes.count(outcome => outcome is :sampled) >= 190
 }

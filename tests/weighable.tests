@@ -87,7 +87,7 @@ test "a stray weight that holds an ingredient at 0 still does with steps" {
   expect draw(region, 1).shape == :single_point([1.0, 0.0])
 }
 
-test "weighable blends have to meet the tolerance too" {
+test "a weighable blend that misses the tolerance is refused" {
   exact = Options { tolerance: 0.0 }
   expect draw(weighed_blends([0.1, 0.1]), 50, exact) fails Refusal.tolerance_too_tight(_)
   expect draw(weighed_blends([0.25, 0.25]), 50, exact).points.size == 50

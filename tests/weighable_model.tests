@@ -124,7 +124,7 @@ test "with no repeats, every blend can be had once, and one more is refused" (se
   expect mixtures.sample(region, total + 1, edit rng, options) fails Refusal.too_few_blends(total)
 }
 
-test "rounding draws the same blends evenly too" (seed: Int) {
+test "rounding draws the model's weighable blends, evenly" (seed: Int) {
   var rng = random.new(seed)
   model = random_model(edit rng)
   (region, blends) = (model.region(), model.blends())
