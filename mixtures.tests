@@ -1,4 +1,4 @@
-import ./test/support/drawing { numbers_used }
+import ./test/support/drawing { draw, numbers_used }
 import ./test/support/shapes { blends, box }
 
 fn feed() -> Region {
@@ -189,4 +189,17 @@ test "a trace ingredient stays free under a floor that the bulk already meets" {
   region.exactly([1.0, 1.0, 0.0], 1.0)
   region.at_least([1.0, 1.0, 1.0], 1.0)
   expect sample(region, 1, edit rng).shape is :spread(spread) and spread.dimension == 2
+}
+
+fn without_ingredients(floor: F64) -> Region {
+  var region = Region.new(0)
+  region.at_most([], 1.0)
+  region.at_least([], floor)
+  region
+}
+
+test "a region with no ingredients is a single point, unless a condition rules out a sum of 0" {
+  expect draw(without_ingredients(1.0), 3) fails Refusal.empty([1])
+  expect draw(without_ingredients(0.0), 3)
+    == Samples { points: [[], [], []], shape: :single_point([]) }
 }

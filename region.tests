@@ -86,3 +86,21 @@ test "a bad step is refused, and changes nothing" {
   expect region.step(each(-1, 3), 0.25) fails :no_such_ingredient
   expect region == before
 }
+
+// Returns what's printed for the call's failure, on a region of two ingredients.
+fn complaint(call: fn(edit Region) fails InvalidCondition) -> Text? {
+  var region = Region.new(2)
+  call(edit region) catch reason { return "{reason}" }
+  none
+}
+
+test "each invalid condition or step says what's wrong with it" {
+  expect complaint((edit region) => region.at_most([1.0], 1.0))
+    == "a condition needs one weight for each ingredient"
+  expect complaint((edit region) => region.step(2, 0.1))
+    == "the region has no ingredient with that number"
+  expect complaint((edit region) => region.step(0, 0.0))
+    == "a step has to be a finite number above 0"
+  expect complaint((edit region) => region.at_least([1.0, 1.0], F64.nan()))
+    == `a condition has a NaN, or an infinity that doesn't mean "no limit"`
+}

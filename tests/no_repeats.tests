@@ -95,3 +95,42 @@ test "the 11 blends whose last ingredient is settled are equally likely to come"
   counts = tally(many_calls(weighed_blends([0.25, 0.3, 0.0]), 1100, 6).flat_map(points => points))
   expect counts.size == 11 and counts.has("[1, 0, 0]") and counts.all((_, n) => 530 <= n <= 670)
 }
+
+// Expects the region to have just `total` blends, and returns them all.
+fn all_blends(region: Region, total: Size) -> Samples {
+  samples = draw_different(region, total)
+  expect samples.points.size == total and tally(samples.points).size == total
+  expect draw_different(region, total + 1) fails Refusal.too_few_blends(total)
+  samples
+}
+
+test "three ingredients in steps of a third have 10 blends" {
+  _ = all_blends(weighed_blends(List.filled(3, 1.0 / 3.0)), 10)
+}
+
+test "blends with a filler are counted alike at 10,000 choices and at one more" {
+  set_time_limit(120s)
+  (most, total) = each((0.9999, 10_000), (1.0, 10_001))
+  var region = stepped(box([(0.0, most), (0.0, 1.0)]), [0.0001])
+  region.exactly([1.0, 1.0], 1.0)
+  _ = all_blends(region, total)
+}
+
+test "a fixed ingredient with no step doesn't keep a long list with one filler from being counted" {
+  set_time_limit(120s)
+  var region = stepped(box([(0.0, 1.0), (0.0, 1.0), (0.1, 0.1), (0.0, 1.0)]), [0.005, 0.005])
+  region.exactly([1.0, 1.0, 1.0, 1.0], 1.0)
+  samples = all_blends(region, 16_471)
+  expect samples.shape is :spread(spread) and spread.dimension == 2
+  expect samples.points.all(point => point[2] == 0.1 and point[3] >= 0.0)
+}
+
+test "a filler is held within a limit that's stated with a negative weight" {
+  var region = stepped(Region.new(3), [0.1, 0.1])
+  region.exactly([1.0, 1.0, 1.0], 1.0)
+  for at in 0..2 { region.limit(at, 0.0, 1.0) }
+  region.between([0.0, 0.0, -2.0], -2.0, 0.0)
+  points = draw_different(region, 66).points
+  expect tally(points).size == 66 and points.all(point => point[2] >= 0.0)
+  expect points.count(point => point[2] < 1e-9) == 11
+}

@@ -3,7 +3,7 @@
 import mixtures { Options, Refusal, Region }
 import random
 import ../test/support/drawing { draw, tally }
-import ../test/support/shapes { box, stepped, weighed_blends }
+import ../test/support/shapes { box, stepped, weighed_blends, weights_of }
 
 test "each of the 15 blends of quarters is equally likely, even at a corner" {
   region = weighed_blends([0.25, 0.25, 0.25])
@@ -182,4 +182,34 @@ test "a small filler touches a limit that rounding in a large total has moved" {
   region.exactly([1.0, 1.0, 0.0], 1000.0)
   region.exactly([0.0, 1.0, -1.0], 0.0)
   expect tally(draw(region, 100).points).size == 3
+}
+
+test "the one blend with an exact protein is a single point, though its filler has no step" {
+  var region = weighed_blends([0.001, 0.001, 0.0])
+  region.exactly([8.517, 46.203, 12.1], 21.6143)
+  :single_point(only) = draw(region, 1).shape else panic("it has just one blend")
+  for at, amount in [0.2, 0.3, 0.5] { expect only[at].is_near(amount, 1e-9) }
+}
+
+// The first ten ingredients total 1, and each needs its own switch, among the last ten, to be on.
+fn switched(most_on: F64) -> Region {
+  (zeros, ones) = (List.filled(10, 0.0), List.filled(10, 1.0))
+  var region = stepped(box(List.filled(20, (0.0, 1.0))), zeros + ones)
+  region.exactly(ones + zeros, 1.0)
+  for at in 0..10 {
+    region.at_most(weights_of(10, at) + weights_of(10, at).map(weight => -weight), 0.0)
+  }
+
+  region.at_most(zeros + ones, most_on)
+  region
+}
+
+test "at most 7 of 10 switches always gives 7, and favors none of them" {
+  set_time_limit(120s)
+  samples = draw(switched(7.0), 2000)
+  expect samples.shape is :spread(spread) and spread.dimension == 19
+  expect samples.points.all(point => point[10..].sum() == 7.0)
+  for at in 10..20 {
+    expect 0.65 <= share(samples.points, point => point[at] == 1.0) <= 0.75
+  }
 }
