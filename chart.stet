@@ -4,10 +4,11 @@ import ./frame { Frame, Vector }
 import ./refusal { Refusal }
 import ./region { Region, sole_ingredient }
 import ./simplex
-import ./slack { Slack, resolution }
+import ./slack { Slack }
 import ./step { Room, Span }
 import ./survey { Extent, frame_of, settle }
 import ./tableau { Tableau }
+import ./touching { rounding_in }
 
 pub type Chart {
   pub readonly tableau: Tableau,
@@ -74,7 +75,7 @@ fn narrowed(region: Region, spans: [Span]) -> Region {
     part.limit(at, span.low, span.high)
 
     // The multiples of a finer step only differ by rounding.
-    if step.size > resolution * max(-span.low, span.high) { part.step(at, step.size) }
+    if step.size > rounding_in(max(-span.low, span.high)) { part.step(at, step.size) }
   }
 
   for condition in region.conditions {

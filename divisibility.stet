@@ -2,8 +2,8 @@
 // With many ingredients, a search would never get to the end of showing that.
 
 import ./region { Condition, Region }
-import ./slack { resolution }
 import ./step { Span, Step, step_of }
+import ./touching { resolution }
 
 // A weight times a step is rounded to fewer digits than this has, which drops the floats' own
 // error.
@@ -27,10 +27,11 @@ pub fn rules_out(condition: Condition, region: Region, spans: [Span]) -> Bool {
     }
   }
 
-  // This covers touching, the rounding of each stride, and that of each sum above.
-  doubt = (3.0 + F64(spans.size)) * resolution * size
+  // This is no less than the rounding at any blend, along with that of each stride and each sum
+  // above. Too wide a margin only leaves the matter to the search.
+  margin = (3.0 + F64(spans.size)) * resolution * size
   common = common_step(strides) else return false
-  common.round_up(low - doubt) > high + doubt
+  common.round_up(low - margin) > high + margin
 }
 
 // Returns the greatest common divisor of some decimals, unless floats can't hold it.

@@ -4,14 +4,13 @@
 import math
 import ./chart { Chart, is_vector_of }
 import ./frame { Vector, have_same_sizes }
-import ./reconcile { allowance }
 import ./refusal { Refusal }
-import ./region { Condition, Region }
-import ./slack { resolution }
+import ./region { Region }
 import ./slicer { Slicer }
 import ./step { Span, Step }
 import ./survey { max_error, vector_of }
 import ./tableau { Tableau }
+import ./touching { allowance, rounding_at }
 import ./wide { Wide }
 
 // `direction` changes this ingredient, and leaves the earlier leaders alone.
@@ -138,7 +137,7 @@ pub fn Grid.blend_at(self, point: Vector) -> List<F64>? fails Refusal {
 
   var is_strained = false
   for condition in @region.conditions {
-    (miss, rounding) = (condition.miss(blend), rounding_in(condition, blend))
+    (miss, rounding) = (condition.miss(blend), rounding_at(condition, blend))
     inherited =
       math.sum_of_pairs(condition.weights, doubts, (weight, doubt) => weight.abs() * doubt)
     if not (miss <= rounding + inherited) { return none }
@@ -169,13 +168,4 @@ fn Grid.rows_at(self, point: Vector) -> List<Wide> {
   }
 
   rows
-}
-
-// Returns the miss that rounding in a condition's own terms can explain.
-fn rounding_in(condition: Condition, blend: [F64]) -> F64 {
-  proved require blend.size == condition.weights.size
-
-  weights = condition.weights
-  terms = math.sum_of_pairs(weights, blend, (weight, amount) => (weight * amount).abs())
-  resolution * (terms + math.dot(weights, blend).abs())
 }

@@ -5,6 +5,7 @@
 import ./refusal { Refusal }
 import ./simplex
 import ./tableau { Tableau }
+import ./touching { allowances }
 import ./wide { Wide }
 
 // Each round brings a corner that has wandered some 14 digits nearer, so these cover all the
@@ -24,13 +25,6 @@ pub fn reconcile(edit tableau: Tableau, tolerance: F64) -> Bool fails Refusal {
   point = touching_point(tableau, tolerance)
   tableau.pass_through(point, allowances(tableau.roundings(point), tolerance))
   true
-}
-
-// Returns the miss that's harmless in a row. Half the tolerance is kept for rounding the amounts.
-pub fn allowance(rounding: F64, tolerance: F64) -> F64 { min(rounding, 0.5 * tolerance) }
-
-pub fn allowances(roundings: [F64], tolerance: F64) -> List<F64> {
-  roundings.map(rounding => allowance(rounding, tolerance))
 }
 
 // Says whether the corner's misses are harmless, and stay so all through the region.

@@ -5,9 +5,8 @@
 
 import ./refusal { Refusal }
 import ./region { Region }
-import ./slack { resolution }
 import ./step { Room, Span, Step }
-import ./tableau { far_share }
+import ./touching { far_share, rounding_in, size_with }
 import ./wide { Wide }
 
 // A sum, and the total size of its terms, which says how much of it may be rounding.
@@ -76,7 +75,10 @@ pub fn Search.new(region: Region, rooms: [Room]) -> Search fails Refusal {
 
       amount = lightest(weight, room.exact)
       ceiling = ceiling.plus(-weight, amount)
-      ceiling.size += weight * (amount - lightest(weight, room.touching)) / resolution
+
+      // The amount may go a little past its exact room, and still touch. That isn't slack for the
+      // others to use up, so it's counted as rounding, by adding the size that would have as much.
+      ceiling.size += size_with(weight * (amount - lightest(weight, room.touching)))
     }
 
     for edit level in reverse levels {
@@ -185,7 +187,7 @@ fn Search.leaves_an_amount(self, totals: [Total]) -> Bool {
 // Returns how large the term may be after the earlier ones, and the rounding in that.
 inline fn Term.left_by(self, spent: Total) -> (F64, F64) {
   slack = @ceiling.sum.minus(spent.sum).high
-  (slack, resolution * (@ceiling.size + spent.size + slack.abs()))
+  (slack, rounding_in(@ceiling.size + spent.size + slack.abs()))
 }
 
 // Finds the multiples that the earlier ingredients leave room for.

@@ -2,11 +2,8 @@
 // which has to stay at 0.
 
 import ./region { Region }
+import ./touching { rounding_in }
 import ./wide { Wide }
-
-// The caller's numbers are taken to be uncertain by this fraction, which is some tens of roundings.
-// That's why 0.1 + 0.2 counts as 0.3 here.
-pub const resolution = 1e-14
 
 // A slack is `constant` and `offset` plus the sum of its terms, each of which is an ingredient and
 // its weight. The offset holds any loosening and the terms of any pinned amounts. `pinned` is the
@@ -114,8 +111,10 @@ pub fn Slack.errors(self, vector: [Wide], row: Size, is_point: Bool) -> Errors {
 
   var afresh = if is_point { @constant + @offset.high } else { 0.0 }
   offset_size = max(@pinned, @offset.high.abs())
+
+  // Each term is taken alone, since their sizes could add up to more than a float holds.
   var rounding = if is_point {
-    resolution * @constant.abs() + resolution * offset_size
+    rounding_in(@constant.abs()) + rounding_in(offset_size)
   } else {
     0.0
   }
@@ -123,7 +122,7 @@ pub fn Slack.errors(self, vector: [Wide], row: Size, is_point: Bool) -> Errors {
   for (ingredient, weight) in @terms {
     term = weight * vector[ingredient].high
     afresh += term
-    rounding += resolution * term.abs()
+    rounding += rounding_in(term.abs())
   }
 
   Errors { rounding, drift: (afresh - vector[row].high).abs() }

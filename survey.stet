@@ -1,11 +1,11 @@
 // Finds a region's true dimension and a point well inside it, by maximizing each slack in turn.
 
 import ./frame { Frame, Vector }
-import ./reconcile
 import ./refusal { Refusal }
 import ./region { Region }
 import ./simplex
 import ./tableau { Tableau }
+import ./touching
 import ./wide { Wide }
 
 // No number of samples would show a wall that's out of place by this share of its range.
@@ -91,7 +91,7 @@ fn choose_sharp_locks(edit tableau: Tableau, edit extent: Extent, tolerance: F64
   claim tableau.is_same_size(old tableau) and extent.fits(tableau)
   claim if succeeds { tableau.is_checked }
 
-  allowances = reconcile.allowances(tableau.roundings(extent.center), tolerance)
+  allowances = touching.allowances(tableau.roundings(extent.center), tolerance)
   for _ in 0..simplex.max_pivots_per_row * tableau.row_count() + 1 {
     (edge, row) = blunt_lock(tableau, extent, allowances) else return
     tableau.take_over(edge, row)

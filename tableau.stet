@@ -4,7 +4,8 @@
 
 import ./refusal { Refusal }
 import ./region { Region }
-import ./slack { Slack, resolution, slacks_of }
+import ./slack { Slack, slacks_of }
+import ./touching { far_share, resolution }
 import ./wide { Wide }
 
 // An edge with more blur than this passes on only a share of its owner's doubt. All of it could
@@ -20,9 +21,6 @@ const max_unexplained = 1e-6
 
 // Our own digits leave a value uncertain by this share of what the caller's numbers do.
 const own_doubt_share = wide.cancellation / resolution
-
-// A move is more than rounding if it changes a condition's terms by this share of their full size.
-pub const far_share = 1e-3
 
 // A miss that's this many times its leeway is a clash, whatever has been forgiven before it.
 const clear_margin = 1e6
