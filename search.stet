@@ -5,6 +5,7 @@
 
 import ./refusal { Refusal }
 import ./region { Region }
+import ./slack { sides_of }
 import ./step { Room, Span, Step }
 import ./touching { far_share, rounding_in, size_with }
 import ./wide { Wide }
@@ -12,10 +13,9 @@ import ./wide { Wide }
 // A sum, and the total size of its terms, which says how much of it may be rounding.
 data Total { sum: Wide = wide.zero, size: F64 = 0.0 }
 
-// An ingredient's part in one side of a condition, which is turned so that its limit is a ceiling.
-// `ceiling` is the most that the later ingredients could leave of that limit, and `spent` is what
-// the earlier ones are using.
-data Term { side: Size, weight: F64, ceiling: Total, spent: Total = Total {} }
+// An ingredient's part in the slack of one side of a condition. `later` is the most that the limit
+// and the later ingredients could add to that slack, and `earlier` is what the earlier ones do add.
+data Term { side: Size, weight: F64, later: Total, earlier: Total = Total {} }
 
 // `untried` holds the multiples that are still to be tried with the earlier ingredients' amounts.
 data Level {
@@ -65,29 +65,30 @@ pub fn Search.new(region: Region, rooms: [Room]) -> Search fails Refusal {
 
   (sides, unstepped) = (sides_of(region), fixed + fillers)
   var filler_terms = List<Term>()
-  for side, (weights, limit) in sides {
-    var ceiling = Total {}.plus(1.0, limit)
+  for side, slack in sides {
+    weights = slack.weights(region.ingredient_count)
+    var later = Total {}.plus(1.0, slack.constant)
     for at in unstepped {
       (weight, room) = (weights[at], rooms[at])
       if fillers is [only] and only == at and weight != 0.0 {
-        filler_terms.push(Term { side, weight, ceiling })
+        filler_terms.push(Term { side, weight, later })
       }
 
-      amount = lightest(weight, room.exact)
-      ceiling = ceiling.plus(-weight, amount)
+      amount = most_helpful(weight, room.exact)
+      later = later.plus(weight, amount)
 
       // The amount may go a little past its exact room, and still touch. That isn't slack for the
       // others to use up, so it's counted as rounding, by adding the size that would have as much.
-      ceiling.size += size_with(weight * (amount - lightest(weight, room.touching)))
+      later.size += size_with(weight * (most_helpful(weight, room.touching) - amount))
     }
 
     for edit level in reverse levels {
       weight = weights[level.ingredient]
-      if weight != 0.0 { level.terms.push(Term { side, weight, ceiling }) }
-      ceiling = ceiling.plus(-weight, lightest(weight, level.span))
+      if weight != 0.0 { level.terms.push(Term { side, weight, later }) }
+      later = later.plus(weight, most_helpful(weight, level.span))
     }
 
-    if not ceiling.size.is_finite() { fail :beyond_precision }
+    if not later.size.is_finite() { fail :beyond_precision }
   }
 
   Search {
@@ -99,24 +100,9 @@ pub fn Search.new(region: Region, rooms: [Room]) -> Search fails Refusal {
   }
 }
 
-// Returns the weights and the ceiling of each side that has a limit.
-fn sides_of(region: Region) -> List<(List<F64>, F64)> {
-  claim every side in result { side.0.size == region.ingredient_count }
-
-  var sides = List<(List<F64>, F64)>()
-  for condition in region.conditions {
-    if condition.high.is_finite() { sides.push((condition.weights, condition.high)) }
-    if condition.low.is_finite() {
-      sides.push((condition.weights.map(weight => -weight), -condition.low))
-    }
-  }
-
-  sides
-}
-
-// Returns the amount in the span that gives the least term.
-fn lightest(weight: F64, span: Span) -> F64 {
-  if weight * span.low < weight * span.high { span.low } else { span.high }
+// Returns the amount in the span that adds the most to a slack.
+fn most_helpful(weight: F64, span: Span) -> F64 {
+  if weight * span.low > weight * span.high { span.low } else { span.high }
 }
 
 // The product is exact, since its rounding could be worth several steps of another ingredient.
@@ -176,19 +162,23 @@ fn Search.leaves_an_amount(self, totals: [Total]) -> Bool {
 
   var low = -F64.infinity(), high = F64.infinity()
   for term in @filler_terms {
-    (slack, rounding) = term.left_by(totals[term.side])
-    touching = (slack + rounding) / term.weight
-    if term.weight > 0.0 { high = min(high, touching) } else { low = max(low, touching) }
+    (slack, rounding) = term.slack_after(totals[term.side])
+    touching = term.using_up(slack + rounding)
+    if term.weight < 0.0 { high = min(high, touching) } else { low = max(low, touching) }
   }
 
   low <= high
 }
 
-// Returns how large the term may be after the earlier ones, and the rounding in that.
-inline fn Term.left_by(self, spent: Total) -> (F64, F64) {
-  slack = @ceiling.sum.minus(spent.sum).high
-  (slack, rounding_in(@ceiling.size + spent.size + slack.abs()))
+// Returns the most slack that there could be without this term, and the rounding in that.
+inline fn Term.slack_after(self, earlier: Total) -> (F64, F64) {
+  slack = @later.sum.plus(earlier.sum).high
+  (slack, rounding_in(@later.size + earlier.size + slack.abs()))
 }
+
+// Returns the amount at which the term takes up just this much slack. That's the greatest that the
+// side allows if the weight is negative, and otherwise the least.
+inline fn Term.using_up(self, slack: F64) -> F64 { -slack / @weight }
 
 // Finds the multiples that the earlier ingredients leave room for.
 fn Level.enter(edit self, totals: [Total]) {
@@ -198,14 +188,14 @@ fn Level.enter(edit self, totals: [Total]) {
 
   var room = Room { exact: @span, touching: @span }
   for edit term in @terms {
-    term.spent = totals[term.side]
-    (slack, rounding) = term.left_by(term.spent)
-    touching = (slack + rounding) / term.weight
+    term.earlier = totals[term.side]
+    (slack, rounding) = term.slack_after(term.earlier)
+    touching = term.using_up(slack + rounding)
 
     // If rounding hides a long move, as with a stray weight, the multiples along it really differ.
     is_far = rounding / term.weight.abs() > far_share * (@span.high - @span.low)
-    exact = if is_far { touching } else { slack / term.weight }
-    if term.weight > 0.0 {
+    exact = if is_far { touching } else { term.using_up(slack) }
+    if term.weight < 0.0 {
       room.exact.high = min(room.exact.high, exact)
       room.touching.high = min(room.touching.high, touching)
     } else {
@@ -224,13 +214,13 @@ fn Level.try_next(edit self, edit amounts: [F64], edit totals: [Total]) -> Bool 
   claim @fits(amounts.size, totals.size)
 
   untried = @untried else {
-    for term in @terms { totals[term.side] = term.spent }
+    for term in @terms { totals[term.side] = term.earlier }
     return false
   }
 
   Span { low, high } = untried
   amounts[@ingredient] = low
-  for term in @terms { totals[term.side] = term.spent.plus(term.weight, low) }
+  for term in @terms { totals[term.side] = term.earlier.plus(term.weight, low) }
   @untried = if low < high { Span { low: @step.round_up(low.nextafter(high)), high } } else { none }
   true
 }

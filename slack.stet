@@ -55,6 +55,14 @@ pub fn slacks_of(region: Region) -> List<Slack> {
   slacks
 }
 
+// Returns a slack for every side that has a limit, so an equality gives two that face each other.
+pub fn sides_of(region: Region) -> List<Slack> {
+  claim every slack in result { slack.fits(region.ingredient_count) }
+
+  slacks = slacks_of(region)
+  slacks + slacks.filter(slack => slack.is_equality).map(slack => slack.negated())
+}
+
 fn terms_of(weights: [F64], sign: F64) -> List<(Size, F64)> {
   claim every term in result { term.0 < weights.size }
 
@@ -64,6 +72,17 @@ fn terms_of(weights: [F64], sign: F64) -> List<(Size, F64)> {
   }
 
   terms
+}
+
+// Returns the weight of each of `count` ingredients, which is 0 if it has no term.
+pub fn Slack.weights(self, count: Size) -> List<F64> {
+  proved require @fits(count)
+
+  claim result.size == count
+
+  var weights = List.filled(count, 0.0)
+  for (ingredient, weight) in @terms { weights[ingredient] = weight }
+  weights
 }
 
 // Returns the slack as it's seen by the amounts that have a place, which becomes their number. The

@@ -6,7 +6,7 @@
 // - `Slack.errors` has a point or an edge of the solver's, and sizes each term there.
 // - `rounding_at` has a finished blend. The blend's sum stands in for the limit, since there may be
 //   two limits, and the sum is right beside any that it touches.
-// - `Term.left_by` has only the amounts that the search has chosen so far. It takes the later
+// - `Term.slack_after` has only the amounts that the search has chosen so far. It takes the later
 //   ones at their most helpful, and its own term at the size that would use up the slack.
 // - `rules_out` has no amounts, and has to be right for all of them. So it takes each term at its
 //   largest, and adds a margin for its own arithmetic.
