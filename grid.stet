@@ -8,7 +8,7 @@ import ./refusal { Refusal }
 import ./region { Region }
 import ./slicer { Slicer }
 import ./step { Span, Step }
-import ./survey { max_error, vector_of }
+import ./survey { max_misplacement, vector_of }
 import ./tableau { Tableau }
 import ./touching { allowance, rounding_at }
 import ./wide { Wide }
@@ -117,7 +117,7 @@ pub fn Grid.blend_at(self, point: Vector) -> List<F64>? fails Refusal {
   leeway = @tableau.leeway(rows, is_at_corner: false)
   for row, peak in @peaks {
     // A wall whose whole range is within rounding rests on a stray weight, which counts in full.
-    allowed = if leeway[row] < peak { leeway[row] } else { max_error * peak }
+    allowed = if leeway[row] < peak { leeway[row] } else { max_misplacement * peak }
     if @tableau.is_wall[row] and rows[row].high < -allowed { return none }
   }
 

@@ -2,7 +2,7 @@
 // which has to stay at 0.
 
 import ./region { Region }
-import ./touching { rounding_in }
+import ./touching { resolution, rounding_in }
 import ./wide { Wide }
 
 // A slack is `constant` and `offset` plus the sum of its terms, each of which is an ingredient and
@@ -20,10 +20,6 @@ pub data Slack {
   pinned: F64 = 0.0,
   play: F64 = 0.0,
 }
-
-// `rounding` is what the caller's numbers leave uncertain in a slack. `drift` is how far the pivots
-// have taken it from the value that the amounts give.
-pub data Errors { rounding: F64, drift: F64 }
 
 pub spec fn Slack.fits(self, size: Int) -> Bool {
   every term in @terms { term.0 < size }
@@ -117,15 +113,29 @@ pub fn Slack.negated(self) -> Slack {
 // Returns the slack's value where all of the amounts are 0.
 pub fn Slack.at_origin(self) -> Wide { Wide { high: @constant }.plus(@offset) }
 
-// Without the drift, a speck of it would be trusted in a row whose true terms are all 0.
-pub fn Slack.doubt(self, vector: [Wide], row: Size, is_point: Bool) -> F64 {
+// Returns the rounding in the slack's terms, and its drift as well. Without the drift, a speck of
+// it would be trusted in a row whose true terms are all 0.
+pub fn Slack.own_doubt(self, vector: [Wide], row: Size, is_point: Bool) -> F64 {
   proved require row < vector.size, @fits(vector.size)
 
-  errors = @errors(vector, row, is_point)
-  errors.rounding + 2.0 * errors.drift
+  (rounding, drift) = @rounding_and_drift(vector, row, is_point)
+  rounding + 2.0 * drift
 }
 
-pub fn Slack.errors(self, vector: [Wide], row: Size, is_point: Bool) -> Errors {
+// Returns how much of the slack's drift is more than rounding.
+pub fn Slack.excess_drift(self, vector: [Wide], row: Size, is_point: Bool) -> F64 {
+  proved require row < vector.size, @fits(vector.size)
+
+  (rounding, drift) = @rounding_and_drift(vector, row, is_point)
+
+  // The drift is measured by a plain sum, which rounds once for each term.
+  factor = max(1.0, F64(@terms.size) * F64.epsilon() / resolution)
+  max(0.0, drift - factor * rounding)
+}
+
+// Returns what the caller's numbers leave uncertain in the slack, and how far the pivots have taken
+// its row from the value that the amounts give.
+fn Slack.rounding_and_drift(self, vector: [Wide], row: Size, is_point: Bool) -> (F64, F64) {
   proved require row < vector.size, @fits(vector.size)
 
   var afresh = if is_point { @constant + @offset.high } else { 0.0 }
@@ -144,7 +154,7 @@ pub fn Slack.errors(self, vector: [Wide], row: Size, is_point: Bool) -> Errors {
     rounding += rounding_in(term.abs())
   }
 
-  Errors { rounding, drift: (afresh - vector[row].high).abs() }
+  (rounding, (afresh - vector[row].high).abs())
 }
 
 pub fn Slack.size_of_terms(self, vector: [Wide]) -> F64 {

@@ -9,7 +9,7 @@ import ./touching
 import ./wide { Wide }
 
 // No number of samples would show a wall that's out of place by this share of its range.
-pub const max_error = 1e-6
+pub const max_misplacement = 1e-6
 
 // `center` is the mean of the corners where the slacks peak, so it's at least a fixed share of each
 // peak away from that wall. `peaks` is 0 for a row that isn't a wall.
@@ -172,13 +172,13 @@ fn check_walls(tableau: Tableau, extent: Extent) fails Refusal {
   for row, peak in extent.peaks {
     if not tableau.is_wall[row] { continue }
 
-    var error = tableau.error(extent.center, row, is_point: true)
+    var drift = tableau.excess_drift(extent.center, row, is_point: true)
     for at in tableau.open_edges() {
       edge = tableau.edges[at]
-      error += tableau.error(edge.rates, row, is_point: false) * extent.peaks[edge.owner]
+      drift += tableau.excess_drift(edge.rates, row, is_point: false) * extent.peaks[edge.owner]
     }
 
-    if error > max_error * peak { fail :beyond_precision }
+    if drift > max_misplacement * peak { fail :beyond_precision }
   }
 }
 

@@ -3,7 +3,7 @@
 //
 // Four places apply the rule. Each knows something different about the terms, so they size them
 // differently, and using one in place of another would change which blends are on the border.
-// - `Slack.errors` has a point or an edge of the solver's, and sizes each term there.
+// - `Slack.rounding_and_drift` has a point or an edge of the solver's, and sizes each term there.
 // - `rounding_at` has a finished blend. The blend's sum stands in for the limit, since there may be
 //   two limits, and the sum is right beside any that it touches.
 // - `Term.slack_after` has only the amounts that the search has chosen so far. It takes the later
