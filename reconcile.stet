@@ -23,7 +23,7 @@ pub fn reconcile(edit tableau: Tableau, tolerance: F64) -> Bool fails Refusal {
   if is_sound(tableau, tolerance) { return false }
 
   point = touching_point(tableau, tolerance)
-  tableau.pass_through(point, allowances(tableau.roundings(point), tolerance))
+  tableau.pass_through(point, allowances(tableau.own_doubts_at(point), tolerance))
   true
 }
 
@@ -33,7 +33,7 @@ fn is_sound(tableau: Tableau, tolerance: F64) -> Bool fails Refusal {
     if tableau.is_adrift(row) { return false }
   }
 
-  is_within(tableau, tableau.corner, allowances(tableau.roundings(tableau.corner), tolerance))
+  is_within(tableau, tableau.corner, allowances(tableau.own_doubts_at(tableau.corner), tolerance))
 }
 
 fn is_within(tableau: Tableau, point: [Wide], limits: [F64]) -> Bool {
@@ -53,15 +53,15 @@ fn touching_point(tableau: Tableau, tolerance: F64) -> List<Wide> fails Refusal 
 
   claim if succeeds { result.size == tableau.row_count() }
 
-  var roundings = tableau.roundings(tableau.corner)
+  var doubts = tableau.own_doubts_at(tableau.corner)
   for _ in 0..max_rounds {
-    point = least_harmful(tableau, roundings, tolerance) catch :empty(_) {
-      return least_harmful(tableau, largest_roundings(tableau, roundings, tolerance), tolerance)
+    point = least_harmful(tableau, doubts, tolerance) catch :empty(_) {
+      return least_harmful(tableau, largest_doubts(tableau, doubts, tolerance), tolerance)
     }
 
     // The terms differ a little from one point to the next, so the test has some room.
-    roundings = tableau.roundings(point)
-    if is_within(tableau, point, roundings.map(rounding => 1.01 * rounding)) { return point }
+    doubts = tableau.own_doubts_at(point)
+    if is_within(tableau, point, doubts.map(doubt => 1.01 * doubt)) { return point }
   }
 
   fail :beyond_precision
@@ -69,38 +69,38 @@ fn touching_point(tableau: Tableau, tolerance: F64) -> List<Wide> fails Refusal 
 
 // A miss that's within the tolerance may be rounding at a corner where the terms are larger, so
 // this returns the most that each row has. It refuses at once a clash that no corner could excuse.
-fn largest_roundings(given: Tableau, roundings: [F64], tolerance: F64) -> List<F64> fails Refusal {
-  proved require roundings.size == given.row_count(), given.is_checked
+fn largest_doubts(given: Tableau, doubts: [F64], tolerance: F64) -> List<F64> fails Refusal {
+  proved require doubts.size == given.row_count(), given.is_checked
 
   claim if succeeds { result.size == given.row_count() }
 
-  var tableau = ease(given, roundings.map(rounding => max(rounding, tolerance))).tableau
-  var largest = tableau.roundings(tableau.corner)
+  var tableau = ease(given, doubts.map(doubt => max(doubt, tolerance))).tableau
+  var largest = tableau.own_doubts_at(tableau.corner)
   for row in tableau.ingredient_count..tableau.row_count() {
     // A clash makes the region empty, even if a climb would go on without end.
     simplex.maximize(edit tableau, row) catch _ { break }
     if tableau.is_outside(tolerance) { break }
-    for at, rounding in tableau.roundings(tableau.corner) {
-      largest[at] = max(largest[at], min(rounding, tolerance))
+    for at, doubt in tableau.own_doubts_at(tableau.corner) {
+      largest[at] = max(largest[at], min(doubt, tolerance))
     }
   }
 
   largest[..given.row_count()]
 }
 
-// Returns a point that's within the roundings, and well within the tolerance if there is one.
-fn least_harmful(tableau: Tableau, roundings: [F64], tolerance: F64) -> List<Wide> fails Refusal {
-  proved require roundings.size == tableau.row_count(), tableau.is_checked
+// Returns a point that's within the doubts, and well within the tolerance if there is one.
+fn least_harmful(tableau: Tableau, doubts: [F64], tolerance: F64) -> List<Wide> fails Refusal {
+  proved require doubts.size == tableau.row_count(), tableau.is_checked
 
   claim if succeeds { result.size == tableau.row_count() }
 
-  tolerable = roundings.map(rounding => min(rounding, tolerance))
-  for limits in [allowances(roundings, tolerance), tolerable] {
-    if limits == roundings { break }
+  tolerable = doubts.map(doubt => min(doubt, tolerance))
+  for limits in [allowances(doubts, tolerance), tolerable] {
+    if limits == doubts { break }
     return ease(tableau, limits).point(tableau.row_count()) catch :empty(_) { continue }
   }
 
-  ease(tableau, roundings).point(tableau.row_count())
+  ease(tableau, doubts).point(tableau.row_count())
 }
 
 // Each row is a wall that has been loosened by `spent`, and may be by up to its limit.
@@ -141,7 +141,7 @@ fn Easing.relieve(edit self, row: Size) fails Refusal {
 
   // Climbing out of a miss that's only rounding could trade it for another, and so on without end.
   gap = @tableau.corner[row].negated()
-  if gap.high <= min(@unspent(row), @tableau.roundings(@tableau.corner)[row]) {
+  if gap.high <= min(@unspent(row), @tableau.own_doubts_at(@tableau.corner)[row]) {
     return @spend(row, gap)
   }
 

@@ -91,7 +91,7 @@ fn choose_sharp_locks(edit tableau: Tableau, edit extent: Extent, tolerance: F64
   claim tableau.is_same_size(old tableau) and extent.fits(tableau)
   claim if succeeds { tableau.is_checked }
 
-  allowances = touching.allowances(tableau.roundings(extent.center), tolerance)
+  allowances = touching.allowances(tableau.own_doubts_at(extent.center), tolerance)
   for _ in 0..simplex.max_pivots_per_row * tableau.row_count() + 1 {
     (edge, row) = blunt_lock(tableau, extent, allowances) else return
     tableau.take_over(edge, row)

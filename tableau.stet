@@ -2,7 +2,7 @@
 //
 // Every vector here has a row for each ingredient's amount, and then a row for each slack.
 
-part drift
+part drift, uncertainty
 
 import ./refusal { Refusal }
 import ./region { Region }
@@ -10,19 +10,11 @@ import ./slack { Slack, slacks_of }
 import ./touching { far_share, resolution }
 import ./wide { Wide }
 
-// An edge with more blur than this passes on only a share of its owner's doubt. All of it could
-// slide the corner across the region, and real walls would then be taken for rounding.
-const slight_blur = 1e-9
-
-// On an edge with more blur than this, rounding could explain even a real rate, so rates are taken
-// as they stand. Otherwise a climb would stop short of its peak, and flatten a solid region.
-const heavy_blur = 1e-2
-
 // Rounding that has been through some ill-chosen pivots stays under this share of a weight.
 const max_unexplained = 1e-6
 
-// Our own digits leave a value uncertain by this share of what the caller's numbers do.
-const own_doubt_share = wide.cancellation / resolution
+// A value that's under this share of its doubt is a speck, which our own digits may have left.
+const speck_share = wide.cancellation / resolution
 
 // A miss that's this many times its leeway is a clash, whatever has been forgiven before it.
 const clear_margin = 1e6
@@ -201,20 +193,6 @@ fn loses_a_rate(vector: [Wide], factor: Wide, rates: [Wide]) -> Bool {
 
 fn is_finite(vector: [Wide]) -> Bool { vector.all(value => value.high.is_finite()) }
 
-// Returns the corner, with 0 for each value that rounding in the caller's numbers could explain.
-pub fn Tableau.firm_corner(self) -> List<F64> fails Refusal {
-  claim if succeeds { result.size == @row_count() }
-
-  @firm(@corner, is_point: true)
-}
-
-// Returns an edge's rates, with 0 for each that rounding in the caller's numbers could explain.
-pub fn Tableau.firm_rates(self, edge: Size) -> List<F64> fails Refusal {
-  proved require edge < @edges.size
-
-  @firm(@edges[edge].rates, is_point: false)
-}
-
 // Returns a row that has been climbed to its peak, or 0 if rounding could explain that peak. One
 // that's tiny beside the row's terms is still real if it takes a long move to bring it to 0.
 pub fn Tableau.firm_peak(self, row: Size) -> F64 fails Refusal {
@@ -224,8 +202,8 @@ pub fn Tableau.firm_peak(self, row: Size) -> F64 fails Refusal {
   if peak.abs() > doubt { return peak }
 
   edges = @edges_that_move(row, @open_edges())
-  own_doubt = own_doubt_share * doubt
-  if peak.abs() <= own_doubt and edges.any(edge => @is_far(edge, row, own_doubt)) {
+  speck = speck_share * doubt
+  if peak.abs() <= speck and edges.any(edge => @is_far(edge, row, speck)) {
     // Digits that we don't have would decide where this wall is.
     fail :beyond_precision
   }
@@ -254,122 +232,6 @@ fn Tableau.is_far(self, edge: Size, row: Size, change: F64) -> Bool {
     full_size = slack.reach + slack.pinned + slack.size_of_terms(@corner)
     slack.reach > 0.0 and distance * slack.size_of_terms(rates) > far_share * full_size
   })
-}
-
-fn Tableau.firm(self, vector: [Wide], is_point: Bool) -> List<F64> fails Refusal {
-  proved require vector.size == @row_count()
-
-  claim if succeeds { result.size == vector.size }
-
-  doubts = @doubts(vector, is_point)
-  List.filled_by(vector.size, row => {
-    if vector[row].high.abs() > doubts[row] { vector[row].high } else { 0.0 }
-  })
-}
-
-// A row is in doubt by the rounding in its own terms, and by that in the conditions which fix the
-// vector, as it's passed on along their edges. No choice of units changes the verdict.
-fn Tableau.doubts(self, vector: [Wide], is_point: Bool) -> List<F64> fails Refusal {
-  proved require vector.size == @row_count()
-
-  claim if succeeds { result.size == vector.size }
-
-  @doubts_passed_by(vector, is_point, edge => min(1.0, slight_blur / @blur(@edges[edge])))
-}
-
-// Returns the furthest that each row of a point could be moved by rounding in the caller's numbers,
-// and by the room that was flattened as rounding. The walls that own edges only hold a point in
-// place if it's at their corner.
-pub fn Tableau.leeway(self, point: [Wide], is_at_corner: Bool) -> List<F64> fails Refusal {
-  proved require point.size == @row_count()
-
-  claim if succeeds { result.size == point.size }
-
-  doubts = @doubts_passed_by(point, true, edge => {
-    if is_at_corner or not @is_wall[@edges[edge].owner] { 1.0 } else { 0.0 }
-  })
-
-  plays = @plays()
-  List.filled_by(doubts.size, row => doubts[row] + plays[row])
-}
-
-// Returns how far each row could move along the edges that are locked.
-fn Tableau.plays(self) -> List<F64> {
-  claim result.size == @row_count()
-
-  var plays = List.filled(@row_count(), 0.0)
-  for edge in @edges {
-    if edge.owner < @ingredient_count { continue }
-    play = @slack(edge.owner).play
-    if play == 0.0 { continue }
-    for row, rate in edge.rates { plays[row] += play * rate.high.abs() }
-  }
-
-  plays
-}
-
-// `share` says how much of its owner's doubt each edge passes on.
-fn Tableau.doubts_passed_by(
-  self,
-  vector: [Wide],
-  is_point: Bool,
-  share: fn(Size) -> F64,
-) -> List<F64> fails Refusal {
-  proved require vector.size == @row_count()
-
-  claim if succeeds { result.size == vector.size }
-
-  own_doubts = @own_doubts(vector, is_point)
-  var doubts = copy own_doubts
-  for at, edge in @edges {
-    if own_doubts[edge.owner] == 0.0 { continue }
-    inherited = own_doubts[edge.owner] * share(at)
-    for row, rate in edge.rates { doubts[row] += inherited * rate.high.abs() }
-  }
-
-  if not doubts.all(doubt => doubt.is_finite()) { fail :beyond_precision }
-  doubts
-}
-
-fn Tableau.own_doubts(self, vector: [Wide], is_point: Bool) -> List<F64> {
-  proved require vector.size == @row_count()
-
-  claim result.size == vector.size
-
-  var doubts = List.filled(@ingredient_count, 0.0)
-  for at, slack in @slacks {
-    doubts.push(slack.own_doubt(vector, @ingredient_count + at, is_point))
-  }
-
-  doubts
-}
-
-// Returns the fraction of itself by which rounding in its owner's terms could change an edge.
-// That's large where two nearly parallel walls meet, since one's edge has to run a long way beside
-// the other.
-fn Tableau.blur(self, edge: Edge) -> F64 {
-  proved require edge.owner < @row_count(), edge.rates.size == @row_count()
-
-  if edge.owner < @ingredient_count { return 0.0 }
-  @slack(edge.owner).own_doubt(edge.rates, edge.owner, is_point: false)
-}
-
-// Returns the edges among these on which the row changes by more than rounding.
-fn Tableau.edges_that_move(self, row: Size, among: [Size]) -> List<Size> fails Refusal {
-  proved require row < @row_count(), @has_edges(among)
-
-  claim if succeeds {
-    every edge in result { among.has(edge) }
-  }
-
-  among.filter(edge => @moves(edge, row))
-}
-
-pub fn Tableau.moves(self, edge: Size, row: Size) -> Bool fails Refusal {
-  proved require edge < @edges.size, row < @row_count()
-
-  @edges[edge].rates[row].high != 0.0
-    and (@firm_rates(edge)[row] != 0.0 or @blur(@edges[edge]) > heavy_blur)
 }
 
 // Returns the numbers of the row's own condition and of those that hold the row where it is.
@@ -495,15 +357,6 @@ pub fn Tableau.miss(self, point: [Wide], row: Size) -> F64 {
   proved require point.size == @row_count(), @has_slack(row)
 
   if @slack(row).is_equality { point[row].high.abs() } else { -point[row].high }
-}
-
-// Returns the rounding in each row's own terms at a point.
-pub fn Tableau.roundings(self, point: [Wide]) -> List<F64> {
-  proved require point.size == @row_count()
-
-  claim result.size == @row_count()
-
-  @own_doubts(point, is_point: true)
 }
 
 // Returns this corner with no edges locked and every slack a wall. Each equality gets a second row

@@ -10,6 +10,8 @@
 //   ones at their most helpful, and its own term at the size that would use up the slack.
 // - `rules_out` has no amounts, and has to be right for all of them. So it takes each term at its
 //   largest, and adds a margin for its own arithmetic.
+//
+// uncertainty.stet sets this rounding beside the other sizes that the solver builds from it.
 
 import math
 import ./region { Condition }
