@@ -2,6 +2,7 @@
 // may be explained by rounding in some other condition, and yet two may need that to go opposite
 // ways. So this looks for one point that misses each condition by no more than its own rounding.
 
+import ./evidence { conflict, is_outside }
 import ./refusal { Refusal }
 import ./simplex
 import ./tableau { Tableau }
@@ -79,7 +80,7 @@ fn largest_doubts(given: Tableau, doubts: [F64], tolerance: F64) -> List<F64> fa
   for row in tableau.ingredient_count..tableau.row_count() {
     // A clash makes the region empty, even if a climb would go on without end.
     simplex.maximize(edit tableau, row) catch _ { break }
-    if tableau.is_outside(tolerance) { break }
+    if is_outside(tableau, tolerance) { break }
     for at, doubt in tableau.own_doubts_at(tableau.corner) {
       largest[at] = max(largest[at], min(doubt, tolerance))
     }
@@ -167,7 +168,7 @@ fn Easing.give_way(edit self, row: Size) fails Refusal {
   }
 
   gap = @tableau.corner[row].negated()
-  if not (gap.high <= total) { fail :empty(@tableau.conflict(row)) }
+  if not (gap.high <= total) { fail :empty(conflict(@tableau, row)) }
 
   needed = gap.over(rate)
   @spend(wall, if needed.high < @unspent(wall) { needed } else { Wide { high: @unspent(wall) } })

@@ -1,5 +1,6 @@
 // The simplex method, which finds a corner of the region and how high each slack can go.
 
+import ./evidence { unbounded_along }
 import ./reconcile { reconcile }
 import ./refusal { Refusal }
 import ./tableau { Tableau }
@@ -192,12 +193,4 @@ fn distance_to_zero(value: Wide, rate: Wide) -> Wide {
   estimate = -value.high / rate.high
   if estimate <= 0.0 { return wide.zero }
   if estimate.is_finite() { value.over(rate).negated() } else { Wide { high: estimate } }
-}
-
-fn unbounded_along(tableau: Tableau, edge: Size) -> Refusal fails Refusal {
-  proved require edge < tableau.edges.size, tableau.is_checked
-
-  amounts = tableau.firm_rates(edge)[..tableau.ingredient_count]
-  ingredient = amounts.find_where(rate => rate != 0.0) else return :beyond_precision
-  if tableau.is_endless(amounts) { :unbounded(ingredient) } else { :beyond_precision }
 }

@@ -1,5 +1,6 @@
 // Finds a region's true dimension and a point well inside it, by maximizing each slack in turn.
 
+import ./evidence { is_outside }
 import ./frame { Frame, Vector }
 import ./refusal { Refusal }
 import ./region { Region }
@@ -67,7 +68,7 @@ fn measure(edit tableau: Tableau, tolerance: F64) -> Extent fails Refusal {
     simplex.maximize(edit tableau, row)
     peak = tableau.firm_peak(row)
     if peak <= 0.0 {
-      if tableau.is_outside(tolerance) { fail :beyond_precision }
+      if is_outside(tableau, tolerance) { fail :beyond_precision }
       tableau.flatten(row)
       continue
     }

@@ -4,14 +4,12 @@
 
 part drift, uncertainty
 
+import ./evidence { conflict }
 import ./refusal { Refusal }
 import ./region { Region }
 import ./slack { Slack, slacks_of }
 import ./touching { far_share, resolution }
 import ./wide { Wide }
-
-// Rounding that has been through some ill-chosen pivots stays under this share of a weight.
-const max_unexplained = 1e-6
 
 // A value that's under this share of its doubt is a speck, which our own digits may have left.
 const speck_share = wide.cancellation / resolution
@@ -35,9 +33,9 @@ pub type Tableau {
   pub readonly is_checked: Bool = true,
   // The conditions to blame for the first miss that rounding couldn't explain where it was found.
   pub readonly suspects: List<Size>? = none,
-  slacks: List<Slack>,
+  pub readonly slacks: List<Slack>,
   // For each flattened wall, the conditions that together leave it no room.
-  squeezed_by: Map<Size, List<Size>> = Map(),
+  pub readonly squeezed_by: Map<Size, List<Size>> = Map(),
   // Moving one of these ingredients by its step is more than rounding.
   steps: List<(Size, F64)> = [],
 }
@@ -127,6 +125,9 @@ pub fn Tableau.free_edges(self) -> List<Size> { @edges_where(owner => owner < @i
 
 pub fn Tableau.open_edges(self) -> List<Size> { @edges_where(owner => @is_wall[owner]) }
 
+// Returns the edges that aren't free, which are the open ones and the locked ones.
+pub fn Tableau.slack_edges(self) -> List<Size> { @edges_where(owner => owner >= @ingredient_count) }
+
 fn Tableau.edges_where(self, is_wanted: fn(Size) -> Bool) -> List<Size> {
   claim every edge in result { edge < @edges.size and is_wanted(@edges[edge].owner) }
 
@@ -138,7 +139,7 @@ fn Tableau.edges_where(self, is_wanted: fn(Size) -> Bool) -> List<Size> {
   found
 }
 
-fn Tableau.slack(self, row: Size) -> read Slack {
+pub fn Tableau.slack(self, row: Size) -> read Slack {
   proved require @has_slack(row)
 
   @slacks[row - @ingredient_count]
@@ -234,71 +235,6 @@ fn Tableau.is_far(self, edge: Size, row: Size, change: F64) -> Bool {
   })
 }
 
-// Returns the numbers of the row's own condition and of those that hold the row where it is.
-pub fn Tableau.conflict(self, row: Size) -> List<Size> fails Refusal {
-  proved require @has_slack(row)
-
-  holding = @edges_that_move(row, @edges_where(owner => owner >= @ingredient_count))
-  if not @is_explained(row, holding) { fail :beyond_precision }
-
-  var conditions: List<Size> = [@slack(row).condition]
-  for edge in holding {
-    owner = @edges[edge].owner
-    conditions.push(@slack(owner).condition)
-    if @squeezed_by.get(owner) is some(others) { conditions.extend(others) }
-  }
-
-  conditions.sort()
-  conditions.dedup()
-  conditions
-}
-
-// Says whether the row's weights are those of these edges' owners, each times the row's rate. That
-// shows from the caller's own numbers that nothing else moves the row. The edges can't show it,
-// since a real rate passes for rounding on an edge that a stray weight has made very long.
-fn Tableau.is_explained(self, row: Size, holding: [Size]) -> Bool {
-  proved require @has_slack(row)
-  proved require every edge in holding { edge < @edges.size and @has_slack(@edges[edge].owner) }
-
-  var left = List.filled(@ingredient_count, 0.0), sizes = List.filled(@ingredient_count, 0.0)
-  parts = holding.map(edge => (@edges[edge].owner, -@edges[edge].rates[row].high))
-  for (part, factor) in parts + [(row, 1.0)] {
-    for (ingredient, weight) in @slack(part).terms {
-      left[ingredient] += factor * weight
-      sizes[ingredient] += (factor * weight).abs()
-    }
-  }
-
-  for at, size in sizes {
-    if not (left[at].abs() <= max_unexplained * size) { return false }
-  }
-
-  true
-}
-
-// Says whether the corner is past some wall by more than both the tolerance and rounding. A pivot
-// on a tiny rate can throw it so far out that any peak passes for rounding.
-pub fn Tableau.is_outside(self, tolerance: F64) -> Bool {
-  for at, slack in @slacks {
-    row = @ingredient_count + at
-    allowed = max(tolerance, max_unexplained * (slack.pinned + slack.size_of_terms(@corner)))
-    if @is_wall[row] and @corner[row].high < -allowed { return true }
-  }
-
-  false
-}
-
-// Says whether the caller's own numbers let the amounts go on in this direction without end.
-pub fn Tableau.is_endless(self, direction: [F64]) -> Bool {
-  proved require direction.size == @ingredient_count
-
-  @slacks.all(slack => {
-    terms = slack.terms.map(((ingredient, weight)) => weight * direction[ingredient])
-    fall = if slack.is_equality { terms.sum().abs() } else { -terms.sum() }
-    fall <= max_unexplained * terms.sum(term => term.abs())
-  })
-}
-
 // Returns the edge among these that moves the row and has the highest score, if any moves it. A
 // score comes from the edge's owner and the row's rate.
 pub fn Tableau.best_edge(self, row: Size, among: [Size], score: fn(Size, F64) -> F64) -> Size?
@@ -348,8 +284,8 @@ pub fn Tableau.check_miss(edit self, row: Size, tolerance: F64) fails Refusal {
   claim @is_same_size(old self) and @is_checked
 
   (miss, leeway) = (@corner[row].high.abs(), @leeway(@corner, is_at_corner: true)[row])
-  if miss > max(tolerance, clear_margin * leeway) { fail :empty(@conflict(row)) }
-  if miss > leeway and @suspects is none { @suspects = @conflict(row) }
+  if miss > max(tolerance, clear_margin * leeway) { fail :empty(conflict(self, row)) }
+  if miss > leeway and @suspects is none { @suspects = conflict(self, row) }
 }
 
 // Returns how far a point is outside a row's side of its condition.
@@ -451,7 +387,7 @@ pub fn Tableau.flatten(edit self, row: Size) fails Refusal {
 
   claim @is_same_size(old self) and @is_checked
 
-  conditions = @conflict(row)
+  conditions = conflict(self, row)
   room = max(0.0, @corner[row].high) + @plays()[row]
   for edge in @edges_that_move(row, @open_edges()) {
     if @is_far(edge, row, @corner[row].high) { continue }

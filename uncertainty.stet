@@ -157,7 +157,7 @@ pub fn Tableau.moves(self, edge: Size, row: Size) -> Bool fails Refusal {
 }
 
 // Returns the edges among these on which the row changes by more than rounding.
-fn Tableau.edges_that_move(self, row: Size, among: [Size]) -> List<Size> fails Refusal {
+pub fn Tableau.edges_that_move(self, row: Size, among: [Size]) -> List<Size> fails Refusal {
   proved require row < @row_count(), @has_edges(among)
 
   claim if succeeds {
