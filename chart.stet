@@ -2,7 +2,7 @@
 
 import ./frame { Frame, Vector }
 import ./refusal { Refusal }
-import ./region { Region, sole_ingredient }
+import ./region { Region, sole_ingredient, steps_of }
 import ./simplex
 import ./slack { Slack }
 import ./step { Room, Span }
@@ -23,8 +23,7 @@ pub fn Chart.new(region: Region, tolerance: F64) -> Chart fails Refusal {
   claim if succeeds { result.tableau.ingredient_count == region.ingredient_count }
 
   var tableau = simplex.first_corner(region, tolerance)
-  tableau.heed_steps(region)
-  extent = settle(edit tableau, tolerance)
+  extent = settle(edit tableau, steps_of(region), tolerance)
   Chart { tableau, extent, tolerance }
 }
 
@@ -38,7 +37,7 @@ pub fn Chart.of(count: Size, take slacks: List<Slack>, tolerance: F64) -> Chart?
   var tableau = Tableau.of(count, slacks)
   extent = {
     simplex.find_corner(edit tableau, tolerance)
-    settle(edit tableau, tolerance)
+    settle(edit tableau, [], tolerance)
   } catch reason {
     if reason is :empty(_) { return none }
     fail :beyond_precision

@@ -5,7 +5,7 @@ import math
 import ./chart { Chart, is_vector_of }
 import ./frame { Vector, have_same_sizes }
 import ./refusal { Refusal }
-import ./region { Region }
+import ./region { Region, steps_of }
 import ./slicer { Slicer }
 import ./step { Span, Step }
 import ./survey { max_misplacement, vector_of }
@@ -89,11 +89,7 @@ fn longest_edge(tableau: Tableau, peaks: [F64], ingredient: Size) -> Size? fails
 fn coarsest_first(region: Region) -> List<(Size, Step)> {
   claim every pair in result { pair.0 < region.ingredient_count }
 
-  var stepped = List<(Size, Step)>()
-  for ingredient, step in region.steps {
-    if step is some(given) { stepped.push((ingredient, given)) }
-  }
-
+  stepped = steps_of(region)
   var shares = List.filled(region.ingredient_count, 0.0)
   for condition in region.conditions {
     total = stepped.sum(((at, step)) => condition.weights[at].abs() * step.size)

@@ -139,6 +139,18 @@ pub fn sole_ingredient(condition: Condition) -> Size? {
   condition.weights.find_where(weight => weight != 0.0)
 }
 
+// Returns each ingredient that has a step, along with that step.
+pub fn steps_of(region: Region) -> List<(Size, Step)> {
+  claim every pair in result { pair.0 < region.ingredient_count }
+
+  var stepped = List<(Size, Step)>()
+  for ingredient, step in region.steps {
+    if step is some(given) { stepped.push((ingredient, given)) }
+  }
+
+  stepped
+}
+
 // The point's weighted sum less the limit, worked out exactly and then rounded once. This is kept
 // apart from `excess_over`, so that a slip there can't change what the claims mean.
 pub spec fn exact_excess(weights: [F64], point: [F64], limit: F64) -> F64 {

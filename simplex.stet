@@ -1,6 +1,7 @@
 // The simplex method, which finds a corner of the region and how high each slack can go.
 
 import ./evidence { unbounded_along }
+import ./flattening { firm_peak, flatten }
 import ./reconcile { reconcile }
 import ./refusal { Refusal }
 import ./tableau { Tableau }
@@ -122,10 +123,10 @@ fn meet_wall(edit tableau: Tableau, row: Size, tolerance: F64) fails Refusal {
 
   meet(edit tableau, row)
   if tableau.corner[row].high >= 0.0 { return }
-  if tableau.firm_peak(row) < 0.0 { tableau.check_miss(row, tolerance) }
+  if firm_peak(tableau, row, steps: []) < 0.0 { tableau.check_miss(row, tolerance) }
 
   // If the region has any points, they touch this wall.
-  tableau.flatten(row)
+  flatten(edit tableau, row)
 }
 
 fn climb(edit tableau: Tableau, row: Size, goal: Goal) fails Refusal {

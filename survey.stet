@@ -1,10 +1,12 @@
 // Finds a region's true dimension and a point well inside it, by maximizing each slack in turn.
 
 import ./evidence { is_outside }
+import ./flattening { firm_peak, flatten }
 import ./frame { Frame, Vector }
 import ./refusal { Refusal }
 import ./region { Region }
 import ./simplex
+import ./step { Step }
 import ./tableau { Tableau }
 import ./touching
 import ./wide { Wide }
@@ -29,13 +31,16 @@ pub fn survey(region: Region, tolerance: F64) -> Frame fails Refusal {
   }
 
   var tableau = simplex.first_corner(region, tolerance)
-  extent = settle(edit tableau, tolerance)
+  extent = settle(edit tableau, [], tolerance)
   frame_of(tableau, extent)
 }
 
-// Flattens the walls that have no room, and measures the rest.
-pub fn settle(edit tableau: Tableau, tolerance: F64) -> Extent fails Refusal {
+// Flattens the walls that have no room, and measures the rest. Room for another multiple of one of
+// these ingredients' steps is never taken for rounding.
+pub fn settle(edit tableau: Tableau, steps: [(Size, Step)], tolerance: F64) -> Extent
+    fails Refusal {
   proved require tableau.is_checked
+  proved require every pair in steps { pair.0 < tableau.ingredient_count }
 
   claim tableau.is_same_size(old tableau)
   claim if succeeds { result.fits(tableau) and tableau.is_checked }
@@ -45,7 +50,7 @@ pub fn settle(edit tableau: Tableau, tolerance: F64) -> Extent fails Refusal {
     decreases tableau.open_edges().size
 
     dimension = tableau.open_edges().size
-    var extent = measure(edit tableau, tolerance)
+    var extent = measure(edit tableau, steps, tolerance)
     if tableau.open_edges().size >= dimension {
       choose_sharp_locks(edit tableau, edit extent, tolerance)
       choose_narrow_edges(edit tableau, extent.peaks)
@@ -55,8 +60,9 @@ pub fn settle(edit tableau: Tableau, tolerance: F64) -> Extent fails Refusal {
   }
 }
 
-fn measure(edit tableau: Tableau, tolerance: F64) -> Extent fails Refusal {
+fn measure(edit tableau: Tableau, steps: [(Size, Step)], tolerance: F64) -> Extent fails Refusal {
   proved require tableau.is_checked
+  proved require every pair in steps { pair.0 < tableau.ingredient_count }
 
   claim tableau.is_same_size(old tableau)
   claim if succeeds { result.fits(tableau) and tableau.is_checked }
@@ -66,10 +72,10 @@ fn measure(edit tableau: Tableau, tolerance: F64) -> Extent fails Refusal {
     if not tableau.is_wall[row] { continue }
 
     simplex.maximize(edit tableau, row)
-    peak = tableau.firm_peak(row)
+    peak = firm_peak(tableau, row, steps)
     if peak <= 0.0 {
       if is_outside(tableau, tolerance) { fail :beyond_precision }
-      tableau.flatten(row)
+      flatten(edit tableau, row)
       continue
     }
 

@@ -8,11 +8,7 @@ import ./evidence { conflict }
 import ./refusal { Refusal }
 import ./region { Region }
 import ./slack { Slack, slacks_of }
-import ./touching { far_share, resolution }
 import ./wide { Wide }
-
-// A value that's under this share of its doubt is a speck, which our own digits may have left.
-const speck_share = wide.cancellation / resolution
 
 // A miss that's this many times its leeway is a clash, whatever has been forgiven before it.
 const clear_margin = 1e6
@@ -36,8 +32,6 @@ pub type Tableau {
   pub readonly slacks: List<Slack>,
   // For each flattened wall, the conditions that together leave it no room.
   pub readonly squeezed_by: Map<Size, List<Size>> = Map(),
-  // Moving one of these ingredients by its step is more than rounding.
-  steps: List<(Size, F64)> = [],
 }
   claim @corner.size == @ingredient_count + @slacks.size and @is_wall.size == @corner.size
   claim @edges.size == @ingredient_count
@@ -46,7 +40,6 @@ pub type Tableau {
   }
   claim every row in 0..@ingredient_count { not @is_wall[row] }
   claim every slack in @slacks { slack.fits(@ingredient_count) }
-  claim every step in @steps { step.0 < @ingredient_count }
 
 pub spec fn Tableau.has_slack(self, row: Int) -> Bool { @ingredient_count <= row < @corner.size }
 
@@ -100,17 +93,6 @@ fn edges_from_origin(count: Size, slacks: [Slack]) -> List<Edge> {
   }
 
   edges
-}
-
-// From now on, no overlap is taken for rounding if it has room for another multiple of a step.
-pub fn Tableau.heed_steps(edit self, region: Region) {
-  proved require region.ingredient_count == @ingredient_count
-
-  claim @is_same_size(old self) and @is_checked == old @is_checked
-
-  for ingredient, step in region.steps {
-    if step is some(given) { @steps.push((ingredient, given.size)) }
-  }
 }
 
 pub fn Tableau.row_count(self) -> Size { @corner.size }
@@ -193,47 +175,6 @@ fn loses_a_rate(vector: [Wide], factor: Wide, rates: [Wide]) -> Bool {
 }
 
 fn is_finite(vector: [Wide]) -> Bool { vector.all(value => value.high.is_finite()) }
-
-// Returns a row that has been climbed to its peak, or 0 if rounding could explain that peak. One
-// that's tiny beside the row's terms is still real if it takes a long move to bring it to 0.
-pub fn Tableau.firm_peak(self, row: Size) -> F64 fails Refusal {
-  proved require row < @row_count(), @is_checked
-
-  (peak, doubt) = (@corner[row].high, @doubts(@corner, is_point: true)[row])
-  if peak.abs() > doubt { return peak }
-
-  edges = @edges_that_move(row, @open_edges())
-  speck = speck_share * doubt
-  if peak.abs() <= speck and edges.any(edge => @is_far(edge, row, speck)) {
-    // Digits that we don't have would decide where this wall is.
-    fail :beyond_precision
-  }
-
-  is_real = edges.any(edge => @is_far(edge, row, peak) or @crosses_a_step(edge, row, peak))
-  if is_real { peak } else { 0.0 }
-}
-
-// Says whether using up this much of the row along the edge could lead to another multiple.
-fn Tableau.crosses_a_step(self, edge: Size, row: Size, room: F64) -> Bool {
-  proved require edge < @edges.size, row < @row_count()
-
-  rates = @edges[edge].rates
-  distance = room / rates[row].high.abs()
-  @steps.any(((ingredient, step)) => distance * rates[ingredient].high.abs() >= 0.5 * step)
-}
-
-// Says whether it takes a long move along the edge to change the row by this much. The measure is
-// the caller's own limits, so no choice of units changes the verdict.
-fn Tableau.is_far(self, edge: Size, row: Size, change: F64) -> Bool {
-  proved require edge < @edges.size, row < @row_count()
-
-  rates = @edges[edge].rates
-  distance = (change / rates[row].high).abs()
-  @slacks.any(slack => {
-    full_size = slack.reach + slack.pinned + slack.size_of_terms(@corner)
-    slack.reach > 0.0 and distance * slack.size_of_terms(rates) > far_share * full_size
-  })
-}
 
 // Returns the edge among these that moves the row and has the highest score, if any moves it. A
 // score comes from the edge's owner and the row's rate.
@@ -379,18 +320,16 @@ pub fn Tableau.take_over(edit self, edge: Size, row: Size) fails Refusal {
   @check()
 }
 
-// Records that a wall's slack is at its peak here, and that the peak is 0. Every edge that would
-// lower it is then of no use, and is locked, unless even a long move would only lower it by about
-// as much as the rounding that has just been forgiven.
-pub fn Tableau.flatten(edit self, row: Size) fails Refusal {
-  proved require @has_slack(row), @is_checked
+// Holds a wall at its peak from now on, by locking these open edges. `conditions` are those that
+// together leave it no room.
+pub fn Tableau.hold_wall(edit self, row: Size, edges: [Size], conditions: [Size]) {
+  proved require @has_slack(row)
+  proved require every edge in edges { edge < @edges.size and @has_slack(@edges[edge].owner) }
 
-  claim @is_same_size(old self) and @is_checked
+  claim @is_same_size(old self) and @is_checked == old @is_checked
 
-  conditions = conflict(self, row)
   room = max(0.0, @corner[row].high) + @plays()[row]
-  for edge in @edges_that_move(row, @open_edges()) {
-    if @is_far(edge, row, @corner[row].high) { continue }
+  for edge in edges {
     owner = @edges[edge].owner
     @is_wall[owner] = false
     @squeezed_by[owner] = conditions

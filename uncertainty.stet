@@ -52,7 +52,7 @@ fn Tableau.own_doubts(self, vector: [Wide], is_point: Bool) -> List<F64> {
 
 // Returns each row's own doubt, plus that of the conditions which fix the vector, as it's passed on
 // along their edges. No choice of units changes the verdict.
-fn Tableau.doubts(self, vector: [Wide], is_point: Bool) -> List<F64> fails Refusal {
+pub fn Tableau.doubts(self, vector: [Wide], is_point: Bool) -> List<F64> fails Refusal {
   proved require vector.size == @row_count()
 
   claim if succeeds { result.size == vector.size }
