@@ -1,8 +1,7 @@
 // The simplex method, which finds a corner of the region and how high each slack can go.
 
 import ./evidence { unbounded_along }
-import ./flattening { firm_peak, flatten }
-import ./reconcile { reconcile }
+import ./reconcile { meet_conditions }
 import ./refusal { Refusal }
 import ./tableau { Tableau }
 import ./region { Region }
@@ -40,17 +39,7 @@ pub fn find_corner(edit tableau: Tableau, tolerance: F64) fails Refusal {
 
   tableau.remove_equalities()
   for edge in tableau.free_edges() { move_to_nearest_wall(edit tableau, edge) }
-
-  // If the digits run out before a miss has been excused, then it stands.
-  has_moved = {
-    meet_walls(edit tableau, tolerance)
-    tableau.check_equalities(tolerance)
-    reconcile(edit tableau, tolerance)
-  } catch :beyond_precision {
-    fail if tableau.suspects is some(clash) { Refusal.empty(clash) } else { :beyond_precision }
-  }
-
-  if has_moved { meet_walls(edit tableau, tolerance) }
+  meet_conditions(edit tableau, tolerance)
 
   // This comes last, because a region with no points is empty even if nothing limits an edge.
   if tableau.free_edges().first() is some(edge) { fail unbounded_along(tableau, edge) }
@@ -102,31 +91,6 @@ fn move_to_nearest_wall(edit tableau: Tableau, edge: Size) fails Refusal {
   nearest = crossed.min_by(row => (tableau.corner[row].high / rates[row]).abs()) else return
   tableau.pivot(edge, nearest)
   tableau.check()
-}
-
-fn meet_walls(edit tableau: Tableau, tolerance: F64) fails Refusal {
-  proved require tableau.is_checked
-
-  claim tableau.is_same_size(old tableau)
-  claim if succeeds { tableau.is_checked }
-
-  for row in 0..tableau.row_count() {
-    if tableau.is_wall[row] { meet_wall(edit tableau, row, tolerance) }
-  }
-}
-
-fn meet_wall(edit tableau: Tableau, row: Size, tolerance: F64) fails Refusal {
-  proved require tableau.has_slack(row)
-
-  claim tableau.is_same_size(old tableau)
-  claim if succeeds { tableau.is_checked }
-
-  meet(edit tableau, row)
-  if tableau.corner[row].high >= 0.0 { return }
-  if firm_peak(tableau, row, steps: []) < 0.0 { tableau.check_miss(row, tolerance) }
-
-  // If the region has any points, they touch this wall.
-  flatten(edit tableau, row)
 }
 
 fn climb(edit tableau: Tableau, row: Size, goal: Goal) fails Refusal {

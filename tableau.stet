@@ -1,17 +1,18 @@
 // A simplex tableau, kept as one corner of the region and the edges that leave it.
 //
 // Every vector here has a row for each ingredient's amount, and then a row for each slack.
+//
+// This file builds a tableau and pivots it. Its parts repair its drift, estimate its uncertainty
+// and move its walls. What its numbers mean for the region is decided elsewhere: reconcile.stet
+// forgives misses, flattening.stet finds the walls that have no room, and evidence.stet confirms a
+// verdict.
 
 part drift, uncertainty, walls
 
-import ./evidence { conflict }
 import ./refusal { Refusal }
 import ./region { Region }
 import ./slack { Slack, slacks_of }
 import ./wide { Wide }
-
-// A miss that's this many times its leeway is a clash, whatever has been forgiven before it.
-const clear_margin = 1e6
 
 // A direction that raises the row `owner` by 1, and leaves the other edges' owners alone. The edge
 // is free if its owner is an amount, open if that's a wall, and otherwise locked.
@@ -27,8 +28,6 @@ pub type Tableau {
   // Nothing has drifted from the caller's numbers. A pivot puts that in doubt, since a single one
   // can use up all of our digits, so `check` has to come between a pivot and any verdict.
   pub readonly is_checked: Bool = true,
-  // The conditions to blame for the first miss that rounding couldn't explain where it was found.
-  pub readonly suspects: List<Size>? = none,
   pub readonly slacks: List<Slack>,
   // For each flattened wall, the conditions that together leave it no room.
   pub readonly squeezed_by: Map<Size, List<Size>> = Map(),
@@ -206,39 +205,9 @@ pub fn Tableau.remove_equalities(edit self) fails Refusal {
   }
 }
 
-// Tests the equalities that the others decide.
-pub fn Tableau.check_equalities(edit self, tolerance: F64) fails Refusal {
-  proved require @is_checked
-
-  claim @is_same_size(old self) and @is_checked
-
-  for row, value in @firm_corner() {
-    if @is_equality(row) and value != 0.0 { @check_miss(row, tolerance) }
-  }
-}
-
-// Refuses the region if a row that can't be brought to 0 clearly misses it. Any other miss may yet
-// turn out to be rounding, and has to be judged along with all of the rest.
-pub fn Tableau.check_miss(edit self, row: Size, tolerance: F64) fails Refusal {
-  proved require @has_slack(row), @is_checked
-
-  claim @is_same_size(old self) and @is_checked
-
-  (miss, leeway) = (@corner[row].high.abs(), @leeway(@corner, is_at_corner: true)[row])
-  if miss > max(tolerance, clear_margin * leeway) { fail :empty(conflict(self, row)) }
-  if miss > leeway and @suspects is none { @suspects = conflict(self, row) }
-}
-
 // Returns how far a point is outside a row's side of its condition.
 pub fn Tableau.miss(self, point: [Wide], row: Size) -> F64 {
   proved require point.size == @row_count(), @has_slack(row)
 
   if @slack(row).is_equality { point[row].high.abs() } else { -point[row].high }
-}
-
-// Says whether a wall was flattened with some edge left open, which could take it ever further out.
-pub fn Tableau.is_adrift(self, row: Size) -> Bool fails Refusal {
-  proved require row < @row_count()
-
-  not @is_wall[row] and not @is_equality(row) and @open_edges().any(edge => @moves(edge, row))
 }

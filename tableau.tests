@@ -1,10 +1,12 @@
+import ./reconcile { Suspects, screen_equalities }
+
 fn reduced(equalities: [(List<F64>, F64)]) -> Tableau {
   var region = Region.new(3)
   for (weights, value) in equalities { region.exactly(weights, value) }
 
-  var tableau = Tableau.new(region)
+  var tableau = Tableau.new(region), suspects: Suspects = none
   tableau.remove_equalities()
-  tableau.check_equalities(0.0)
+  screen_equalities(tableau, 0.0, edit suspects)
   tableau
 }
 

@@ -51,14 +51,14 @@ pub fn Tableau.loosen(edit self, row: Size, amount: Wide) fails Refusal {
 }
 
 // Moves the limits just far enough for the region to hold a point, whose slacks are measured from
-// where they are now. Every wall that was flattened is restored, so the corner may be outside some.
-pub fn Tableau.pass_through(edit self, point: [Wide], allowances: [F64]) fails Refusal {
-  proved require point.size == @row_count(), allowances.size == @row_count()
+// where they are now. Each wall moves by at least its spare. Every wall that was flattened is
+// restored, so the corner may be outside some.
+pub fn Tableau.pass_through(edit self, point: [Wide], spares: [F64]) fails Refusal {
+  proved require point.size == @row_count(), spares.size == @row_count()
 
   claim @is_same_size(old self)
   claim if succeeds { @is_checked }
 
-  before = copy self
   for row in @ingredient_count..@row_count() {
     if @is_equality(row) {
       if not @edges.any(edge => edge.owner == row) { continue }
@@ -67,8 +67,7 @@ pub fn Tableau.pass_through(edit self, point: [Wide], allowances: [F64]) fails R
       continue
     }
 
-    // A wall that only just touches mustn't fix an ingredient that it takes a long move to change.
-    spare = if before.is_adrift(row) { Wide { high: allowances[row] } } else { wide.zero }
+    spare = Wide { high: spares[row] }
     @loosen(row, if spare.is_below(point[row].negated()) { point[row].negated() } else { spare })
     @is_wall[row] = true
   }
