@@ -5,7 +5,7 @@ import ./refusal { Refusal }
 import ./region { Region, sole_ingredient, steps_of }
 import ./simplex
 import ./slack { Slack }
-import ./step { Room, Span }
+import ./step { Span }
 import ./survey { Extent, frame_of, settle }
 import ./tableau { Tableau }
 import ./touching { rounding_in }
@@ -96,26 +96,4 @@ pub fn Chart.frame(self) -> Frame fails Refusal {
 pub spec fn is_vector_of(vector: Vector, tableau: Tableau) -> Bool {
   vector.amounts.size == tableau.ingredient_count
     and vector.slacks.size == tableau.is_wall.count_of(true)
-}
-
-// Returns the least and greatest amount of each ingredient. These don't come from a chart, since
-// that flattens a thin region onto one of its sides, and the multiples may be on the other.
-pub fn rooms(region: Region, tolerance: F64) -> List<Room> fails Refusal {
-  claim if succeeds { result.size == region.ingredient_count }
-
-  var tableau = simplex.first_corner(region, tolerance), found = List<Room>()
-  for at in 0..region.ingredient_count {
-    simplex.minimize(edit tableau, at)
-    low = tableau.corner[at].high
-    below = tableau.leeway(tableau.corner, is_at_corner: true)[at]
-
-    simplex.maximize(edit tableau, at)
-    high = tableau.corner[at].high
-    above = tableau.leeway(tableau.corner, is_at_corner: true)[at]
-
-    touching = Span { low: low - below, high: high + above }
-    found.push(Room { exact: Span { low, high }, touching })
-  }
-
-  found
 }

@@ -6,7 +6,7 @@ import ./chart { Chart, is_vector_of }
 import ./frame { Vector, have_same_sizes }
 import ./refusal { Refusal }
 import ./region { Region, steps_of }
-import ./slicer { Slicer }
+import ./unstepped { Unstepped }
 import ./step { Span, Step }
 import ./survey { max_misplacement, vector_of }
 import ./tableau { Tableau }
@@ -29,11 +29,11 @@ pub type Grid {
   // Each leader owns a free edge, and each slide is an open one.
   pub readonly tableau: Tableau,
   peaks: List<F64>,
-  slicer: Slicer,
+  unstepped: Unstepped,
   tolerance: F64,
 }
   claim @spans.size == @region.ingredient_count and @spans.size == @tableau.ingredient_count
-  claim @peaks.size == @tableau.row_count() and @slicer.places.size == @spans.size
+  claim @peaks.size == @tableau.row_count() and @unstepped.places.size == @spans.size
   claim every leader in @leaders {
     leader.ingredient < @spans.size and is_vector_of(leader.direction, @tableau)
   }
@@ -67,8 +67,8 @@ pub fn Grid.new(region: Region, spans: [Span], chart: Chart) -> Grid fails Refus
     vector_of(tableau, peaks, tableau.edges[at].rates, peaks[tableau.edges[at].owner])
   })
 
-  (slicer, tolerance) = (Slicer.new(region), chart.tolerance)
-  Grid { leaders, slides, region, spans, tableau, peaks, slicer, tolerance }
+  (unstepped, tolerance) = (Unstepped.new(region), chart.tolerance)
+  Grid { leaders, slides, region, spans, tableau, peaks, unstepped, tolerance }
 }
 
 // Returns the open edge that moves an ingredient furthest while it crosses the region, if any does.
@@ -141,8 +141,8 @@ pub fn Grid.blend_at(self, point: Vector) -> List<F64>? fails Refusal {
   }
 
   // The fillers were worked out before the followers were put on their steps.
-  has_fillers = @slicer.count > 0 and @slides.is_empty()
-  if is_strained and has_fillers { @slicer.point(blend, @tolerance) } else { blend }
+  has_fillers = @unstepped.count > 0 and @slides.is_empty()
+  if is_strained and has_fillers { @unstepped.complete(blend, @tolerance) } else { blend }
 }
 
 fn Grid.rows_at(self, point: Vector) -> List<Wide> {

@@ -11,7 +11,7 @@ import ./limits { held_within }
 import ./quota { Quota }
 import ./refusal { Refusal }
 import ./region { Region }
-import ./slicer { Slicer }
+import ./unstepped { Unstepped }
 import ./step { Span }
 
 // A slice of this dimension fills about 1/720 of its box, and the share falls fast after that.
@@ -32,37 +32,23 @@ pub fn largest(region: Region, choices: [List<F64>], tolerance: F64) -> List<Sli
     every slice in found { slice.frame.origin.amounts.size == region.ingredient_count }
   }
 
-  slicer = Slicer.new(region)
+  unstepped = Unstepped.new(region)
   var slices = List<Slice>(), highest = 0
   for choice in choices {
-    chart = slicer.chart(choice, tolerance) else continue
+    chart = unstepped.chart(choice, tolerance) else continue
     highest = max(highest, chart.tableau.open_edges().size)
     if highest > max_dimension { return none }
-    slices.push(slice_of(slicer, chart, choice))
+    slices.push(slice_of(unstepped, chart, choice))
   }
 
   slices.retain(slice => slice.frame.dimension() == highest)
   slices
 }
 
-// Returns the blend that each choice settles, or none if some choice leaves no blend.
-pub fn points(region: Region, choices: [List<F64>], tolerance: F64) -> List<List<F64>>?
-    fails Refusal {
-  proved require every choice in choices { choice.size == region.ingredient_count }
-
-  claim if succeeds and result is some(blends) {
-    blends.size == choices.size and every blend in blends { blend.size == region.ingredient_count }
-  }
-
-  slicer = Slicer.new(region)
-  var blends = List<List<F64>>()
-  for choice in choices { blends.push(try slicer.point(choice, tolerance)) }
-  blends
-}
-
 // Each axis takes one wall's slack through its whole range, so together they enclose the region.
-fn slice_of(slicer: Slicer, chart: Chart, choice: [F64]) -> Slice fails Refusal {
-  proved require choice.size == slicer.places.size, chart.tableau.ingredient_count == slicer.count
+fn slice_of(unstepped: Unstepped, chart: Chart, choice: [F64]) -> Slice fails Refusal {
+  proved require choice.size == unstepped.places.size,
+    chart.tableau.ingredient_count == unstepped.count
 
   claim if succeeds { result.frame.origin.amounts.size == choice.size }
 
@@ -71,7 +57,7 @@ fn slice_of(slicer: Slicer, chart: Chart, choice: [F64]) -> Slice fails Refusal 
     -chart.extent.center[wall].high / chart.extent.peaks[wall]
   })
 
-  Slice { frame: slicer.frame(chart, choice), corner, log_box_volume: log_box_volume(chart) }
+  Slice { frame: unstepped.frame(chart, choice), corner, log_box_volume: log_box_volume(chart) }
 }
 
 // The pivots shear the box, which keeps its volume. They leave its sides far from parallel,

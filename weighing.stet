@@ -1,7 +1,7 @@
 // Decides whether a region has no weighable blend, one or several, and draws them evenly.
 
 import random
-import ./chart as charts { Chart }
+import ./chart { Chart }
 import ./divisibility { rules_out }
 import ./grid { Grid }
 import ./limits { held_within, own_limits }
@@ -9,10 +9,12 @@ import ./mixtures { Options }
 import ./quota { Quota }
 import ./refusal { Refusal }
 import ./region { Region }
+import ./rooms { rooms_on_steps }
 import ./rounding
 import ./search { Search }
 import ./slices
 import ./step { Room }
+import ./unstepped { Unstepped }
 
 // Up to this many combinations of multiples are always searched in full.
 const max_combinations = 1_000_000
@@ -48,7 +50,7 @@ fn find(region: Region, quota: Quota, options: Options, edit rng: random.Rng) ->
     fails Refusal {
   claim if succeeds { result.fits(region.ingredient_count, quota) }
 
-  rooms = rooms_of(region, options.tolerance)
+  rooms = rooms_on_steps(region, options.tolerance)
   spans = rooms.map(room => room.touching)
   if region.conditions.any(condition => rules_out(condition, region, spans)) {
     fail :none_weighable
@@ -94,7 +96,7 @@ fn draw_from_list(
     if search.filler_count > 1 or not is_settled(region, rooms, tolerance) { return none }
     quota.check(total)
     drawn = search.choices_at(draw_places(total, quota, edit rng))
-    return :several(try slices.points(region, drawn, tolerance))
+    return :several(try Unstepped.new(region).complete_all(drawn, tolerance))
   }
 
   choices = search.choices_at(List<Size>.filled_by(total, place => place))
@@ -126,17 +128,4 @@ fn draw_places(total: Size, quota: Quota, edit rng: random.Rng) -> List<Size> {
   if seen.size >= quota.different { return places }
   unseen = List<Size>.filled_by(total, place => place).filter(place => not seen.has(place))
   places + rng.sample(unseen, quota.different - seen.size)
-}
-
-// Returns the least and greatest amount of each ingredient, which are multiples if it has a step.
-fn rooms_of(region: Region, tolerance: F64) -> List<Room> fails Refusal {
-  claim if succeeds { result.size == region.ingredient_count }
-
-  // The survey has passed, so a climb that ends in any other verdict has lost its digits.
-  rooms = charts.rooms(region, tolerance) catch _ { fail :beyond_precision }
-  List.filled_by(rooms.size, at => {
-    step = region.steps[at] else return rooms[at]
-    multiples = step.multiples_in(rooms[at]) else fail Refusal.none_weighable
-    Room { exact: multiples, touching: multiples }
-  })
 }

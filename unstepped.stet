@@ -1,5 +1,6 @@
-// Charts what a choice of stepped amounts leaves the other ingredients. Only those others are in
-// the chart, so its cost hardly grows with the stepped ones.
+// The ingredients that have no step, and the conditions on them. Given a choice of stepped amounts,
+// this charts what's left for them. Only they are in the chart, so its cost hardly grows with the
+// stepped ones.
 
 import ./chart { Chart }
 import ./frame { Frame, Vector }
@@ -9,7 +10,11 @@ import ./slack { Slack, slacks_of }
 
 // `places` numbers the `count` ingredients that have no step. Conditions that have none of them are
 // left out, so a choice has to be known to meet those.
-pub type Slicer { pub readonly places: List<Size?>, pub readonly count: Size, slacks: List<Slack> }
+pub type Unstepped {
+  pub readonly places: List<Size?>,
+  pub readonly count: Size,
+  slacks: List<Slack>,
+}
   claim are_under(@places, @count) and every slack in @slacks { slack.fits(@places.size) }
 
 pub spec fn are_under(places: [Size?], count: Int) -> Bool {
@@ -18,7 +23,7 @@ pub spec fn are_under(places: [Size?], count: Int) -> Bool {
   }
 }
 
-pub fn Slicer.new(region: Region) -> Slicer {
+pub fn Unstepped.new(region: Region) -> Unstepped {
   claim result.places.size == region.ingredient_count
 
   var places = List<Size?>(), count: Size = 0
@@ -28,11 +33,11 @@ pub fn Slicer.new(region: Region) -> Slicer {
   }
 
   slacks = slacks_of(region).filter(slack => slack.terms.any(term => places[term.0] is not none))
-  Slicer { places, count, slacks }
+  Unstepped { places, count, slacks }
 }
 
 // Returns none if the choice leaves no blend.
-pub fn Slicer.chart(self, choice: [F64], tolerance: F64) -> Chart? fails Refusal {
+pub fn Unstepped.chart(self, choice: [F64], tolerance: F64) -> Chart? fails Refusal {
   proved require choice.size == @places.size
 
   claim if succeeds and result is some(chart) { chart.tableau.ingredient_count == @count }
@@ -41,7 +46,7 @@ pub fn Slicer.chart(self, choice: [F64], tolerance: F64) -> Chart? fails Refusal
 }
 
 // Returns the frame of a choice's chart, with the stepped amounts put back.
-pub fn Slicer.frame(self, chart: Chart, choice: [F64]) -> Frame fails Refusal {
+pub fn Unstepped.frame(self, chart: Chart, choice: [F64]) -> Frame fails Refusal {
   proved require choice.size == @places.size, chart.tableau.ingredient_count == @count
 
   claim if succeeds {
@@ -54,9 +59,9 @@ pub fn Slicer.frame(self, chart: Chart, choice: [F64]) -> Frame fails Refusal {
   Frame.new(@placed(part.origin, choice), axes)
 }
 
-// Returns the middle of what a choice leaves, unless that's nothing. It's for choices that settle
-// the whole blend.
-pub fn Slicer.point(self, choice: [F64], tolerance: F64) -> List<F64>? fails Refusal {
+// Fills in a choice with the middle of what it leaves, unless that's nothing. It's for choices that
+// settle the whole blend.
+pub fn Unstepped.complete(self, choice: [F64], tolerance: F64) -> List<F64>? fails Refusal {
   proved require choice.size == @places.size
 
   claim if succeeds and result is some(blend) { blend.size == choice.size }
@@ -64,7 +69,21 @@ pub fn Slicer.point(self, choice: [F64], tolerance: F64) -> List<F64>? fails Ref
   @frame(try @chart(choice, tolerance), choice).origin.amounts
 }
 
-fn Slicer.placed(self, vector: Vector, stepped: [F64]) -> Vector {
+// Returns the blend that each choice settles, or none if some choice leaves no blend.
+pub fn Unstepped.complete_all(self, choices: [List<F64>], tolerance: F64) -> List<List<F64>>?
+    fails Refusal {
+  proved require every choice in choices { choice.size == @places.size }
+
+  claim if succeeds and result is some(blends) {
+    blends.size == choices.size and every blend in blends { blend.size == @places.size }
+  }
+
+  var blends = List<List<F64>>()
+  for choice in choices { blends.push(try @complete(choice, tolerance)) }
+  blends
+}
+
+fn Unstepped.placed(self, vector: Vector, stepped: [F64]) -> Vector {
   proved require stepped.size == @places.size, vector.amounts.size == @count
 
   claim result.amounts.size == stepped.size and result.slacks.size == vector.slacks.size
