@@ -3,14 +3,15 @@
 
 import math
 import ./chart { Chart, is_vector_of }
-import ./frame { Vector, have_same_sizes }
+import ./frame { Frame, Vector, have_same_sizes }
 import ./refusal { Refusal }
-import ./region { Region, steps_of }
+import ./region { Region, sole_ingredient, steps_of }
+import ./slack { slacks_of }
 import ./unstepped { Unstepped }
 import ./step { Span, Step }
 import ./survey { max_misplacement, vector_of }
 import ./tableau { Tableau }
-import ./touching { allowance, rounding_at }
+import ./touching { allowance, rounding_at, rounding_in }
 import ./wide { Wide }
 
 // `direction` changes this ingredient, and leaves the earlier leaders alone.
@@ -26,26 +27,32 @@ pub type Grid {
   pub readonly slides: List<Vector>,
   region: Region,
   spans: List<Span>,
-  // Each leader owns a free edge, and each slide is an open one.
+  // This is of the part of the region that's within the spans.
+  chart: Chart,
+  // This is the chart's tableau, pivoted so that each leader owns a free edge, and each slide is an
+  // open one.
   pub readonly tableau: Tableau,
-  peaks: List<F64>,
   unstepped: Unstepped,
-  tolerance: F64,
 }
   claim @spans.size == @region.ingredient_count and @spans.size == @tableau.ingredient_count
-  claim @peaks.size == @tableau.row_count() and @unstepped.places.size == @spans.size
+  claim @tableau.is_same_size(@chart.tableau) and @tableau.is_wall == @chart.tableau.is_wall
+  claim @unstepped.places.size == @spans.size
   claim every leader in @leaders {
     leader.ingredient < @spans.size and is_vector_of(leader.direction, @tableau)
   }
   claim every slide in @slides { is_vector_of(slide, @tableau) }
 
-// The chart is of the part of the region that's within the spans.
-pub fn Grid.new(region: Region, spans: [Span], chart: Chart) -> Grid fails Refusal {
-  proved require spans.size == region.ingredient_count, spans.size == chart.tableau.ingredient_count
+// Lays a grid over the part of the region in which each stepped amount is in its span, unless
+// that's empty. The region has been surveyed.
+pub fn Grid.of(region: Region, spans: [Span], tolerance: F64) -> Grid? fails Refusal {
+  proved require spans.size == region.ingredient_count
 
-  claim if succeeds {
-    result.tableau.is_same_size(chart.tableau) and result.tableau.is_wall == chart.tableau.is_wall
+  claim if succeeds and result is some(grid) {
+    grid.tableau.ingredient_count == region.ingredient_count
   }
+
+  part = narrowed(region, spans) catch _ { fail :beyond_precision }
+  chart = try Chart.of(part.ingredient_count, slacks_of(part), steps_of(part), tolerance)
 
   var tableau = copy chart.tableau, leaders = List<Leader>()
   peaks = chart.extent.peaks
@@ -67,8 +74,31 @@ pub fn Grid.new(region: Region, spans: [Span], chart: Chart) -> Grid fails Refus
     vector_of(tableau, peaks, tableau.edges[at].rates, peaks[tableau.edges[at].owner])
   })
 
-  (unstepped, tolerance) = (Unstepped.new(region), chart.tolerance)
-  Grid { leaders, slides, region, spans, tableau, peaks, unstepped, tolerance }
+  Grid { leaders, slides, region, spans, chart, tableau, unstepped: Unstepped.new(region) }
+}
+
+// The spans come first, so that a pinned amount is exact. They stand in for the stepped
+// ingredients' own limits.
+fn narrowed(region: Region, spans: [Span]) -> Region {
+  proved require spans.size == region.ingredient_count
+
+  claim if succeeds { result.ingredient_count == region.ingredient_count }
+
+  var part = Region.new(region.ingredient_count)
+  for at, span in spans {
+    step = region.steps[at] else continue
+    part.limit(at, span.low, span.high)
+
+    // The multiples of a finer step only differ by rounding.
+    if step.size > rounding_in(max(-span.low, span.high)) { part.step(at, step.size) }
+  }
+
+  for condition in region.conditions {
+    if sole_ingredient(condition) is some(at) and region.steps[at] is not none { continue }
+    part.between(condition.weights, condition.low, condition.high)
+  }
+
+  part
 }
 
 // Returns the open edge that moves an ingredient furthest while it crosses the region, if any does.
@@ -102,6 +132,13 @@ fn coarsest_first(region: Region) -> List<(Size, Step)> {
   stepped.sorted_by(((at, step)) => (-shares[at], -step.size))
 }
 
+// Returns the frame of the part of the region that the grid is over.
+pub fn Grid.frame(self) -> Frame fails Refusal {
+  claim if succeeds { is_vector_of(result.origin, @tableau) }
+
+  @chart.frame()
+}
+
 // Takes a point whose leaders are on their steps, and returns its blend if that's weighable. The
 // rest is worked out afresh in 32 digits, so that the walk's rounding can't push it off a limit.
 pub fn Grid.blend_at(self, point: Vector) -> List<F64>? fails Refusal {
@@ -111,7 +148,7 @@ pub fn Grid.blend_at(self, point: Vector) -> List<F64>? fails Refusal {
 
   rows = @rows_at(point)
   leeway = @tableau.leeway(rows, is_at_corner: false)
-  for row, peak in @peaks {
+  for row, peak in @chart.extent.peaks {
     // A wall whose whole range is within rounding rests on a stray weight, which counts in full.
     allowed = if leeway[row] < peak { leeway[row] } else { max_misplacement * peak }
     if @tableau.is_wall[row] and rows[row].high < -allowed { return none }
@@ -137,12 +174,12 @@ pub fn Grid.blend_at(self, point: Vector) -> List<F64>? fails Refusal {
     inherited =
       math.sum_of_pairs(condition.weights, doubts, (weight, doubt) => weight.abs() * doubt)
     if not (miss <= rounding + inherited) { return none }
-    if miss > allowance(rounding, @tolerance) { is_strained = true }
+    if miss > allowance(rounding, @chart.tolerance) { is_strained = true }
   }
 
   // The fillers were worked out before the followers were put on their steps.
   has_fillers = @unstepped.count > 0 and @slides.is_empty()
-  if is_strained and has_fillers { @unstepped.complete(blend, @tolerance) } else { blend }
+  if is_strained and has_fillers { @unstepped.complete(blend, @chart.tolerance) } else { blend }
 }
 
 fn Grid.rows_at(self, point: Vector) -> List<Wide> {
@@ -155,7 +192,8 @@ fn Grid.rows_at(self, point: Vector) -> List<Wide> {
     distance = if edge.owner < @tableau.ingredient_count {
       point.amounts[edge.owner]
     } else if @tableau.is_wall[edge.owner] {
-      point.slacks[@tableau.is_wall[..edge.owner].count(is_wall => is_wall)] * @peaks[edge.owner]
+      point.slacks[@tableau.is_wall[..edge.owner].count(is_wall => is_wall)]
+        * @chart.extent.peaks[edge.owner]
     } else {
       continue
     }

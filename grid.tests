@@ -1,8 +1,9 @@
 import ./test/support/shapes { box, stepped, weighed_blends }
 
-fn grid_of(region: Region) -> Grid {
-  spans = List.filled(region.ingredient_count, Span { low: 0.0, high: 1.0 })
-  Grid.new(region, spans, Chart.new(region, 1e-9))
+// Every stepped amount is from `low` to 1.
+pub fn grid_of(region: Region, low: F64 = 0.0) -> Grid {
+  spans = List.filled(region.ingredient_count, Span { low, high: 1.0 })
+  Grid.of(region, spans, 1e-9) else panic("the region isn't empty")
 }
 
 fn Grid.blend_of(self, amounts: [F64]) -> List<F64>? { @blend_at(Vector { amounts, slacks: [] }) }
@@ -51,6 +52,5 @@ test "followers that nearly parallel equalities leave in doubt still have to mee
 test "a stray weight doesn't make a leader in a region that's centered on 0" {
   var region = stepped(box(List.filled(3, (-1.0, 1.0))), [0.1, 0.1, 0.1])
   region.exactly([1.0, 3.0, 1e-17], 0.0)
-  spans = List.filled(3, Span { low: -1.0, high: 1.0 })
-  expect Grid.new(region, spans, Chart.new(region, 1e-9)).leading() == [1, 2]
+  expect grid_of(region, low: -1.0).leading() == [1, 2]
 }

@@ -1,6 +1,5 @@
 import random
-import ./chart { Chart }
-import ./grid { Grid }
+import ./grid { grid_of }
 import ./mixtures { Options, Refusal }
 import ./quota { Quota }
 import ./rounding
@@ -17,8 +16,7 @@ test "blends that are the same once they're held within their limits are repeats
   listed = slices.largest(region, [[0.0, 0.0], [1.0, 0.0]], 1e-9) else panic("they're lines")
   expect slices.draw(listed, limits, quota, edit rng) fails Refusal.too_few_found(2)
 
-  chart = Chart.new(region, 1e-9)
-  grid = Grid.new(region, List.filled(2, Span { low: 0.0, high: 1.0 }), chart)
-  (frame, options) = (chart.frame(), Options {})
+  grid = grid_of(region)
+  (frame, options) = (grid.frame(), Options {})
   expect rounding.draw(grid, frame, limits, quota, options, edit rng) fails Refusal.too_few_found(2)
 }

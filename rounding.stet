@@ -22,7 +22,7 @@ const max_tries_per_blend = 20_000
 const trial_grace = 10
 const trial_blends = 100
 
-// Returns even draws, which the walks take turns to give. The frame is that of the grid's chart.
+// Returns even draws, which the walks take turns to give. The frame is the grid's.
 // Blends only count as different if they still are once they're held within the limits.
 pub fn draw(
   grid: Grid,

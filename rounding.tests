@@ -1,10 +1,9 @@
 // These regions are small enough to list, which is how their true shares are known.
 
-import ./chart { Chart }
+import ./grid { grid_of }
 import ./region { Region }
 import ./test/support/drawing { numbers_used, tally }
 import ./test/support/shapes { box, stepped, weighed_blends }
-import ./step { Span }
 
 fn rounded(region: Region, turns: Size, different: Size = 0) -> List<List<F64>> {
   var rng = random.new(1)
@@ -17,10 +16,8 @@ fn rounded_with(
   options: Options,
   edit rng: random.Rng,
 ) -> List<List<F64>> {
-  chart = Chart.new(region, 1e-9)
-  spans = List.filled(region.ingredient_count, Span { low: 0.0, high: 1.0 })
-  grid = Grid.new(region, spans, chart)
-  draw(grid, chart.frame(), [], quota, options, edit rng)
+  grid = grid_of(region)
+  draw(grid, grid.frame(), [], quota, options, edit rng)
 }
 
 test "rounded blends at a corner, on a side and inside are equally likely" {

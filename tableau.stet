@@ -54,11 +54,11 @@ pub spec fn Tableau.is_same_size(self, other: Tableau) -> Bool {
 pub fn Tableau.new(region: Region) -> Tableau {
   claim result.ingredient_count == region.ingredient_count and result.is_checked
 
-  Tableau.of(region.ingredient_count, slacks_of(region))
+  Tableau.of_slacks(region.ingredient_count, slacks_of(region))
 }
 
 // `count` is the number of ingredients.
-pub fn Tableau.of(count: Size, take slacks: List<Slack>) -> Tableau {
+pub fn Tableau.of_slacks(count: Size, take slacks: List<Slack>) -> Tableau {
   proved require every slack in slacks { slack.fits(count) }
 
   claim result.ingredient_count == count and result.is_checked

@@ -42,7 +42,7 @@ pub fn Unstepped.chart(self, choice: [F64], tolerance: F64) -> Chart? fails Refu
 
   claim if succeeds and result is some(chart) { chart.tableau.ingredient_count == @count }
 
-  Chart.of(@count, @slacks.map(slack => slack.pin(choice, @places)), tolerance)
+  Chart.of(@count, @slacks.map(slack => slack.pin(choice, @places)), [], tolerance)
 }
 
 // Returns the frame of a choice's chart, with the stepped amounts put back.

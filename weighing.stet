@@ -1,7 +1,6 @@
 // Decides whether a region has no weighable blend, one or several, and draws them evenly.
 
 import random
-import ./chart { Chart }
 import ./divisibility { rules_out }
 import ./grid { Grid }
 import ./limits { held_within, own_limits }
@@ -60,8 +59,8 @@ fn find(region: Region, quota: Quota, options: Options, edit rng: random.Rng) ->
     return found
   }
 
-  chart = Chart.within(region, spans, options.tolerance) else fail :none_weighable
-  (grid, frame) = (Grid.new(region, spans, chart), chart.frame())
+  grid = Grid.of(region, spans, options.tolerance) else fail :none_weighable
+  frame = grid.frame()
   if frame.dimension() == 0 {
     return :one(grid.blend_at(frame.origin) else fail :unsettled)
   }
@@ -111,8 +110,8 @@ fn is_settled(region: Region, rooms: [Room], tolerance: F64) -> Bool fails Refus
   proved require rooms.size == region.ingredient_count
 
   spans = rooms.map(room => room.touching)
-  chart = Chart.within(region, spans, tolerance) else return false
-  Grid.new(region, spans, chart).slides.is_empty()
+  grid = Grid.of(region, spans, tolerance) else return false
+  grid.slides.is_empty()
 }
 
 // Draws places in a list of `total` blends. Any that are needed to make up for repeats are taken

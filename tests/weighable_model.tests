@@ -2,7 +2,6 @@
 // package gets the same region in decimal units that round every number.
 
 import random
-import ../chart { Chart }
 import ../grid { Grid }
 import ../mixtures { Options, Refusal, Region }
 import ../quota { Quota }
@@ -135,9 +134,8 @@ test "rounding draws the model's weighable blends, evenly" (seed: Int) {
     Span { low: F64.from_decimal(least / step * step, unit), high: F64.from_decimal(most, unit) }
   })
 
-  chart = Chart.within(region, spans, 1e-9) else panic("it has weighable blends")
-  grid = Grid.new(region, spans, chart)
+  grid = Grid.of(region, spans, 1e-9) else panic("it has weighable blends")
   quota = Quota { turns: draws_per_blend * blends.size }
-  points = rounding.draw(grid, chart.frame(), [], quota, Options {}, edit rng)
+  points = rounding.draw(grid, grid.frame(), [], quota, Options {}, edit rng)
   model.expect_even(blends, points)
 }
