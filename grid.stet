@@ -139,6 +139,9 @@ pub fn Grid.frame(self) -> Frame fails Refusal {
   @chart.frame()
 }
 
+// Says whether the stepped amounts settle the whole blend.
+pub fn Grid.is_settled(self) -> Bool { @slides.is_empty() }
+
 // Takes a point whose leaders are on their steps, and returns its blend if that's weighable. The
 // rest is worked out afresh in 32 digits, so that the walk's rounding can't push it off a limit.
 pub fn Grid.blend_at(self, point: Vector) -> List<F64>? fails Refusal {
@@ -148,38 +151,17 @@ pub fn Grid.blend_at(self, point: Vector) -> List<F64>? fails Refusal {
 
   rows = @rows_at(point)
   leeway = @tableau.leeway(rows, is_at_corner: false)
-  for row, peak in @chart.extent.peaks {
-    // A wall whose whole range is within rounding rests on a stray weight, which counts in full.
-    allowed = if leeway[row] < peak { leeway[row] } else { max_misplacement * peak }
-    if @tableau.is_wall[row] and rows[row].high < -allowed { return none }
-  }
+  if not @is_within_walls(rows, leeway) { return none }
 
-  var blend = List<F64>(), doubts = List<F64>()
-  for at, span in @spans {
-    amount = rows[at].high
-    if @region.steps[at] is some(step) {
-      multiple = step.nearest(min(max(amount, span.low), span.high))
-      if (multiple - amount).abs() > leeway[at] { return none }
-      blend.push(multiple)
-      doubts.push(0.0)
-    } else {
-      blend.push(amount)
-      doubts.push(leeway[at])
+  blend = try @put_on_steps(rows, leeway)
+  match @fit_of(blend, leeway) {
+    :missed => none
+    // The amounts with no step were worked out before the followers were put on their steps.
+    :strained if @unstepped.count > 0 and @is_settled() => {
+      @unstepped.complete(blend, @chart.tolerance)
     }
+    :strained | :sound => blend
   }
-
-  var is_strained = false
-  for condition in @region.conditions {
-    (miss, rounding) = (condition.miss(blend), rounding_at(condition, blend))
-    inherited =
-      math.sum_of_pairs(condition.weights, doubts, (weight, doubt) => weight.abs() * doubt)
-    if not (miss <= rounding + inherited) { return none }
-    if miss > allowance(rounding, @chart.tolerance) { is_strained = true }
-  }
-
-  // The fillers were worked out before the followers were put on their steps.
-  has_fillers = @unstepped.count > 0 and @slides.is_empty()
-  if is_strained and has_fillers { @unstepped.complete(blend, @chart.tolerance) } else { blend }
 }
 
 fn Grid.rows_at(self, point: Vector) -> List<Wide> {
@@ -202,4 +184,62 @@ fn Grid.rows_at(self, point: Vector) -> List<Wide> {
   }
 
   rows
+}
+
+fn Grid.is_within_walls(self, rows: [Wide], leeway: [F64]) -> Bool {
+  proved require rows.size == @tableau.row_count(), leeway.size == rows.size
+
+  for row, peak in @chart.extent.peaks {
+    // A wall whose whole range is within rounding rests on a stray weight, which counts in full.
+    allowed = if leeway[row] < peak { leeway[row] } else { max_misplacement * peak }
+    if @tableau.is_wall[row] and rows[row].high < -allowed { return false }
+  }
+
+  true
+}
+
+// Returns the amounts with each follower on its nearest multiple, unless that's past its leeway.
+fn Grid.put_on_steps(self, rows: [Wide], leeway: [F64]) -> List<F64>? {
+  proved require rows.size == @tableau.row_count(), leeway.size == rows.size
+
+  claim if result is some(blend) { blend.size == @spans.size }
+
+  var blend = List<F64>()
+  for at, span in @spans {
+    amount = rows[at].high
+    if @region.steps[at] is some(step) {
+      multiple = step.nearest(min(max(amount, span.low), span.high))
+      if (multiple - amount).abs() > leeway[at] { return none }
+      blend.push(multiple)
+    } else {
+      blend.push(amount)
+    }
+  }
+
+  blend
+}
+
+// How well a blend meets the caller's own conditions.
+type Fit =
+  // It misses none by more than the allowance.
+  | sound
+  // It misses one by more, but rounding and the leeway in the amounts with no step explain that.
+  | strained
+  | missed
+
+fn Grid.fit_of(self, blend: [F64], leeway: [F64]) -> Fit {
+  proved require blend.size == @spans.size, leeway.size == @tableau.row_count()
+
+  // An amount that's on its step is exact.
+  loose = List.filled_by(blend.size, at => if @region.steps[at] is none { leeway[at] } else { 0.0 })
+
+  var fit: Fit = :sound
+  for condition in @region.conditions {
+    (miss, rounding) = (condition.miss(blend), rounding_at(condition, blend))
+    inherited = math.sum_of_pairs(condition.weights, loose, (weight, move) => weight.abs() * move)
+    if not (miss <= rounding + inherited) { return :missed }
+    if miss > allowance(rounding, @chart.tolerance) { fit = :strained }
+  }
+
+  fit
 }

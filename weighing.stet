@@ -111,7 +111,7 @@ fn is_settled(region: Region, rooms: [Room], tolerance: F64) -> Bool fails Refus
 
   spans = rooms.map(room => room.touching)
   grid = Grid.of(region, spans, tolerance) else return false
-  grid.slides.is_empty()
+  grid.is_settled()
 }
 
 // Draws places in a list of `total` blends. Any that are needed to make up for repeats are taken
