@@ -23,6 +23,8 @@ const max_throws = 10_000_000
 pub type Slice { pub readonly frame: Frame, corner: List<F64>, log_box_volume: F64 }
   claim @corner.size == @frame.axes.size
 
+pub fn Slice.is_point(self) -> Bool { @frame.dimension() == 0 }
+
 // Returns the slices that have the highest dimension, since the others have no volume beside them.
 // Returns none if that's too high for `draw`.
 pub fn largest(region: Region, choices: [List<F64>], tolerance: F64) -> List<Slice>? fails Refusal {
