@@ -46,12 +46,14 @@ pub data Options {
 }
 
 pub type Shape =
-  // The conditions allow only this point, and every sample is a copy of it.
+  // The conditions and any steps allow only this point, and every sample is a copy of it.
   | single_point(List<F64>)
   | spread(Spread)
 
 pub data Spread {
-  // The number of independent directions in which a point can move.
+  // The number of independent directions that the conditions leave free, whatever the steps. It's
+  // 1 if they leave so little room that they count as a single point, but several blends are on the
+  // steps.
   dimension: Size,
   // How well the walks agree, as the worst split R-hat. It's near 1 if they cover the same ground.
   // Above 1.05, draw again with more effort.
