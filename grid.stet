@@ -7,11 +7,11 @@ import ./frame { Frame, Vector, have_same_sizes }
 import ./refusal { Refusal }
 import ./region { Region, sole_ingredient, steps_of }
 import ./slack { slacks_of }
-import ./unstepped { Unstepped }
 import ./step { Span, Step }
 import ./survey { max_misplacement, vector_of }
 import ./tableau { Tableau }
 import ./touching { allowance, rounding_at, rounding_in }
+import ./unstepped { Unstepped }
 import ./wide { Wide }
 
 // `direction` changes this ingredient, and leaves the earlier leaders alone.

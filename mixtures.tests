@@ -118,6 +118,7 @@ test "more effort brings walks together that were slow to meet" {
   expect r_hats[0] > 1.05 and r_hats[1] < 1.02
 }
 
+// Measures the work of drawing this many blends, by the random numbers that it takes.
 fn work(count: Size, options: Options) -> F64 {
   numbers_used((edit rng) => { _ = sample(feed(), count, edit rng, options) })
 }

@@ -86,6 +86,7 @@ test "the walks go on until they have every blend, and give up on one more" {
   expect rounded(weighed_blends(steps), 0, total + 1) fails Refusal.too_few_found(total)
 }
 
+// Measures the work of drawing this many blends, by the random numbers that it takes.
 fn work(count: Size, effort: Size) -> F64 {
   region = weighed_blends([0.25, 0.0, 0.0])
   numbers_used((edit rng) => {

@@ -40,7 +40,7 @@ pub fn rounding_at(condition: Condition, blend: [F64]) -> F64 {
 }
 
 // Returns how much of a miss that touches is harmless too. Half the tolerance is kept for rounding
-// the amounts.
+// the amounts. The solver passes a row's own doubt, so that its drift is allowed for as well.
 pub fn allowance(rounding: F64, tolerance: F64) -> F64 { min(rounding, 0.5 * tolerance) }
 
 pub fn allowances(roundings: [F64], tolerance: F64) -> List<F64> {
